@@ -1,0 +1,36 @@
+// The printed lines of a player's part, wherever they may be pasted.
+
+// These ranges are far wider than any printed music needs. They catch slips of the finger.
+pub type Height = Int where 1 <= it <= 2000  // in millimeters
+pub type MeasureCount = Int where 1 <= it <= 9999
+pub type BeatsPerMeasure = Int where 1 <= it <= 99
+pub type Tempo = Int where 1 <= it <= 999  // in beats per minute
+
+pub type Beats = Decimal(2)
+pub type Rest = Beats where 0 <= it <= 1_000_000
+
+pub data Line {
+  height: Height,
+  measures: MeasureCount,
+  beats_per_measure: BeatsPerMeasure = 4,
+  tempo: Tempo,
+  opening_rest: Rest = 0,
+  closing_rest: Rest = 0,
+}
+
+pub fn Line.length(self) -> Beats { Beats(@measures * @beats_per_measure) }
+
+// A line with no notes may give its whole length as either rest, or as both.
+pub fn Line.has_room_for_rests(self) -> Bool {
+  max(@opening_rest, @closing_rest) == @length() or @opening_rest + @closing_rest <= @length()
+}
+
+pub fn Line.is_silent(self) -> Bool { @opening_rest + @closing_rest >= @length() }
+
+// Returns the numbers of a line's first and last measures. The part begins at measure 1.
+pub fn measure_numbers(lines: [Line], index: Size) -> (Int, Int) {
+  require index < lines.size
+
+  before = lines[..index].sum(line => line.measures)
+  (before + 1, before + lines[index].measures)
+}

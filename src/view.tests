@@ -1,0 +1,5 @@
+test "the screen counts the lines" {
+  var app = App {}, session = ui.Session.new((80, 24))
+  frame = session.render((edit provider) => with ui.View = edit provider { show(edit app) })
+  expect frame.text().contains("0 lines")
+}
