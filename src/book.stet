@@ -28,7 +28,7 @@ pub fn Page.rank(self) -> Int {
 }
 
 pub fn Page.name(self) -> Text {
-  if @is_foldout { "foldout of page {@number}" } else { "page {@number}" }
+  if @is_foldout { "page {@number}'s foldout" } else { "page {@number}" }
 }
 
 pub data Book { paper: Paper = Paper {}, spreads_with_foldout: List<Int> = [] }

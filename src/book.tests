@@ -7,7 +7,7 @@ test "a foldout comes between its right page and the next left page" {
     page = book.page_after(page) else panic("the book is longer than that")
   }
 
-  expect names == ["page 1", "page 2", "page 3", "foldout of page 3", "page 4"]
+  expect names == ["page 1", "page 2", "page 3", "page 3's foldout", "page 4"]
 }
 
 test "going back undoes going on" (any_book: Book, page: Page) {
@@ -25,5 +25,5 @@ test "page 1 stands alone, and the other pages face each other" {
   expect book.spread_of(first_page) == [first_page]
   expect book.spread_of(Page { number: 5 }) == [Page { number: 4 }, Page { number: 5 }]
   expect book.spread_of(Page { number: 2 }).map(page => page.name())
-    == ["page 2", "page 3", "foldout of page 3"]
+    == ["page 2", "page 3", "page 3's foldout"]
 }

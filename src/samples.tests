@@ -1,6 +1,7 @@
 // Music for the tests of every module.
-import ./book { Paper }
+import ./book { Book, Page, PageNumber, Paper }
 import ./music { Height, Line, Rest }
+import ./part { Part }
 
 // Four measures of four beats, and each beat lasts a second.
 pub fn line(height: Height = 30, opening_rest: Rest = 0, closing_rest: Rest = 0) -> Line {
@@ -9,3 +10,12 @@ pub fn line(height: Height = 30, opening_rest: Rest = 0, closing_rest: Rest = 0)
 
 // Three lines of 30 mm fill a page exactly.
 pub const small_paper = Paper { height: 120, margin: 10, gap: 5 }
+
+pub fn part_on(lines: [Line], numbers: [PageNumber]) -> Part {
+  Part.arranged(Book { paper: small_paper }, copy lines, numbers.map(number => Page { number }))
+}
+
+// Returns each line's page, as in "1 1 2 3 3+", where 3+ is page 3's foldout.
+pub fn page_list(part: Part) -> Text {
+  part.pages().map(page => "{page.number}{if page.is_foldout { "+" } else { "" }}").join(" ")
+}

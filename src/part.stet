@@ -1,0 +1,122 @@
+// A player's part: the music, the book, and where each strip is pasted. Each change returns a new
+// part, or fails with a Refusal.
+import ./book { Book, Page, Paper, first_page }
+import ./layout { Position, is_laid_out }
+import ./music { Line }
+
+pub type Part {
+  pub readonly book: Book,
+  pub readonly lines: List<Line>,
+  pub readonly positions: List<Position>,
+}
+  // Every line appears once, in order, within the margins and clear of the others.
+  claim is_laid_out(@book, @lines, @positions)
+
+pub type Refusal =
+  | too_tall(index: Size)
+  | too_many_pages
+  | rests_too_long(index: Size)
+  | no_page_before
+  | no_room_on(Page)
+  | no_blank_page
+
+// Lines are numbered from 1 for the editor.
+pub fn Refusal.message(self) -> Text {
+  match self {
+    :too_tall(index) => "Line {index + 1} would be too tall for the page."
+    :too_many_pages => "A part can't go past page {book.max_page_number}."
+    :rests_too_long(index) => "The rests of line {index + 1} are longer than the line."
+    :no_page_before => "There's no page before page 1."
+    :no_room_on(page) => "There's no room on {page.name()}."
+    :no_blank_page => "There's no blank page just before this one."
+  }
+}
+
+pub fn Part.new() -> Part { Part { book: Book {}, lines: [], positions: [] } }
+
+// Puts each line on the page that's wanted for it, or else on the first one after that will do.
+pub fn Part.arranged(take book: Book, take lines: List<Line>, wanted: [Page]) -> Part {
+  require wanted.size == lines.size
+
+  claim if succeeds { result.lines == old lines }
+
+  if lines.find_where(line => not line.has_room_for_rests()) is some(index) {
+    fail Refusal.rests_too_long(index)
+  }
+
+  positions = layout.settle(book, lines, wanted) catch misfit {
+    match misfit {
+      :too_tall(index) => fail Refusal.too_tall(index)
+      :too_many_pages => fail Refusal.too_many_pages
+    }
+  }
+
+  // A foldout goes when the part no longer reaches its spread.
+  book.spreads_with_foldout.retain(spread => {
+    positions.last() is some(last) and spread <= last.page.spread()
+  })
+
+  Part { book, lines, positions }
+}
+
+// Returns the page of each line.
+pub fn Part.pages(self) -> List<Page> { @positions.map(position => position.page) }
+
+// Returns the index of the first line on this page and of the first line after it. They're equal
+// if the page is blank.
+pub fn Part.lines_on(self, page: Page) -> (Size, Size) {
+  (
+    @positions.partition_point(position => position.page.rank() < page.rank()),
+    @positions.partition_point(position => position.page.rank() <= page.rank()),
+  )
+}
+
+// The new line goes on the page of the line before it, if there's room.
+pub fn Part.with_line_inserted(self, index: Size, line: Line) -> Part {
+  require index <= @lines.size
+
+  claim if succeeds { result.lines == @lines[..index] + [line] + @lines[index..] }
+
+  var lines = copy @lines, wanted = @pages()
+  lines.insert(index, line)
+  wanted.insert(index, if index == 0 { wanted.first() else first_page } else { wanted[index - 1] })
+  Part.arranged(@book, lines, wanted)
+}
+
+pub fn Part.with_line_replaced(self, index: Size, line: Line) -> Part {
+  require index < @lines.size
+
+  claim if succeeds {
+    result.lines == @lines[..index] + [line] + @lines[index + 1..]
+  }
+
+  var lines = copy @lines
+  lines[index] = line
+  Part.arranged(@book, lines, @pages())
+}
+
+pub fn Part.without_line(self, index: Size) -> Part {
+  require index < @lines.size
+
+  claim if succeeds { result.lines == @lines[..index] + @lines[index + 1..] }
+
+  var lines = copy @lines, wanted = @pages()
+  lines.remove(index)
+  wanted.remove(index)
+  Part.arranged(@book, lines, wanted)
+}
+
+pub fn Part.with_paper(self, paper: Paper) -> Part {
+  claim if succeeds { result.lines == @lines }
+
+  @moved_to(Book { ..@book, paper }, @pages())
+}
+
+// Returns the same music on other pages.
+pub fn Part.moved_to(self, book: Book, wanted: [Page]) -> Part {
+  require wanted.size == @lines.size
+
+  claim if succeeds { result.lines == @lines }
+
+  Part.arranged(book, @lines, wanted)
+}
