@@ -1,4 +1,5 @@
-// The empty book: how much fits on a page, and which pages are in view together.
+// The empty book: how much fits on a page, which pages are in view together, and how long a turn
+// takes.
 import ./music { Height }
 
 pub type Spacing = Int where 0 <= it <= 2000  // in millimeters
@@ -8,6 +9,12 @@ pub data Paper { height: Height = 297, margin: Spacing = 15, gap: Spacing = 8 }
 
 // The height between the margins.
 pub fn Paper.room(self) -> Int { @height - 2 * @margin }
+
+pub type Seconds = Decimal(1)
+pub type TurnTime = Seconds where 0.1 <= it <= 600
+
+// How long the player needs a free hand for.
+pub data Pace { turn: TurnTime = 3 }
 
 pub const max_page_number = 9999
 pub type PageNumber = Int where 1 <= it <= max_page_number
@@ -31,7 +38,11 @@ pub fn Page.name(self) -> Text {
   if @is_foldout { "page {@number}'s foldout" } else { "page {@number}" }
 }
 
-pub data Book { paper: Paper = Paper {}, spreads_with_foldout: List<Int> = [] }
+pub data Book {
+  paper: Paper = Paper {},
+  pace: Pace = Pace {},
+  spreads_with_foldout: List<Int> = [],
+}
 
 pub fn Book.has_page(self, page: Page) -> Bool {
   not page.is_foldout or (page.number % 2 == 1 and @spreads_with_foldout.has(page.spread()))

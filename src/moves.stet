@@ -14,7 +14,7 @@ pub fn apply(part: Part, move: Move, index: Size) -> Part {
     :slide_back => slide_back(part, index)
     :insert_blank => insert_blank(part, part.positions[index].page)
     :remove_blank => remove_blank(part, part.positions[index].page)
-    :toggle_foldout => toggle_foldout(part, part.positions[index].page.spread())
+    :toggle_foldout => toggle_foldout(part, part.spread_of(index))
   }
 }
 

@@ -62,6 +62,12 @@ pub fn Part.arranged(take book: Book, take lines: List<Line>, wanted: [Page]) ->
 // Returns the page of each line.
 pub fn Part.pages(self) -> List<Page> { @positions.map(position => position.page) }
 
+pub fn Part.spread_of(self, line: Size) -> Int {
+  require line < @positions.size
+
+  @positions[line].page.spread()
+}
+
 // Returns the index of the first line on this page and of the first line after it. They're equal
 // if the page is blank.
 pub fn Part.lines_on(self, page: Page) -> (Size, Size) {
