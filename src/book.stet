@@ -13,8 +13,9 @@ pub fn Paper.room(self) -> Int { @height - 2 * @margin }
 pub type Seconds = Decimal(1)
 pub type TurnTime = Seconds where 0.1 <= it <= 600
 
-// How long the player needs a free hand for.
-pub data Pace { turn: TurnTime = 3 }
+// How long the player needs a free hand for. A repeat takes longer, since its place has to be
+// found.
+pub data Pace { turn: TurnTime = 3, repeat: TurnTime = 4 }
 
 pub const max_page_number = 9999
 pub type PageNumber = Int where 1 <= it <= max_page_number

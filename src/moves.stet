@@ -7,7 +7,7 @@ pub type Move = slide_forward | slide_back | insert_blank | remove_blank | toggl
 pub fn apply(part: Part, move: Move, index: Size) -> Part {
   require index < part.lines.size
 
-  claim if succeeds { result.lines == part.lines }
+  claim if succeeds { result.has_music_of(part) }
 
   match move {
     :slide_forward => slide_forward(part, index)

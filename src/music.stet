@@ -3,6 +3,7 @@
 // These ranges are far wider than any printed music needs. They catch slips of the finger.
 pub type Height = Int where 1 <= it <= 2000  // in millimeters
 pub type MeasureCount = Int where 1 <= it <= 9999
+pub type Measure = Size where it >= 1  // a measure's number
 pub type BeatsPerMeasure = Int where 1 <= it <= 99
 pub type Tempo = Int where 1 <= it <= 999  // in beats per minute
 
@@ -34,3 +35,27 @@ pub fn measure_numbers(lines: [Line], index: Size) -> (Int, Int) {
   before = lines[..index].sum(line => line.measures)
   (before + 1, before + lines[index].measures)
 }
+
+pub fn measure_count(lines: [Line]) -> Int { lines.sum(line => line.measures) }
+
+// Returns the index of the line that this measure is printed on.
+pub fn line_of(lines: [Line], measure: Measure) -> Size {
+  claim result < lines.size
+  claim lines[..result].sum(line => line.measures) < measure
+  claim measure <= lines[..result + 1].sum(line => line.measures)
+
+  var passed = 0
+  for index, line in lines {
+    invariant passed == lines[..index].sum(each_line => each_line.measures) and passed < measure
+
+    passed += line.measures
+    if measure <= passed { return index }
+  }
+
+  panic("the part has that measure")
+}
+
+// A repeat, da capo or dal segno goes from the end of one measure to the start of another. So does
+// the skip to a second ending or a coda. A line doesn't list the rests in its middle, so the editor
+// may give the rests at the two signs.
+pub data Repeat { from: Measure, to: Measure, rest_before: Rest? = none, rest_after: Rest? = none }

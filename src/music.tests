@@ -19,3 +19,8 @@ test "a line is silent if its rests fill it" {
   expect silent.has_room_for_rests() and silent.is_silent()
   expect not line(opening_rest: 6, closing_rest: 9.75).is_silent()
 }
+
+test "a measure is found on its line" {
+  lines = [line(), Line { ..line(), measures: 1 }, line()]
+  expect line_of(lines, 4) == 0 and line_of(lines, 5) == 1 and line_of(lines, 6) == 2
+}

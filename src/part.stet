@@ -2,11 +2,12 @@
 // part, or fails with a Refusal.
 import ./book { Book, Page, Paper, first_page }
 import ./layout { Position, is_laid_out }
-import ./music { Line }
+import ./music { Line, Measure, Repeat }
 
 pub type Part {
   pub readonly book: Book,
   pub readonly lines: List<Line>,
+  pub readonly repeats: List<Repeat>,
   pub readonly positions: List<Position>,
 }
   // Every line appears once, in order, within the margins and clear of the others.
@@ -16,6 +17,8 @@ pub type Refusal =
   | too_tall(index: Size)
   | too_many_pages
   | rests_too_long(index: Size)
+  | no_such_measure(Measure)
+  | repeat_goes_nowhere(from: Measure)
   | no_page_before
   | no_room_on(Page)
   | no_blank_page
@@ -26,24 +29,43 @@ pub fn Refusal.message(self) -> Text {
     :too_tall(index) => "Line {index + 1} would be too tall for the page."
     :too_many_pages => "A part can't go past page {book.max_page_number}."
     :rests_too_long(index) => "The rests of line {index + 1} are longer than the line."
+    :no_such_measure(measure) => "A repeat needs measure {measure}, which is past the end."
+    :repeat_goes_nowhere(from) => "Measure {from + 1} already follows measure {from}."
     :no_page_before => "There's no page before page 1."
     :no_room_on(page) => "There's no room on {page.name()}."
     :no_blank_page => "There's no blank page just before this one."
   }
 }
 
-pub fn Part.new() -> Part { Part { book: Book {}, lines: [], positions: [] } }
+pub fn Part.new() -> Part {
+  Part { book: Book {}, lines: [], repeats: [], positions: [] }
+}
 
-// Puts each line on the page that's wanted for it, or else on the first one after that will do.
-pub fn Part.arranged(take book: Book, take lines: List<Line>, wanted: [Page]) -> Part {
-  require wanted.size == lines.size
-
-  claim if succeeds { result.lines == old lines }
-
+fn check_music(lines: [Line], repeats: [Repeat]) {
   if lines.find_where(line => not line.has_room_for_rests()) is some(index) {
     fail Refusal.rests_too_long(index)
   }
 
+  measure_count = music.measure_count(lines)
+  for repeat in repeats {
+    furthest = max(repeat.from, repeat.to)
+    if furthest > measure_count { fail Refusal.no_such_measure(furthest) }
+    if repeat.to == repeat.from + 1 { fail Refusal.repeat_goes_nowhere(repeat.from) }
+  }
+}
+
+// Puts each line on the page that's wanted for it, or else on the first one after that will do.
+pub fn Part.arranged(
+  take book: Book,
+  take lines: List<Line>,
+  take repeats: List<Repeat>,
+  wanted: [Page],
+) -> Part {
+  require wanted.size == lines.size
+
+  claim if succeeds { result.lines == old lines and result.repeats == old repeats }
+
+  check_music(lines, repeats)
   positions = layout.settle(book, lines, wanted) catch misfit {
     match misfit {
       :too_tall(index) => fail Refusal.too_tall(index)
@@ -56,7 +78,11 @@ pub fn Part.arranged(take book: Book, take lines: List<Line>, wanted: [Page]) ->
     positions.last() is some(last) and spread <= last.page.spread()
   })
 
-  Part { book, lines, positions }
+  Part { book, lines, repeats, positions }
+}
+
+pub spec fn Part.has_music_of(self, other: Part) -> Bool {
+  @lines == other.lines and @repeats == other.repeats
 }
 
 // Returns the page of each line.
@@ -86,7 +112,7 @@ pub fn Part.with_line_inserted(self, index: Size, line: Line) -> Part {
   var lines = copy @lines, wanted = @pages()
   lines.insert(index, line)
   wanted.insert(index, if index == 0 { wanted.first() else first_page } else { wanted[index - 1] })
-  Part.arranged(@book, lines, wanted)
+  Part.arranged(@book, lines, @repeats, wanted)
 }
 
 pub fn Part.with_line_replaced(self, index: Size, line: Line) -> Part {
@@ -98,7 +124,7 @@ pub fn Part.with_line_replaced(self, index: Size, line: Line) -> Part {
 
   var lines = copy @lines
   lines[index] = line
-  Part.arranged(@book, lines, @pages())
+  Part.arranged(@book, lines, @repeats, @pages())
 }
 
 pub fn Part.without_line(self, index: Size) -> Part {
@@ -109,11 +135,16 @@ pub fn Part.without_line(self, index: Size) -> Part {
   var lines = copy @lines, wanted = @pages()
   lines.remove(index)
   wanted.remove(index)
-  Part.arranged(@book, lines, wanted)
+  Part.arranged(@book, lines, @repeats, wanted)
+}
+
+pub fn Part.with_repeats(self, take repeats: List<Repeat>) -> Part {
+  repeats.sort_by(repeat => (repeat.from, repeat.to))
+  Part.arranged(@book, @lines, repeats, @pages())
 }
 
 pub fn Part.with_paper(self, paper: Paper) -> Part {
-  claim if succeeds { result.lines == @lines }
+  claim if succeeds { result.has_music_of(self) }
 
   @moved_to(Book { ..@book, paper }, @pages())
 }
@@ -122,7 +153,7 @@ pub fn Part.with_paper(self, paper: Paper) -> Part {
 pub fn Part.moved_to(self, book: Book, wanted: [Page]) -> Part {
   require wanted.size == @lines.size
 
-  claim if succeeds { result.lines == @lines }
+  claim if succeeds { result.has_music_of(self) }
 
-  Part.arranged(book, @lines, wanted)
+  Part.arranged(book, @lines, @repeats, wanted)
 }

@@ -42,3 +42,11 @@ test "a blank page has no lines on it" {
   expect part.lines_on(Page { number: 2 }) == (2, 2)
   expect part.lines_on(Page { number: 3 }) == (2, 3)
 }
+
+test "a repeat has to go somewhere in the part" {
+  part = part_on([line(); 2], [1, 1])
+  expect part.with_repeats([Repeat { from: 9, to: 1 }]) fails Refusal.no_such_measure(9)
+  expect part.with_repeats([Repeat { from: 4, to: 5 }]) fails Refusal.repeat_goes_nowhere(4)
+  expect part.with_repeats([Repeat { from: 8, to: 1 }])
+    .without_line(0) fails Refusal.no_such_measure(8)
+}

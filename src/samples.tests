@@ -12,7 +12,7 @@ pub fn line(height: Height = 30, opening_rest: Rest = 0, closing_rest: Rest = 0)
 pub const small_paper = Paper { height: 120, margin: 10, gap: 5 }
 
 pub fn part_on(lines: [Line], numbers: [PageNumber]) -> Part {
-  Part.arranged(Book { paper: small_paper }, copy lines, numbers.map(number => Page { number }))
+  Part.arranged(Book { paper: small_paper }, copy lines, [], numbers.map(number => Page { number }))
 }
 
 // Returns each line's page, as in "1 1 2 3 3+", where 3+ is page 3's foldout.

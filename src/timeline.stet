@@ -1,5 +1,5 @@
 // When the player plays and rests, reading the part straight through.
-import ./music { Beats, Line, Rest }
+import ./music { Beats, Line, Measure, Repeat }
 
 // A time from the start of the part, or a length of time.
 pub type Micros = i128
@@ -11,6 +11,9 @@ pub type Timeline {
   // One for each line, and then the end of the part.
   pub readonly line_starts: List<Micros>,
   pub readonly passages: List<Passage>,
+  // Where each repeat leaves from, and where it lands.
+  departures: List<Micros>,
+  landings: List<Micros>,
 }
   claim @line_starts.size > 0
   claim is_in_order(@passages)
@@ -32,7 +35,7 @@ fn passage(line: Line, start: Micros) -> Passage {
   }
 }
 
-pub fn Timeline.new(lines: [Line]) -> Timeline {
+pub fn Timeline.new(lines: [Line], repeats: [Repeat] = []) -> Timeline {
   claim result.line_starts.size == lines.size + 1
 
   // No line's notes are left out.
@@ -53,7 +56,19 @@ pub fn Timeline.new(lines: [Line]) -> Timeline {
     line_starts.push(start + duration(line, line.length()))
   }
 
-  Timeline { line_starts, passages }
+  departures = repeats.map(repeat => bar_line(lines, line_starts, repeat.from, :end))
+  landings = repeats.map(repeat => bar_line(lines, line_starts, repeat.to, :start))
+  Timeline { line_starts, passages, departures, landings }
+}
+
+type Edge = start | end
+
+// Returns when a measure starts or ends.
+fn bar_line(lines: [Line], line_starts: [Micros], measure: Measure, edge: Edge) -> Micros {
+  index = music.line_of(lines, measure)
+  (first, _) = music.measure_numbers(lines, index)
+  passed = measure - first + if edge is :end { 1 } else { 0 }
+  line_starts[index] + duration(lines[index], Beats(passed * lines[index].beats_per_measure))
 }
 
 // The player has nothing to play between these two times.
@@ -62,7 +77,7 @@ spec fn Timeline.is_rest(self, from: Micros, to: Micros) -> Bool {
 }
 
 // Returns when the rest that leads up to this time began.
-pub fn Timeline.rest_start(self, time: Micros) -> Micros {
+fn Timeline.rest_start(self, time: Micros) -> Micros {
   require time >= 0
 
   claim @is_rest(result, time)
@@ -72,7 +87,7 @@ pub fn Timeline.rest_start(self, time: Micros) -> Micros {
 }
 
 // Returns when the rest that follows this time ends.
-pub fn Timeline.rest_end(self, time: Micros) -> Micros {
+fn Timeline.rest_end(self, time: Micros) -> Micros {
   claim @is_rest(time, result)
 
   over = @passages.partition_point(notes => notes.end <= time)
@@ -83,10 +98,39 @@ pub fn Timeline.rest_end(self, time: Micros) -> Micros {
   }
 }
 
+// Returns the rest that the player is sure of before this time. It counts from a repeat's landing,
+// since a player who arrives there hasn't had the rest that's printed before it.
+fn Timeline.rest_before(self, time: Micros) -> Micros {
+  claim @is_rest(time - result, time)
+
+  var start = @rest_start(time)
+  for landing in @landings {
+    if start < landing < time { start = landing }
+  }
+
+  time - start
+}
+
+// Returns the rest that the player is sure of after this time, which is only up to a repeat sign.
+fn Timeline.rest_after(self, time: Micros) -> Micros {
+  claim @is_rest(time, time + result)
+
+  var end = @rest_end(time)
+  for departure in @departures {
+    if time < departure < end { end = departure }
+  }
+
+  end - time
+}
+
 // Returns the length of the unbroken rest around the start of a line.
 pub fn Timeline.rest_at_line(self, index: Size) -> Micros {
   require index < @line_starts.size
 
-  time = @line_starts[index]
-  @rest_end(time) - @rest_start(time)
+  @rest_before(@line_starts[index]) + @rest_after(@line_starts[index])
+}
+
+// Returns the rest before the repeat at this index is taken, and after it lands.
+pub fn Timeline.rests_at_repeat(self, index: Size) -> (Micros, Micros) {
+  (@rest_before(@departures[index]), @rest_after(@landings[index]))
 }

@@ -23,3 +23,26 @@ test "a rest stops at the ends of the part" {
   expect Timeline.new([line(30, 16), line()]).rest_at_line(1) == 16 * second
   expect Timeline.new([line(), line(30, 16)]).rest_at_line(1) == 16 * second
 }
+
+test "a repeat has the rests at its two signs" {
+  lines = [line(30, 2), line(30, 0, 1), line(30, 10, 5)]
+  timeline = Timeline.new(lines, [Repeat { from: 8, to: 1 }, Repeat { from: 11, to: 10 }])
+  expect timeline.rests_at_repeat(0) == (1 * second, 2 * second)
+  expect timeline.rests_at_repeat(1) == (1 * second, 6 * second)
+}
+
+test "a sign among the notes of a line has no rest" {
+  timeline = Timeline.new([line(30, 4, 4), line(30, 4, 4)], [Repeat { from: 6, to: 3 }])
+  expect timeline.rests_at_repeat(0) == (0, 0)
+}
+
+test "a rest isn't counted past a sign, since the player may not read on there" {
+  lines = [line(closing_rest: 8), line(opening_rest: 8), line()]
+  expect Timeline.new(lines, [Repeat { from: 5, to: 1 }]).rest_at_line(1) == 12 * second
+  expect Timeline.new(lines, [Repeat { from: 12, to: 4 }]).rest_at_line(1) == 12 * second
+}
+
+test "a sign right at a break doesn't shorten the rest there" {
+  repeats = [Repeat { from: 4, to: 1 }, Repeat { from: 8, to: 5 }]
+  expect Timeline.new([line(30, 0, 8), line(30, 8)], repeats).rest_at_line(1) == 16 * second
+}

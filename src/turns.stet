@@ -1,14 +1,16 @@
 // Finds the page turns in a part, and whether the player has time for each.
 import ./book { Pace, Seconds }
+import ./music { Repeat }
 import ./part { Part }
-import ./timeline { Micros, Timeline }
+import ./timeline { Micros, Timeline, duration }
 
 pub data Timing { available: Seconds, needed: Seconds }
 
 pub fn Timing.is_tight(self) -> Bool { @available < @needed }
 
-// The player goes from one line to another, and turns `leaves` leaves on the way.
-pub data Turn { from_line: Size, to_line: Size, leaves: Int, timing: Timing }
+// The player goes from one line to another. `repeat` is the index of the repeat that's being taken,
+// or none if the player is just reading on.
+pub data Turn { from_line: Size, to_line: Size, repeat: Size?, timing: Timing }
 
 // Rounds down to a tenth, so that a turn never looks safer than it is. The half millisecond makes
 // up for the microseconds that are lost when a tempo doesn't divide a minute.
@@ -23,21 +25,51 @@ pub fn time_turn(timeline: Timeline, pace: Pace, line: Size, leaves: Int, earlie
   Timing { available: max(left, 0), needed: pace.turn * leaves }
 }
 
-// Returns the turns in the order that they're met.
-pub fn find(part: Part) -> List<Turn> {
-  // A line is turned to if, and only if, it's out of sight of the line before it.
+// Times the repeat at this index, as if it crossed a turn. Its leaves are all turned together.
+pub fn time_repeat(part: Part, timeline: Timeline, index: Size) -> Turn {
+  require index < part.repeats.size
+
+  repeat = part.repeats[index]
+  from_line = music.line_of(part.lines, repeat.from)
+  to_line = music.line_of(part.lines, repeat.to)
+  (listed_before, listed_after) = timeline.rests_at_repeat(index)
+  before = repeat.rest_before.map(rest => duration(part.lines[from_line], rest)) else listed_before
+  after = repeat.rest_after.map(rest => duration(part.lines[to_line], rest)) else listed_after
+  timing = Timing { available: seconds(before + after), needed: part.book.pace.repeat }
+  Turn { from_line, to_line, repeat: index, timing }
+}
+
+spec fn is_out_of_sight(part: Part, from_line: Size, to_line: Size) -> Bool {
+  part.positions[from_line].page.number / 2 != part.positions[to_line].page.number / 2
+}
+
+spec fn lists_break(turns: [Turn], line: Size) -> Bool {
+  any turn in turns { turn.repeat is none and turn.to_line == line }
+}
+
+spec fn lists_repeat(turns: [Turn], index: Size) -> Bool {
+  any turn in turns { turn.repeat == some(index) }
+}
+
+spec fn crosses_turn(part: Part, repeat: Repeat) -> Bool {
+  is_out_of_sight(
+    part,
+    music.line_of(part.lines, repeat.from),
+    music.line_of(part.lines, repeat.to),
+  )
+}
+
+fn turns_at_breaks(part: Part, timeline: Timeline) -> List<Turn> {
+  claim every turn in result { turn.repeat is none }
   claim every line in 1..part.lines.size {
-    (any turn in result { turn.to_line == line })
-      == (part.spread_of(line) != part.spread_of(line - 1))
+    lists_break(result, line) == is_out_of_sight(part, line - 1, line)
   }
 
-  timeline = Timeline.new(part.lines)
   var turns = List<Turn>(), leaves_in_rest = 0
   for line in 1..part.lines.size {
-    invariant every turn in turns { turn.to_line < line }
+    invariant every turn in turns { turn.repeat is none and turn.to_line < line }
     invariant every done in 1..line {
-      (any turn in turns { turn.to_line == done })
-        == (part.spread_of(done) != part.spread_of(done - 1))
+      lists_break(turns, done) == is_out_of_sight(part, done - 1, done)
     }
 
     if not part.lines[line - 1].is_silent() { leaves_in_rest = 0 }
@@ -45,9 +77,46 @@ pub fn find(part: Part) -> List<Turn> {
     if leaves == 0 { continue }
 
     timing = time_turn(timeline, part.book.pace, line, leaves, leaves_in_rest)
-    turns.push(Turn { from_line: line - 1, to_line: line, leaves, timing })
+    turns.push(Turn { from_line: line - 1, to_line: line, repeat: none, timing })
     leaves_in_rest += leaves
   }
 
   turns
+}
+
+fn turns_at_repeats(part: Part, timeline: Timeline) -> List<Turn> {
+  claim every turn in result { turn.repeat is not none }
+  claim every index, repeat in part.repeats {
+    lists_repeat(result, index) == crosses_turn(part, repeat)
+  }
+
+  var turns = List<Turn>()
+  for index in 0..part.repeats.size {
+    invariant every turn in turns { turn.repeat is some(listed) and listed < index }
+    invariant every done in 0..index {
+      lists_repeat(turns, done) == crosses_turn(part, part.repeats[done])
+    }
+
+    turn = time_repeat(part, timeline, index)
+    if part.spread_of(turn.from_line) != part.spread_of(turn.to_line) { turns.push(turn) }
+  }
+
+  turns
+}
+
+// Returns the turns in the order of the lines that they leave. A repeat is met before reading on.
+pub fn find(part: Part) -> List<Turn> {
+  // A line break or a repeat is listed if, and only if, it leads out of sight.
+  claim every line in 1..part.lines.size {
+    lists_break(result, line) == is_out_of_sight(part, line - 1, line)
+  }
+
+  claim every index, repeat in part.repeats {
+    lists_repeat(result, index) == crosses_turn(part, repeat)
+  }
+
+  timeline = Timeline.new(part.lines, part.repeats)
+  (turns_at_repeats(part, timeline) + turns_at_breaks(part, timeline)).sorted_by(
+    turn => turn.from_line
+  )
 }

@@ -38,3 +38,30 @@ test "two turns in one rest don't both get all of it" {
   part = part_on([line(), one_bar_rest, line(closing_rest: 4), line()], [1, 2, 4, 6])
   expect timings(part).map(timing => timing.available) == [4, 1, 4]
 }
+
+// Lines 2 and 3 face each other, and measures 5 to 12 are on them.
+fn repeat_turns(repeat: Repeat) -> List<Turn> {
+  lines = [line(30, 1), line(30, 2), line(30, 0, 0.5), line(30, 0, 2)]
+  find(part_on(lines, [1, 2, 3, 4]).with_repeats([repeat])).filter(turn => turn.repeat is not none)
+}
+
+test "a repeat to the facing page costs nothing" {
+  expect repeat_turns(Repeat { from: 12, to: 5 }).is_empty()
+}
+
+test "a repeat back across a turn needs a rest" {
+  timing = Timing { available: 1.5, needed: 4 }
+  expect repeat_turns(Repeat { from: 12, to: 1 })
+    == [Turn { from_line: 2, to_line: 0, repeat: 0, timing }]
+  expect not repeat_turns(Repeat { from: 16, to: 5 })[0].timing.is_tight()
+}
+
+test "so does a skip forward to a coda" {
+  expect repeat_turns(Repeat { from: 6, to: 13 })[0].timing.is_tight()
+}
+
+test "the editor can give the rests at signs in the middle of lines" {
+  expect repeat_turns(Repeat { from: 14, to: 7 })[0].timing.available == 0
+  given = Repeat { from: 14, to: 7, rest_before: 3, rest_after: 1.5 }
+  expect repeat_turns(given)[0].timing.available == 4.5
+}
