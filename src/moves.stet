@@ -52,11 +52,11 @@ fn insert_blank(part: Part, page: Page) -> Part {
 // Closes up the blank page that's just before this one.
 fn remove_blank(part: Part, page: Page) -> Part {
   before = part.book.page_before(page) else fail Refusal.no_blank_page
-  (first, end) = part.lines_on(before)
-  if first != end { fail Refusal.no_blank_page }
+  if not part.is_blank(before) { fail Refusal.no_blank_page }
 
+  (first, _) = part.lines_on(page)
   var wanted = part.pages()
-  for edit later in wanted[end..] {
+  for edit later in wanted[first..] {
     later = part.book.page_before(later) else panic("the blank page is before it")
   }
 

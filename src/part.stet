@@ -103,6 +103,22 @@ pub fn Part.lines_on(self, page: Page) -> (Size, Size) {
   )
 }
 
+pub fn Part.is_blank(self, page: Page) -> Bool {
+  (first, end) = @lines_on(page)
+  first == end
+}
+
+// Returns every page up to the last line's, including the blank ones.
+pub fn Part.pages_in_use(self) -> List<Page> {
+  last = @positions.last() else return []
+  var pages: List<Page> = [first_page]
+  while pages.last() is some(page) and page.rank() < last.page.rank() {
+    pages.push(@book.page_after(page) else panic("the last line's page is after it"))
+  }
+
+  pages
+}
+
 // The new line goes on the page of the line before it, if there's room.
 pub fn Part.with_line_inserted(self, index: Size, line: Line) -> Part {
   require index <= @lines.size
