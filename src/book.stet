@@ -30,6 +30,12 @@ pub const first_page = Page { number: 1 }
 // in spread 1. Only a move to another spread is a turn.
 pub fn Page.spread(self) -> Int { @number / 2 }
 
+pub type Side = left | right | foldout
+
+pub fn Page.side(self) -> Side {
+  if @is_foldout { :foldout } else if @number % 2 == 0 { :left } else { :right }
+}
+
 // Orders the pages as they're read.
 pub fn Page.rank(self) -> Int {
   2 * @number + if @is_foldout { 1 } else { 0 }

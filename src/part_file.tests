@@ -1,0 +1,70 @@
+import sim
+import system { FakeDisk, FakeLog }
+import tasks
+import ./moves { Move }
+import ./samples { line, page_list, part_on }
+
+with Fs, Disk, FileInfo, FileControl = FakeDisk.new(), Log = FakeLog.new()
+
+test "a part reads back the same" (steps: List<(Move, u8)>, pace: Pace) {
+  var part = part_on([line(), line(60, 0.25, 3), line(), line(100)], [1; 4])
+    .with_repeats([Repeat { from: 8, to: 1, rest_before: 0 }, Repeat { from: 2, to: 16 }])
+  part = part.moved_to(Book { ..part.book, pace }, part.pages())
+  for (move, choice) in steps {
+    part = moves.apply(part, move, Int(choice) % 4) catch _ { continue }
+  }
+
+  expect decode(encode(part)) == Decoded { part }
+}
+
+test "the file has each strip's page, side and top" {
+  strip = json.parse(encode(part_on([line(); 2], [2, 2]))).at("strips").item(1).json()
+  expect strip.ends_with(`"page":2,"side":"left","top":45}`)
+}
+
+const bare_line = `{"line": {"height": 200, "measures": 4, "tempo": 90}}`
+
+test "lines that have no positions yet fill the pages in order" {
+  decoded = decode(`{"strips": [` + bare_line + "," + bare_line + "]}")
+  expect page_list(decoded.part) == "1 2" and decoded.is_rearranged
+}
+
+test "a file is refused if it can't be a part, or a save would drop some of it" {
+  text = each(
+    "",
+    `{"strips": [], "composer": "Bach"}`,
+    `{"foldouts": [2]}`,
+    `{"repeats": [{"from": 4, "to": 1}]}`,
+    `{"paper": {"height": 100}, "strips": [` + bare_line + "]}",
+    `{"strips": [` + bare_line.replace("90", "0") + "]}",
+  )
+  expect decode(text) fails Invalid { .. }
+}
+
+test "of two editors who save at once, one is told that the file has changed" {
+  run_as_written()
+  (ann, bob) = (part_on([line()], [1]), part_on([line()], [2]))
+  (has_ann_saved, has_bob_saved) = tasks.all(() => is_saved_as_new(ann), () => is_saved_as_new(bob))
+  expect has_ann_saved != has_bob_saved
+  expect decode(Fs.files["part.json"]).part == if has_ann_saved { ann } else { bob }
+}
+
+fn is_saved(edit known: KnownContents, part: Part) -> Bool {
+  save("part.json", edit known, part) catch _ { return false }
+  true
+}
+
+fn is_saved_as_new(part: Part) -> Bool {
+  var known = KnownContents.new()
+  is_saved(edit known, part)
+}
+
+test "whatever fails, the file is whole, and the next save works" {
+  (first, second, third) = (part_on([line()], [1]), part_on([line()], [2]), part_on([line()], [3]))
+  var known = KnownContents.new()
+  expect is_saved(edit known, first)
+  has_saved = simulate(() => is_saved(edit known, second))
+  found = decode(Fs.files["part.json"]).part
+  expect found == second or (found == first and not has_saved)
+  expect is_saved(edit known, third)
+}
