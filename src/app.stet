@@ -1,4 +1,4 @@
 // The state of the interface, and what the editor can do to it. It knows nothing about the screen.
-import ./music { Line }
+import ./part { Part }
 
-pub data App { lines: List<Line> = [] }
+pub data App { part: Part }

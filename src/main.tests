@@ -1,10 +1,12 @@
 // These tests run the real main on a fake terminal. Time is simulated, so waiting takes no time.
 import sockets { FakeSignals }
-import system { FakeEnv, FakeLog, FakeStdin, FakeStdout }
+import system { FakeDisk, FakeEnv, FakeLog, FakeStdin, FakeStdout }
 import unix { FakeTerminal }
 import extra/tui
+import ./samples { line, part_on }
 
-with Env = FakeEnv.new(),
+with Env = FakeEnv { vars: Map(), arguments: ["part.json"] },
+  Fs, Disk, FileInfo, FileControl = FakeDisk.new(),
   Log = FakeLog.new(),
   Signals = FakeSignals.new(),
   Stdin = FakeStdin { input: [], stays_open: true },
@@ -45,5 +47,26 @@ test "the terminal is put back after SIGTERM" {
 
 test "it says so if there's no terminal" {
   Terminal.attached = false
-  expect main() == 1 and Log.lines.any(line => line.contains("can't use the terminal"))
+  expect main() == 1 and Log.lines.any(logged => logged.contains("can't use the terminal"))
+}
+
+test "--sheet prints the saved positions, with no terminal" {
+  run_as_written()
+  part = part_on([line(); 2], [1, 3])
+  Fs.files["part.json"] = part_file.encode(part).into_bytes()
+  Env.arguments = ["part.json", "--sheet"]
+  Terminal.attached = false
+  expect main() == 0 and Stdout.out == sheet.text(part) and Log.lines.is_empty()
+}
+
+test "--sheet needs a file that exists" {
+  Env.arguments = ["part.json", "--sheet"]
+  expect main() == 1 and Log.lines.any(logged => logged.contains("no such file"))
+}
+
+test "a file that isn't a part is left alone" {
+  run_as_written()
+  Fs.files["part.json"] = copy "shopping list".bytes
+  expect main() == 1 and Fs.files["part.json"] == "shopping list"
+  expect Log.lines.any(logged => logged.contains("isn't a part"))
 }

@@ -2,6 +2,7 @@
 import ./book { Book, Page, PageNumber, Paper }
 import ./music { Height, Line, Rest }
 import ./part { Part }
+import ./wording
 
 // Four measures of four beats, and each beat lasts a second.
 pub fn line(height: Height = 30, opening_rest: Rest = 0, closing_rest: Rest = 0) -> Line {
@@ -17,5 +18,5 @@ pub fn part_on(lines: [Line], numbers: [PageNumber]) -> Part {
 
 // Returns each line's page, as in "1 1 2 3 3+", where 3+ is page 3's foldout.
 pub fn page_list(part: Part) -> Text {
-  part.pages().map(page => "{page.number}{if page.is_foldout { "+" } else { "" }}").join(" ")
+  part.pages().map(page => wording.short_name(page)).join(" ")
 }

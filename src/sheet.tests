@@ -1,0 +1,33 @@
+import ./moves
+import ./music { Repeat }
+import ./samples { line, part_on }
+
+test "the sheet lists every strip, blank page and turn" {
+  lines = [line(), line(45, 0, 3.5), line(), line(), line()]
+  part = part_on(lines, [1, 1, 3, 4, 4]).with_repeats([Repeat { from: 12, to: 1 }])
+  folded = moves.apply(moves.apply(part, :toggle_foldout, 2), :slide_back, 3)
+  expect text(folded) == """
+    Pages are 120 mm high. Tops are in mm from the top edge.
+
+    Page  Side     Line  Measures  Top  Height
+    1     right       1  1-4        10      30
+    1     right       2  5-8        45      45
+    2     left           blank
+    3     right       3  9-12       10      30
+    3+    foldout     4  13-16      10      30
+    4     left        5  17-20      10      30
+    5     right          blank
+
+    2 of 3 turns too tight.
+
+    Turn  Repeat  Seconds  Needs
+    1→3               3.5    3.0
+    3→1   m.12→1      0.0    4.0  too tight
+    3+→4              0.0    3.0  too tight
+
+    """
+}
+
+test "a part on one spread has no turns to list" {
+  expect text(part_on([line(); 2], [2, 3])).ends_with("\nNo page turns.\n")
+}

@@ -1,0 +1,30 @@
+// The phrases that the screen and the paste-up sheet share.
+import ./book { Page }
+import ./music
+import ./part { Part }
+import ./turns { Turn }
+
+// A foldout is shown as 3+.
+pub fn short_name(page: Page) -> Text { "{page.number}{if page.is_foldout { "+" } else { "" }}" }
+
+pub fn measures(part: Part, line: Size) -> Text {
+  (first, last) = music.measure_numbers(part.lines, line)
+  if first == last { "{first}" } else { "{first}-{last}" }
+}
+
+pub fn turn_pages(part: Part, turn: Turn) -> Text {
+  "{short_name(part.positions[turn.from_line].page)}→{short_name(part.positions[turn.to_line].page)}"
+}
+
+// Says which repeat a turn is for, or nothing if the player is just reading on.
+pub fn turn_repeat(part: Part, turn: Turn) -> Text {
+  repeat = part.repeats[turn.repeat else return ""]
+  "m.{repeat.from}→{repeat.to}"
+}
+
+pub fn verdict(turns: [Turn]) -> Text {
+  tight = turns.count(turn => turn.timing.is_tight())
+  if turns.is_empty() { return "No page turns" }
+  if tight == 0 { return "Every turn has time" }
+  "{tight} of {turns.size.with_noun("turn", "turns")} too tight"
+}
