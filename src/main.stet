@@ -54,7 +54,7 @@ fn print_sheet(path: Path) {
 fn edit_part(path: Path) -> ui.Ending {
   var known = KnownContents.new()
   loaded = load(path, edit known) else Decoded { part: Part.new() }
-  var app = App { part: loaded.part }
+  var app = App.new(loaded.part)
   (ending, received) = terminal.full_screen(time_to_stop, screen => with ScreenIo = screen.io() {
     ui.run(edit app, (edit draft, edit provider) => with ui.View = edit provider {
       view.show(edit draft)

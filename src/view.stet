@@ -1,10 +1,82 @@
 // What the screen shows, and what each key does.
 import extra/term_ui as ui
+import extra/tui { Frame, Style }
 import ./app { App }
+import ./part { Part }
+import ./review { Review }
+import ./spread_view { timing_mark, timing_style }
+import ./wording
 
 pub fn show(edit app: App) {
-  ui.label("Page Turn Paste-Up: {app.part.lines.size.with_noun("line", "lines")}")
-  ui.spacer()
+  header(app.shown())
+  if app.part().lines.is_empty() {
+    ui.panel("", height: :fill, () => ui.text("This part has no lines yet."))
+  } else {
+    ui.row(height: :fill, () => {
+      spread_view.show(app.shown(), app.selected)
+      ui.panel("Turns", width: :fixed(28), height: :fill, () => {
+        ui.canvas((edit frame) => draw_turns(edit frame, app.shown(), app.selected))
+      })
+    })
+
+    ui.label(line_details(app.part(), app.selected))
+  }
+
+  selection_keys(edit app)
   if ui.is_pressed(:char('q'), help: "quit") { ui.quit() }
   ui.key_help()
+}
+
+fn header(review: Review) {
+  part = review.part
+  pages = part.positions.last()?.page.number else 0
+  is_tight = review.turns.any(turn => turn.timing.is_tight())
+  ui.row(gap: 2, () => {
+    ui.label("Page Turn Paste-Up", style: Style { bold: true })
+    ui.label("{part.lines.size.with_noun("line", "lines")} on {pages.with_noun("page", "pages")}")
+    ui.spacer()
+    ui.label(wording.verdict(review.turns), style: Style {
+      color: if is_tight { :red } else { :green },
+      bold: true,
+    })
+  })
+}
+
+// Lists the turns, with those that leave the selected line's spread underlined. A long list follows
+// the selection.
+fn draw_turns(edit frame: Frame, review: Review, selected: Size) {
+  part = review.part
+  frame.put(0, 0, "  pages  has/needs", Style { dim: true })
+  count = min(review.turns.size, max(frame.rows - 1, 0))
+  nearest = review.turns.partition_point(turn => turn.from_line < selected)
+  start = (nearest - count / 2).clamp(0, review.turns.size - count)
+  for row, turn in review.turns[start..start + count] {
+    timing = turn.timing
+    is_here = part.spread_of(turn.from_line) == part.spread_of(selected)
+    pages = wording.turn_pages(part, turn).pad_end(6)
+    text = "{timing_mark(timing)} {pages} {timing.available}/{timing.needed} {wording.turn_repeat(part, turn)}"
+    frame.put(0, row + 1, text.trim_end(), Style { ..timing_style(timing), underline: is_here })
+  }
+}
+
+fn line_details(part: Part, index: Size) -> Text {
+  line = part.lines[index]
+  opening = line.opening_rest.text().without_trailing_zeros()
+  closing = line.closing_rest.text().without_trailing_zeros()
+  [
+    "Line {index + 1}: m.{wording.measures(part, index)}",
+    "{line.height} mm at {part.positions[index].top} mm",
+    "{line.beats_per_measure} beats at {line.tempo}",
+    "rests {opening} and {closing} beats",
+  ].join(" · ")
+}
+
+fn selection_keys(edit app: App) {
+  if ui.is_pressed(:up) or ui.is_pressed(:char('k')) { app.select(app.selected - 1) }
+  if ui.is_pressed(:down) or ui.is_pressed(:char('j')) { app.select(app.selected + 1) }
+  if ui.is_pressed(:page_up) { app.select_previous_page() }
+  if ui.is_pressed(:page_down) { app.select_next_page() }
+  if ui.is_pressed(:home) { app.select(0) }
+  if ui.is_pressed(:end) { app.select(app.part().lines.size) }
+  if ui.is_pressed(:char('n')) { app.select_next_tight_turn() }
 }

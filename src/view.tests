@@ -1,7 +1,82 @@
-import ./part { Part }
+// A Session runs the view with no terminal.
+import ./music { Repeat }
+import ./samples { line, part_on }
 
-test "the screen counts the lines" {
-  var app = App { part: Part.new() }, session = ui.Session.new((80, 24))
-  frame = session.render((edit provider) => with ui.View = edit provider { show(edit app) })
-  expect frame.text().contains("0 lines")
+const up = "\x1b[A"
+const down = "\x1b[B"
+const page_up = "\x1b[5~"
+const page_down = "\x1b[6~"
+const end = "\x1b[F"
+
+// The first turn has time, and the second doesn't. Neither does the repeat.
+fn sample() -> App {
+  lines = [line(), line(30, 0, 4), line(), line(30, 0, 1), line(30, 4), line(30, 0, 1), line()]
+  App.new(part_on(lines, [1, 1, 2, 2, 3, 3, 4]).with_repeats([Repeat { from: 16, to: 1 }]))
+}
+
+fn render(edit session: ui.Session, edit app: App) -> Text {
+  session.render((edit provider) => with ui.View = edit provider { show(edit app) }).text()
+}
+
+// Types each group of keys, and returns the text on the screen.
+fn press(edit app: App, groups: [Str]) -> Text {
+  var session = ui.Session.new((80, 24))
+  for keys in groups {
+    session.send_keys(keys)
+    _ = render(edit session, edit app)
+  }
+
+  render(edit session, edit app)
+}
+
+fn screen_after(groups: [Str]) -> Text {
+  var app = sample()
+  press(edit app, groups)
+}
+
+fn app_after(groups: [Str]) -> App {
+  var app = sample()
+  _ = press(edit app, groups)
+  app
+}
+
+test "the screen shows facing pages, and the seconds at every turn" {
+  screen = screen_after([down, down])
+  for text in [
+    "Page 2",
+    "Page 3",
+    "◀ turn in 4.0 s ✓",
+    "turn out ▶ 1.0 s ✗",
+    "2 of 3 turns too tight",
+  ] {
+    expect screen.contains(text)
+  }
+
+  for text in ["✓ 1→2    4.0/3.0", "✗ 2→1    1.0/4.0 m.16→1", "✗ 3→4    1.0/3.0"] {
+    expect screen.contains(text)
+  }
+
+  expect screen.contains("Line 3: m.9-12 · 30 mm at 10 mm")
+}
+
+test "the selection moves by lines, pages and tight turns, and stops at the ends" {
+  expect app_after([up]).selected == 0 and app_after([end, down]).selected == 6
+  expect app_after([page_down, page_down]).selected == 4
+  expect app_after([end, page_up]).selected == 4
+  expect app_after(["n"]).selected == 3 and app_after(["nn"]).selected == 5
+  expect app_after(["nnn"]).selected == 3
+}
+
+test "the selected strip is in view on a page that has more strips than rows" {
+  var app = App.new(part_on([line(1); 17], [1; 17]))
+  var session = ui.Session.new((80, 12))
+  session.send_keys(end)
+  screen = render(edit session, edit app)
+  expect screen.contains("▸17 ") and not screen.contains(" 1 ━")
+}
+
+test "a screen of any size can be drawn" (columns: u8, rows: u8, selected: u8) {
+  var app = sample(), session = ui.Session.new((Int(columns), Int(rows)))
+  app.select(selected)
+  _ = render(edit session, edit app)
 }
