@@ -1,11 +1,22 @@
 // The state of the interface, and what the editor can do to it. It knows nothing about the screen.
+import ./moves { Move }
 import ./part { Part }
 import ./review { Review }
 
+// The part as it was before a change, or after one that has been undone.
+type Version { review: Frozen<Review>, selected: Size }
+
+pub type Mode = arranging | help
+
 pub type App {
+  pub mode: Mode = :arranging,
   review: Frozen<Review>,
   // The index of a line, or 0 if there are none.
   pub readonly selected: Size = 0,
+  // What the editor should know about the last key, such as why it was refused.
+  pub notice: Text = "",
+  past: List<Version> = [],
+  undone: List<Version> = [],
 }
   claim @selected == 0 or @selected < @review.part.lines.size
 
@@ -32,4 +43,40 @@ pub fn App.select_previous_page(edit self) {
 pub fn App.select_next_tight_turn(edit self) {
   lines = @review.turns.filter(turn => turn.timing.is_tight()).map(turn => turn.from_line)
   @select(lines.first_where(line => line > @selected) else lines.first() else return)
+}
+
+// Every change to the part goes through here, so that it can be undone.
+pub fn App.change(edit self, take part: Part, selected: Int) {
+  if part == @part() { return }
+  @past.push(@version())
+  @undone.clear()
+  @restore(Version { review: Frozen.of(Review.new(part)), selected: max(selected, 0) })
+}
+
+pub fn App.undo(edit self) {
+  version = @past.pop() else return @tell("There's nothing to undo.")
+  @undone.push(@version())
+  @restore(version)
+}
+
+pub fn App.redo(edit self) {
+  version = @undone.pop() else return @tell("There's nothing to redo.")
+  @past.push(@version())
+  @restore(version)
+}
+
+fn App.version(self) -> Version { Version { review: @review, selected: @selected } }
+
+fn App.restore(edit self, version: Version) {
+  @selected = 0
+  @review = version.review
+  @select(version.selected)
+}
+
+pub fn App.tell(edit self, notice: Str) { @notice = notice }
+
+pub fn App.move_selected(edit self, move: Move) {
+  if @part().lines.is_empty() { return }
+  moved = moves.apply(@part(), move, @selected) catch refusal { return @tell(refusal.message()) }
+  @change(moved, @selected)
 }

@@ -7,7 +7,30 @@ import ./review { Review }
 import ./spread_view { timing_mark, timing_style }
 import ./wording
 
+const key_guide = [
+  ("↑ ↓", "select a line"),
+  ("PgUp PgDn", "select by pages, or go to either end with Home and End"),
+  ("n", "go to the next turn that's too tight"),
+  ("→", "slide the line, and those below it, to the next page"),
+  ("←", "slide the line, and those above it, to the page before"),
+  ("b B", "insert or remove a blank page before this page"),
+  ("f", "add or remove a foldout on this spread"),
+  ("u U", "undo or redo"),
+  ("q", "quit"),
+]
+
+const key_reminders = [
+  "↑↓ select  ←→ slide  b/B blank page  f foldout  n next tight turn",
+  "u/U undo/redo  ? help  q quit",
+]
+
 pub fn show(edit app: App) {
+  // A notice lasts until the next key, which is then handled as usual.
+  ui.intercept_keys(_ => {
+    app.notice.clear()
+    false
+  })
+
   header(app.shown())
   if app.part().lines.is_empty() {
     ui.panel("", height: :fill, () => ui.text("This part has no lines yet."))
@@ -22,9 +45,42 @@ pub fn show(edit app: App) {
     ui.label(line_details(app.part(), app.selected))
   }
 
+  ui.label(app.notice, style: Style { color: :yellow, bold: true })
+  match app.mode {
+    :arranging => arrange(edit app)
+    :help => help(edit app)
+  }
+}
+
+fn arrange(edit app: App) {
+  for reminder in key_reminders { ui.label(reminder, style: Style { dim: true }) }
   selection_keys(edit app)
-  if ui.is_pressed(:char('q'), help: "quit") { ui.quit() }
-  ui.key_help()
+  if ui.is_pressed(:right) or ui.is_pressed(:char('l')) { app.move_selected(:slide_forward) }
+  if ui.is_pressed(:left) or ui.is_pressed(:char('h')) { app.move_selected(:slide_back) }
+  if ui.is_pressed(:char('b')) { app.move_selected(:insert_blank) }
+  if ui.is_pressed(:char('B')) { app.move_selected(:remove_blank) }
+  if ui.is_pressed(:char('f')) { app.move_selected(:toggle_foldout) }
+  if ui.is_pressed(:char('u')) { app.undo() }
+  if ui.is_pressed(:char('U')) { app.redo() }
+  if ui.is_pressed(:char('?')) { app.mode = :help }
+  if ui.is_pressed(:char('q')) { ui.quit() }
+}
+
+fn help(edit app: App) {
+  ui.dialog("help", "Help", width: :fixed(74), () => {
+    for (keys, action) in key_guide { ui.label(keys.pad_end(11) + action) }
+    ui.label("")
+    ui.text(
+      "A strip shows notes as ━ and rests as ·, and then the seconds that a turn after it would have. Green is enough."
+    )
+    if ui.is_pressed(:escape, help: "close")
+        or ui.is_pressed(:char('?'))
+        or ui.is_pressed(:char('q')) {
+      app.mode = :arranging
+    }
+
+    ui.key_help()
+  })
 }
 
 fn header(review: Review) {

@@ -1,9 +1,12 @@
 // A Session runs the view with no terminal.
 import ./music { Repeat }
-import ./samples { line, part_on }
+import ./samples { line, page_list, part_on }
 
 const up = "\x1b[A"
 const down = "\x1b[B"
+const right = "\x1b[C"
+const left = "\x1b[D"
+const escape = "\x1b"
 const page_up = "\x1b[5~"
 const page_down = "\x1b[6~"
 const end = "\x1b[F"
@@ -73,6 +76,39 @@ test "the selected strip is in view on a page that has more strips than rows" {
   session.send_keys(end)
   screen = render(edit session, edit app)
   expect screen.contains("▸17 ") and not screen.contains(" 1 ━")
+}
+
+fn pages_after(groups: [Str]) -> Text { page_list(app_after(groups).part()) }
+
+test "sliding a strip moves the turn, and the selection follows it" {
+  expect pages_after([down, right]) == "1 2 2 2 3 3 4"
+  expect screen_after([down, right]).contains("◀ turn in 0.0 s ✗")
+  expect pages_after([end, left]) == "1 1 2 2 3 3 3"
+}
+
+test "blank pages and foldouts are drawn" {
+  expect screen_after([page_down, "b"]).contains("(blank)")
+  expect pages_after([page_down, "bB"]) == pages_after([])
+  expect pages_after([page_down, "f", end, left]) == "1 1 2 2 3 3 3+"
+  expect screen_after([page_down, "f", end, left]).contains("Foldout")
+}
+
+test "a move that's refused says why, until the next key" {
+  expect screen_after([left]).contains("There's no page before page 1.")
+  expect not screen_after([left, down]).contains("There's no page")
+}
+
+test "undo and redo bring back the part and the selection" {
+  expect pages_after([right, right, "uu"]) == pages_after([])
+  expect pages_after([right, right, "uuU"]) == pages_after([right])
+  expect app_after([down, right, end, "u"]).selected == 1
+  expect screen_after([right, "u", "b", "U"]).contains("nothing to redo")
+}
+
+test "the help takes the keys until it's closed" {
+  expect screen_after(["?"]).contains("add or remove a foldout")
+  expect pages_after(["?", right]) == pages_after([])
+  expect pages_after(["?", escape, right]) == pages_after([right])
 }
 
 test "a screen of any size can be drawn" (columns: u8, rows: u8, selected: u8) {
