@@ -8,7 +8,11 @@ type Version { review: Frozen<Review>, selected: Size }
 
 pub type Mode = arranging | help
 
+// `failed` says why the last try didn't work.
+pub type Saving = saved | pending | failed(Text)
+
 pub type App {
+  pub saving: Saving = :saved,
   pub mode: Mode = :arranging,
   review: Frozen<Review>,
   // The index of a line, or 0 if there are none.
@@ -71,6 +75,7 @@ fn App.restore(edit self, version: Version) {
   @selected = 0
   @review = version.review
   @select(version.selected)
+  if @saving is :saved { @saving = :pending }
 }
 
 pub fn App.tell(edit self, notice: Str) { @notice = notice }

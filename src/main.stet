@@ -25,6 +25,11 @@ Options is cli.Cli { file as "FILE" }
 // How long the program has to finish after a signal such as SIGTERM.
 const time_to_stop = 5s
 
+// How soon a change is saved, and how often a save that failed is tried again.
+const save_interval = 250ms
+
+const rearranged_notice = "The file's positions were missing or didn't fit, so these are new."
+
 type Failure { message: LogLine }
 
 fn load(path: Path, edit known: KnownContents) -> Decoded? {
@@ -42,7 +47,7 @@ fn print_sheet(path: Path) {
   var known = KnownContents.new()
   loaded = load(path, edit known) else fail Failure { message: "{io.error(path, :missing)}" }
   if loaded.is_rearranged {
-    Log.line("pasteup: the file's positions were missing or didn't fit, so these are new")
+    Log.line("pasteup: {system.unquoted_line(rearranged_notice)}")
   }
 
   io.write_stdout(sheet.text(loaded.part)) catch e {
@@ -50,14 +55,39 @@ fn print_sheet(path: Path) {
   }
 }
 
-// Takes over the terminal, runs the view until it ends, and then puts the terminal back.
-fn edit_part(path: Path) -> ui.Ending {
+type State { app: App, known: KnownContents }
+
+fn open(path: Path) -> State {
   var known = KnownContents.new()
   loaded = load(path, edit known) else Decoded { part: Part.new() }
   var app = App.new(loaded.part)
+  if loaded.is_rearranged {
+    app.tell(rearranged_notice)
+    app.saving = :pending
+  }
+
+  State { app, known }
+}
+
+fn save(path: Path, edit state: State) {
+  part_file.save(path, edit state.known, state.app.part()) catch e {
+    state.app.saving =
+      :failed(if e.reason is :changed { "something else has changed the file" } else { "{e}" })
+    return
+  }
+
+  state.app.saving = :saved
+}
+
+// Takes over the terminal, runs the view until it ends, and then puts the terminal back.
+fn run_on_screen(path: Path, edit state: State) -> ui.Ending {
+  options = ui.Options { uses_mouse: false, uses_alt: false }
   (ending, received) = terminal.full_screen(time_to_stop, screen => with ScreenIo = screen.io() {
-    ui.run(edit app, (edit draft, edit provider) => with ui.View = edit provider {
-      view.show(edit draft)
+    ui.run(edit state, options, (edit draft, edit provider) => with ui.View = edit provider {
+      view.show(edit draft.app)
+      if draft.app.saving is not :saved and ui.every("save", save_interval) {
+        save(path, edit draft)
+      }
     })
   }) catch e {
     fail Failure { message: "can't use the terminal: {e}" }
@@ -65,6 +95,28 @@ fn edit_part(path: Path) -> ui.Ending {
 
   // If a signal stopped the program, it exits by that signal once main has returned.
   if received is some(signal) { Signals.exit_with_signal(signal) }
+  ending
+}
+
+fn save_or_print(path: Path, edit state: State) {
+  if state.app.saving is not :saved { save(path, edit state) }
+  if state.app.saving is :failed(reason) {
+    Console.print(part_file.encode(state.app.part()).trim_end())
+    fail Failure {
+      message: "can't save the part, so it's printed above: {system.unquoted_line(reason)}",
+    }
+  }
+}
+
+// The editor's work is kept however the session ends.
+fn edit_part(path: Path) -> ui.Ending {
+  var state = open(path)
+  ending = run_on_screen(path, edit state) catch failure {
+    save_or_print(path, edit state)
+    fail failure
+  }
+
+  save_or_print(path, edit state)
   ending
 }
 

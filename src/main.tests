@@ -1,9 +1,10 @@
 // These tests run the real main on a fake terminal. Time is simulated, so waiting takes no time.
 import sockets { FakeSignals }
 import system { FakeDisk, FakeEnv, FakeLog, FakeStdin, FakeStdout }
+import tasks
 import unix { FakeTerminal }
 import extra/tui
-import ./samples { line, part_on }
+import ./samples { line, page_list, part_on }
 
 with Env = FakeEnv { vars: Map(), arguments: ["part.json"] },
   Fs, Disk, FileInfo, FileControl = FakeDisk.new(),
@@ -69,4 +70,59 @@ test "a file that isn't a part is left alone" {
   Fs.files["part.json"] = copy "shopping list".bytes
   expect main() == 1 and Fs.files["part.json"] == "shopping list"
   expect Log.lines.any(logged => logged.contains("isn't a part"))
+}
+
+const right = "\x1b[C"
+
+fn start_with_one_line() {
+  run_as_written()
+  Fs.files["part.json"] = part_file.encode(part_on([line()], [1])).into_bytes()
+}
+
+fn saved_pages() -> Text { page_list(part_file.decode(Fs.files["part.json"]).part) }
+
+test "a change is saved while the program is still running" {
+  start_with_one_line()
+  Stdin.after(1s, right)
+  Stdin.after(5s, "q")
+  (code, pages) = tasks.all(main, () => {
+    _ = tasks.sleep(2s)
+    saved_pages()
+  })
+
+  expect code == 0 and pages == "2"
+}
+
+test "the last change is saved at a quit or Ctrl-C, even if it's an undo" {
+  start_with_one_line()
+  Stdin.after(1s, right + right)
+  Stdin.after(2s, "u" + each("q", "\x03"))
+  _ = main()
+  expect saved_pages() == "2"
+}
+
+test "the last change is saved after a hangup" {
+  start_with_one_line()
+  Stdin.after(1s, right)
+  Signals.after(1010ms, :hup)
+  _ = main()
+  expect saved_pages() == "2"
+}
+
+test "a part that can't be saved says so, and is printed at the end" {
+  start_with_one_line()
+  Fs.free_bytes = 0
+  Stdin.after(1s, right)
+  Stdin.after(2s, "q")
+  expect main() == 1 and was_shown("Not saved") and saved_pages() == "1"
+  expect Stdout.out.ends_with(part_file.encode(part_on([line()], [2])))
+}
+
+test "positions that are missing from the file are added" {
+  run_as_written()
+  Fs.files["part.json"] =
+    copy `{"strips": [{"line": {"height": 9, "measures": 4, "tempo": 90}}]}`.bytes
+  Stdin.after(1s, "q")
+  expect main() == 0 and was_shown("positions were missing")
+  expect not part_file.decode(Fs.files["part.json"]).is_rearranged
 }

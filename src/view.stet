@@ -16,7 +16,7 @@ const key_guide = [
   ("b B", "insert or remove a blank page before this page"),
   ("f", "add or remove a foldout on this spread"),
   ("u U", "undo or redo"),
-  ("q", "quit"),
+  ("q", "quit, with every change already saved"),
 ]
 
 const key_reminders = [
@@ -45,11 +45,19 @@ pub fn show(edit app: App) {
     ui.label(line_details(app.part(), app.selected))
   }
 
-  ui.label(app.notice, style: Style { color: :yellow, bold: true })
+  status(app)
   match app.mode {
     :arranging => arrange(edit app)
     :help => help(edit app)
   }
+}
+
+fn status(app: App) {
+  if app.notice.is_empty() and app.saving is :failed(reason) {
+    return ui.label("Not saved: {reason}", style: Style { color: :red, bold: true })
+  }
+
+  ui.label(app.notice, style: Style { color: :yellow, bold: true })
 }
 
 fn arrange(edit app: App) {
