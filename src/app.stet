@@ -1,4 +1,5 @@
 // The state of the interface, and what the editor can do to it. It knows nothing about the screen.
+import ./forms { Form }
 import ./moves { Move }
 import ./part { Part }
 import ./review { Review }
@@ -6,7 +7,7 @@ import ./review { Review }
 // The part as it was before a change, or after one that has been undone.
 type Version { review: Frozen<Review>, selected: Size }
 
-pub type Mode = arranging | help
+pub type Mode = arranging | help | form(Form)
 
 // `failed` says why the last try didn't work.
 pub type Saving = saved | pending | failed(Text)
@@ -84,4 +85,24 @@ pub fn App.move_selected(edit self, move: Move) {
   if @part().lines.is_empty() { return }
   moved = moves.apply(@part(), move, @selected) catch refusal { return @tell(refusal.message()) }
   @change(moved, @selected)
+}
+
+pub fn App.remove_selected(edit self) {
+  if @part().lines.is_empty() { return }
+  line = @selected
+  shorter = @part().without_line(line) catch refusal { return @tell(refusal.message()) }
+  @change(shorter, line)
+  @tell("Line {line + 1} is deleted. Press u to bring it back.")
+}
+
+// A form with a mistake stays open, and says what's wrong.
+pub fn App.submit_form(edit self) {
+  :form(form) = @mode else return
+  changed = form.applied_to(@part()) catch mistake {
+    @mode = :form(Form { ..form, problem: mistake.message })
+    return
+  }
+
+  @change(changed, if form.subject is :new_line(index) { index } else { @selected })
+  @mode = :arranging
 }

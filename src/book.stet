@@ -2,7 +2,7 @@
 // takes.
 import ./music { Height }
 
-pub type Spacing = Int where 0 <= it <= 2000  // in millimeters
+pub type Spacing = Int where 0 <= it <= music.max_height  // in millimeters
 
 // `margin` is kept clear at the top and at the bottom, and `gap` between two strips.
 pub data Paper { height: Height = 297, margin: Spacing = 15, gap: Spacing = 8 }

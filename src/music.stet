@@ -1,11 +1,16 @@
 // The printed lines of a player's part, wherever they may be pasted.
 
-// These ranges are far wider than any printed music needs. They catch slips of the finger.
-pub type Height = Int where 1 <= it <= 2000  // in millimeters
-pub type MeasureCount = Int where 1 <= it <= 9999
+// These limits are far above what any printed music needs. They catch slips of the finger.
+pub const max_height = 2000
+pub const max_measures = 9999
+pub const max_beats_per_measure = 99
+pub const max_tempo = 999
+
+pub type Height = Int where 1 <= it <= max_height  // in millimeters
+pub type MeasureCount = Int where 1 <= it <= max_measures
 pub type Measure = Size where it >= 1  // a measure's number
-pub type BeatsPerMeasure = Int where 1 <= it <= 99
-pub type Tempo = Int where 1 <= it <= 999  // in beats per minute
+pub type BeatsPerMeasure = Int where 1 <= it <= max_beats_per_measure
+pub type Tempo = Int where 1 <= it <= max_tempo  // in beats per minute
 
 pub type Beats = Decimal(2)
 pub type Rest = Beats where 0 <= it <= 1_000_000

@@ -1,6 +1,6 @@
 // A player's part: the music, the book, and where each strip is pasted. Each change returns a new
 // part, or fails with a Refusal.
-import ./book { Book, Page, Paper, first_page }
+import ./book { Book, Pace, Page, Paper, first_page }
 import ./layout { Position, is_laid_out }
 import ./music { Line, Measure, Repeat }
 
@@ -159,10 +159,10 @@ pub fn Part.with_repeats(self, take repeats: List<Repeat>) -> Part {
   Part.arranged(@book, @lines, repeats, @pages())
 }
 
-pub fn Part.with_paper(self, paper: Paper) -> Part {
+pub fn Part.with_setup(self, paper: Paper, pace: Pace) -> Part {
   claim if succeeds { result.has_music_of(self) }
 
-  @moved_to(Book { ..@book, paper }, @pages())
+  @moved_to(Book { ..@book, paper, pace }, @pages())
 }
 
 // Returns the same music on other pages.

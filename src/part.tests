@@ -25,7 +25,7 @@ test "taller lines and shorter paper push strips on" {
   var part = part_on([line(); 3], [1, 1, 1])
   part = part.with_line_replaced(0, line(31))
   expect page_list(part) == "1 1 2"
-  part = part.with_paper(Paper { ..small_paper, height: 60 })
+  part = part.with_setup(Paper { ..small_paper, height: 60 }, Pace {})
   expect page_list(part) == "1 2 3"
 }
 
@@ -33,7 +33,7 @@ test "a line that doesn't fit its page or its rests is refused" {
   part = part_on([line(); 2], [1, 2])
   expect part.with_line_replaced(1, line(101)) fails Refusal.too_tall(1)
   expect part.with_line_inserted(2, line(30, 9, 9)) fails Refusal.rests_too_long(2)
-  expect part.with_paper(Paper { ..small_paper, margin: 70 }) fails Refusal.too_tall(0)
+  expect part.with_setup(Paper { ..small_paper, margin: 70 }, Pace {}) fails Refusal.too_tall(0)
 }
 
 test "a blank page has no lines on it" {

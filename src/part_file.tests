@@ -9,7 +9,7 @@ with Fs, Disk, FileInfo, FileControl = FakeDisk.new(), Log = FakeLog.new()
 test "a part reads back the same" (steps: List<(Move, u8)>, pace: Pace) {
   var part = part_on([line(), line(60, 0.25, 3), line(), line(100)], [1; 4])
     .with_repeats([Repeat { from: 8, to: 1, rest_before: 0 }, Repeat { from: 2, to: 16 }])
-  part = part.moved_to(Book { ..part.book, pace }, part.pages())
+  part = part.with_setup(part.book.paper, pace)
   for (move, choice) in steps {
     part = moves.apply(part, move, Int(choice) % 4) catch _ { continue }
   }

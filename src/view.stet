@@ -2,26 +2,16 @@
 import extra/term_ui as ui
 import extra/tui { Frame, Style }
 import ./app { App }
+import ./dialogs
+import ./forms
 import ./part { Part }
 import ./review { Review }
 import ./spread_view { timing_mark, timing_style }
 import ./wording
 
-const key_guide = [
-  ("↑ ↓", "select a line"),
-  ("PgUp PgDn", "select by pages, or go to either end with Home and End"),
-  ("n", "go to the next turn that's too tight"),
-  ("→", "slide the line, and those below it, to the next page"),
-  ("←", "slide the line, and those above it, to the page before"),
-  ("b B", "insert or remove a blank page before this page"),
-  ("f", "add or remove a foldout on this spread"),
-  ("u U", "undo or redo"),
-  ("q", "quit, with every change already saved"),
-]
-
 const key_reminders = [
   "↑↓ select  ←→ slide  b/B blank page  f foldout  n next tight turn",
-  "u/U undo/redo  ? help  q quit",
+  "a add  e edit  d delete  s setup  u undo  ? help  q quit",
 ]
 
 pub fn show(edit app: App) {
@@ -33,7 +23,11 @@ pub fn show(edit app: App) {
 
   header(app.shown())
   if app.part().lines.is_empty() {
-    ui.panel("", height: :fill, () => ui.text("This part has no lines yet."))
+    ui.panel(
+      "",
+      height: :fill,
+      () => ui.text("This part has no lines yet. Press a to add the first."),
+    )
   } else {
     ui.row(height: :fill, () => {
       spread_view.show(app.shown(), app.selected)
@@ -48,7 +42,8 @@ pub fn show(edit app: App) {
   status(app)
   match app.mode {
     :arranging => arrange(edit app)
-    :help => help(edit app)
+    :help => dialogs.help(edit app)
+    :form(_) => dialogs.form(edit app)
   }
 }
 
@@ -63,6 +58,7 @@ fn status(app: App) {
 fn arrange(edit app: App) {
   for reminder in key_reminders { ui.label(reminder, style: Style { dim: true }) }
   selection_keys(edit app)
+  editing_keys(edit app)
   if ui.is_pressed(:right) or ui.is_pressed(:char('l')) { app.move_selected(:slide_forward) }
   if ui.is_pressed(:left) or ui.is_pressed(:char('h')) { app.move_selected(:slide_back) }
   if ui.is_pressed(:char('b')) { app.move_selected(:insert_blank) }
@@ -72,23 +68,6 @@ fn arrange(edit app: App) {
   if ui.is_pressed(:char('U')) { app.redo() }
   if ui.is_pressed(:char('?')) { app.mode = :help }
   if ui.is_pressed(:char('q')) { ui.quit() }
-}
-
-fn help(edit app: App) {
-  ui.dialog("help", "Help", width: :fixed(74), () => {
-    for (keys, action) in key_guide { ui.label(keys.pad_end(11) + action) }
-    ui.label("")
-    ui.text(
-      "A strip shows notes as ━ and rests as ·, and then the seconds that a turn after it would have. Green is enough."
-    )
-    if ui.is_pressed(:escape, help: "close")
-        or ui.is_pressed(:char('?'))
-        or ui.is_pressed(:char('q')) {
-      app.mode = :arranging
-    }
-
-    ui.key_help()
-  })
 }
 
 fn header(review: Review) {
@@ -143,4 +122,19 @@ fn selection_keys(edit app: App) {
   if ui.is_pressed(:home) { app.select(0) }
   if ui.is_pressed(:end) { app.select(app.part().lines.size) }
   if ui.is_pressed(:char('n')) { app.select_next_tight_turn() }
+}
+
+fn editing_keys(edit app: App) {
+  has_lines = not app.part().lines.is_empty()
+  if ui.is_pressed(:char('a')) {
+    app.mode = :form(forms.new_line(app.part(), if has_lines { app.selected + 1 } else { 0 }))
+  }
+
+  if ui.is_pressed(:char('i')) { app.mode = :form(forms.new_line(app.part(), app.selected)) }
+  if has_lines and ui.is_pressed(:char('e')) {
+    app.mode = :form(forms.line(app.part(), app.selected))
+  }
+
+  if ui.is_pressed(:char('d')) { app.remove_selected() }
+  if ui.is_pressed(:char('s')) { app.mode = :form(forms.setup(app.part())) }
 }

@@ -1,5 +1,5 @@
 // A Session runs the view with no terminal.
-import ./music { Repeat }
+import ./music { Line, Repeat }
 import ./samples { line, page_list, part_on }
 
 const up = "\x1b[A"
@@ -109,6 +109,35 @@ test "the help takes the keys until it's closed" {
   expect screen_after(["?"]).contains("add or remove a foldout")
   expect pages_after(["?", right]) == pages_after([])
   expect pages_after(["?", escape, right]) == pages_after([right])
+}
+
+test "a part is typed in line by line, each like the one before" {
+  var app = App.new(Part.new())
+  expect press(edit app, ["edbfnu", right]).contains("Press a to add the first.")
+  _ = press(edit app, ["a25\t6\t3\t90\t\t1m+1\r", "a", down, "5\r"])
+  first = Line { height: 25, measures: 6, beats_per_measure: 3, tempo: 90, closing_rest: 4 }
+  expect app.part().lines == [first, Line { ..first, measures: 5, closing_rest: 0 }]
+  expect app.selected == 1
+}
+
+test "a line can be inserted, edited and deleted" {
+  expect app_after(["i20\r"]).part().lines[..2] == [line(20), line()]
+  expect app_after([down, "e\t\t\t\t2\r"]).part().lines[1] == line(30, 2, 4)
+  expect app_after([end, "d"]).part().lines == sample().part().lines[..6]
+  expect app_after([end, "du"]).part() == sample().part()
+}
+
+test "a mistake keeps the form open, and Esc drops it" {
+  expect screen_after(["e0\r"]).contains("Height has to be a whole number from 1 to 2000.")
+  expect screen_after(["e101\r"]).contains("Line 1 would be too tall for the page.")
+  expect app_after(["e101\r", "\x7f\r"]).part().lines[0] == line(10)
+  expect app_after(["e20", escape]).part() == sample().part()
+}
+
+test "the setup changes the paper and the time that turns need" {
+  expect screen_after(["s\t\t\t1\t0.5\r"]).contains("Every turn has time")
+  expect pages_after(["s60\r"]) == "1 2 3 4 5 6 7"
+  expect screen_after(["s20\r"]).contains("The margins leave no room")
 }
 
 test "a screen of any size can be drawn" (columns: u8, rows: u8, selected: u8) {

@@ -1,0 +1,67 @@
+// The boxes that open over the pages.
+import extra/term_ui as ui
+import extra/tui { Style }
+import ./app { App }
+
+const key_guide = [
+  ("↑ ↓", "select a line"),
+  ("PgUp PgDn", "select by pages, or go to either end with Home and End"),
+  ("n", "go to the next turn that's too tight"),
+  ("→", "slide the line, and those below it, to the next page"),
+  ("←", "slide the line, and those above it, to the page before"),
+  ("b B", "insert or remove a blank page before this page"),
+  ("f", "add or remove a foldout on this spread"),
+  ("a i", "add a line after this one, or insert one before it"),
+  ("e d", "edit or delete this line"),
+  ("s", "set up the paper, and the time that a turn takes"),
+  ("u U", "undo or redo"),
+  ("q", "quit, with every change already saved"),
+]
+
+pub fn help(edit app: App) {
+  ui.dialog("help", "Help", width: :fixed(74), () => {
+    for (keys, action) in key_guide { ui.label(keys.pad_end(11) + action) }
+    ui.label("")
+    ui.text(
+      "A strip shows notes as ━ and rests as ·, and then the seconds that a turn after it would have. Green is enough."
+    )
+    if ui.is_pressed(:escape, help: "close")
+        or ui.is_pressed(:char('?'))
+        or ui.is_pressed(:char('q')) {
+      app.mode = :arranging
+    }
+
+    ui.key_help()
+  })
+}
+
+pub fn form(edit app: App) {
+  var is_submitted = false, is_canceled = false
+  if edit app.mode is :form(open) {
+    ui.dialog("form", open.title, width: :fixed(62), () => {
+      for edit field in open.fields {
+        ui.row(gap: 1, () => {
+          ui.label(field.label, style: Style { bold: ui.has_focus(field.label) }, width: :fixed(14))
+          if ui.text_input(
+            field.label,
+            edit field.typed,
+            placeholder: field.current,
+            width: :fixed(10),
+          ) {
+            is_submitted = true
+          }
+
+          ui.label(field.hint, style: Style { dim: true })
+        })
+      }
+
+      ui.label("")
+      if not open.problem.is_empty() { ui.text(open.problem, style: Style { color: :red }) }
+      ui.label("Type over a value  Tab next  Enter done  Esc cancel", style: Style { dim: true })
+      is_canceled = ui.is_pressed(:escape)
+    })
+  }
+
+  if is_submitted { app.submit_form() }
+  if is_canceled { app.mode = :arranging }
+}

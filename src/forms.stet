@@ -1,0 +1,97 @@
+// The questions that the editor answers to describe a line or the paper.
+import ./book { Pace, Paper }
+import ./field { Field, Mistake, rest_text }
+import ./music { Line }
+import ./part { Part, Refusal }
+
+// Each case but `setup` has the index of what's being described.
+pub type Subject = new_line(Size) | line(Size) | setup
+
+pub data Form { subject: Subject, title: Text, fields: List<Field>, problem: Text = "" }
+
+const first_line = Line { height: 20, measures: 4, tempo: 120 }
+
+// A new line starts out like the one before it, but with no rests.
+pub fn new_line(part: Part, index: Size) -> Form {
+  model = part.lines.get(index - 1) else part.lines.first() else first_line
+  fields = line_fields(Line { ..model, opening_rest: 0, closing_rest: 0 })
+  Form { subject: :new_line(index), title: "New line {index + 1}", fields }
+}
+
+pub fn line(part: Part, index: Size) -> Form {
+  require index < part.lines.size
+
+  Form { subject: :line(index), title: "Line {index + 1}", fields: line_fields(part.lines[index]) }
+}
+
+const rest_hint = "beats, or 2m+1, or all"
+
+fn line_fields(described: Line) -> List<Field> {
+  [
+    Field { label: "Height", hint: "mm", current: "{described.height}" },
+    Field { label: "Measures", hint: "", current: "{described.measures}" },
+    Field { label: "Beats", hint: "in a measure", current: "{described.beats_per_measure}" },
+    Field { label: "Tempo", hint: "beats a minute", current: "{described.tempo}" },
+    Field {
+      label: "Opening rest",
+      hint: rest_hint,
+      current: rest_text(described.opening_rest, described),
+    },
+    Field {
+      label: "Closing rest",
+      hint: rest_hint,
+      current: rest_text(described.closing_rest, described),
+    },
+  ]
+}
+
+fn read_line(fields: [Field]) -> Line {
+  [height, measures, beats, tempo, opening, closing] = fields else panic("it's a line's form")
+  unrested = Line {
+    height: height.whole_number(1, music.max_height),
+    measures: measures.whole_number(1, music.max_measures),
+    beats_per_measure: beats.whole_number(1, music.max_beats_per_measure),
+    tempo: tempo.whole_number(1, music.max_tempo),
+  }
+
+  Line { ..unrested, opening_rest: opening.rest(unrested), closing_rest: closing.rest(unrested) }
+}
+
+pub fn setup(part: Part) -> Form {
+  (paper, pace) = (part.book.paper, part.book.pace)
+  fields: List<Field> = [
+    Field { label: "Page height", hint: "mm", current: "{paper.height}" },
+    Field { label: "Margin", hint: "mm, at the top and bottom", current: "{paper.margin}" },
+    Field { label: "Gap", hint: "mm between strips", current: "{paper.gap}" },
+    Field { label: "Turn time", hint: "seconds to turn on", current: "{pace.turn}" },
+    Field { label: "Repeat time", hint: "seconds to turn for a repeat", current: "{pace.repeat}" },
+  ]
+
+  Form { subject: :setup, title: "Paper and turning time", fields }
+}
+
+fn with_setup(part: Part, fields: [Field]) -> Part {
+  [height, margin, gap, turn, repeat] = fields else panic("it's the setup's form")
+  paper = Paper {
+    height: height.whole_number(1, music.max_height),
+    margin: margin.whole_number(0, music.max_height),
+    gap: gap.whole_number(0, music.max_height),
+  }
+
+  if paper.room() < 1 {
+    fail Mistake { message: "The margins leave no room on the page." }
+  }
+
+  part.with_setup(paper, Pace { turn: turn.turn_time(), repeat: repeat.turn_time() })
+}
+
+// Returns the part with these answers in it, or fails with a Mistake.
+pub fn Form.applied_to(self, part: Part) -> Part {
+  match @subject {
+    :new_line(index) => part.with_line_inserted(index, read_line(@fields))
+    :line(index) => part.with_line_replaced(index, read_line(@fields))
+    :setup => with_setup(part, @fields)
+  } catch Refusal(refusal) {
+    fail Mistake { message: refusal.message() }
+  }
+}
