@@ -7,7 +7,7 @@ import ./review { Review }
 // The part as it was before a change, or after one that has been undone.
 type Version { review: Frozen<Review>, selected: Size }
 
-pub type Mode = arranging | help | form(Form)
+pub type Mode = arranging | help | form(Form) | repeats(selected: Size)
 
 // `failed` says why the last try didn't work.
 pub type Saving = saved | pending | failed(Text)
@@ -104,5 +104,20 @@ pub fn App.submit_form(edit self) {
   }
 
   @change(changed, if form.subject is :new_line(index) { index } else { @selected })
-  @mode = :arranging
+  @close_form()
+}
+
+// A repeat's form goes back to the list that it was opened from.
+pub fn App.close_form(edit self) {
+  :form(form) = @mode else return
+  @mode = match form.subject {
+    :new_repeat => :repeats(0)
+    :repeat(index) => :repeats(index)
+    :new_line(_) | :line(_) | :setup => :arranging
+  }
+}
+
+pub fn App.remove_repeat(edit self, index: Size) {
+  fewer = @part().without_repeat(index) catch refusal { return @tell(refusal.message()) }
+  @change(fewer, @selected)
 }

@@ -2,6 +2,10 @@
 import extra/term_ui as ui
 import extra/tui { Style }
 import ./app { App }
+import ./forms
+import ./review { Review }
+import ./spread_view { timing_mark, timing_style }
+import ./wording
 
 const key_guide = [
   ("↑ ↓", "select a line"),
@@ -13,6 +17,7 @@ const key_guide = [
   ("f", "add or remove a foldout on this spread"),
   ("a i", "add a line after this one, or insert one before it"),
   ("e d", "edit or delete this line"),
+  ("r", "list repeats, and skips to a second ending or a coda"),
   ("s", "set up the paper, and the time that a turn takes"),
   ("u U", "undo or redo"),
   ("q", "quit, with every change already saved"),
@@ -63,5 +68,44 @@ pub fn form(edit app: App) {
   }
 
   if is_submitted { app.submit_form() }
-  if is_canceled { app.mode = :arranging }
+  if is_canceled { app.close_form() }
+}
+
+pub fn repeats(edit app: App, was_selected: Size) {
+  ui.dialog("repeats", "Repeats", width: :fixed(62), () => {
+    count = app.part().repeats.size
+    if count == 0 { ui.label("There are none yet.") }
+    selected = ui.list("repeats", count, was_selected, height: :fixed(min(count, 10)), index => {
+      repeat_row(app.shown(), index)
+    })
+
+    app.mode = :repeats(selected)
+    if ui.is_pressed(:char('a'), help: "add") {
+      app.mode = :form(forms.new_repeat(app.part(), app.selected))
+    }
+
+    if count > 0 and ui.is_pressed(:char('e'), help: "edit") {
+      app.mode = :form(forms.repeat(app.part(), selected))
+    }
+
+    if count > 0 and ui.is_pressed(:char('d'), help: "delete") { app.remove_repeat(selected) }
+    if ui.is_pressed(:escape, help: "close") { app.mode = :arranging }
+    ui.label("")
+    ui.key_help()
+  })
+}
+
+fn repeat_row(review: Review, index: Size) {
+  repeat = review.part.repeats[index]
+  route = "m.{repeat.from} {if repeat.to <= repeat.from { "back" } else { "on" }} to m.{repeat.to}".pad_end(
+    24
+  )
+  turn =
+    review.turns.first_where(found => found.repeat == index) else return ui.label("{route}no turn")
+  timing = turn.timing
+  pages = wording.turn_pages(review.part, turn)
+  ui.label(
+    "{route}{timing_mark(timing)} {timing.available} s to turn {pages}",
+    style: timing_style(timing),
+  )
 }

@@ -1,11 +1,15 @@
-// The questions that the editor answers to describe a line or the paper.
+// The questions that the editor answers to describe a line, a repeat or the paper.
 import ./book { Pace, Paper }
 import ./field { Field, Mistake, rest_text }
-import ./music { Line }
+import ./music { Line, Repeat, Rest }
 import ./part { Part, Refusal }
 
-// Each case but `setup` has the index of what's being described.
-pub type Subject = new_line(Size) | line(Size) | setup
+pub type Subject =
+  | new_line(index: Size)
+  | line(index: Size)
+  | new_repeat
+  | repeat(index: Size)
+  | setup
 
 pub data Form { subject: Subject, title: Text, fields: List<Field>, problem: Text = "" }
 
@@ -57,6 +61,55 @@ fn read_line(fields: [Field]) -> Line {
   Line { ..unrested, opening_rest: opening.rest(unrested), closing_rest: closing.rest(unrested) }
 }
 
+// A new repeat starts out going from the end of this line to the top.
+pub fn new_repeat(part: Part, line_index: Size) -> Form {
+  (_, last) = music.measure_numbers(part.lines, line_index)
+  Form {
+    subject: :new_repeat,
+    title: "New repeat",
+    fields: repeat_fields(Repeat { from: last, to: 1 }),
+  }
+}
+
+pub fn repeat(part: Part, index: Size) -> Form {
+  require index < part.repeats.size
+
+  Form { subject: :repeat(index), title: "Repeat", fields: repeat_fields(part.repeats[index]) }
+}
+
+// The answer that takes a repeat's rest from its line's opening and closing rests.
+const as_listed = "auto"
+
+fn repeat_fields(described: Repeat) -> List<Field> {
+  [
+    Field { label: "From", hint: "the end of this measure", current: "{described.from}" },
+    Field { label: "To", hint: "the start of this measure", current: "{described.to}" },
+    sign_rest_field("Rest before", described.rest_before),
+    sign_rest_field("Rest after", described.rest_after),
+  ]
+}
+
+fn sign_rest_field(label: Str, rest: Rest?) -> Field {
+  current = if rest is some(beats) { beats.text().without_trailing_zeros() } else { as_listed }
+  Field { label, hint: "beats, or {as_listed} to use the line's", current }
+}
+
+fn read_repeat(part: Part, fields: [Field]) -> Repeat {
+  [from_field, to_field, before, after] = fields else panic("it's a repeat's form")
+  from = from_field.whole_number(1, music.measure_count(part.lines))
+  to = to_field.whole_number(1, music.measure_count(part.lines))
+  Repeat {
+    from,
+    to,
+    rest_before: read_sign_rest(before, part.lines[music.line_of(part.lines, from)]),
+    rest_after: read_sign_rest(after, part.lines[music.line_of(part.lines, to)]),
+  }
+}
+
+fn read_sign_rest(field: Field, on_line: Line) -> Rest? {
+  if field.answer() == as_listed { none } else { field.rest(on_line) }
+}
+
 pub fn setup(part: Part) -> Form {
   (paper, pace) = (part.book.paper, part.book.pace)
   fields: List<Field> = [
@@ -90,6 +143,8 @@ pub fn Form.applied_to(self, part: Part) -> Part {
   match @subject {
     :new_line(index) => part.with_line_inserted(index, read_line(@fields))
     :line(index) => part.with_line_replaced(index, read_line(@fields))
+    :new_repeat => part.with_repeat(read_repeat(part, @fields))
+    :repeat(index) => part.without_repeat(index).with_repeat(read_repeat(part, @fields))
     :setup => with_setup(part, @fields)
   } catch Refusal(refusal) {
     fail Mistake { message: refusal.message() }

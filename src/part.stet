@@ -159,6 +159,18 @@ pub fn Part.with_repeats(self, take repeats: List<Repeat>) -> Part {
   Part.arranged(@book, @lines, repeats, @pages())
 }
 
+pub fn Part.with_repeat(self, repeat: Repeat) -> Part {
+  var repeats = copy @repeats
+  repeats.push_unique(repeat)
+  @with_repeats(repeats)
+}
+
+pub fn Part.without_repeat(self, index: Size) -> Part {
+  require index < @repeats.size
+
+  @with_repeats(@repeats[..index] + @repeats[index + 1..])
+}
+
 pub fn Part.with_setup(self, paper: Paper, pace: Pace) -> Part {
   claim if succeeds { result.has_music_of(self) }
 

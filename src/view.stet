@@ -11,7 +11,7 @@ import ./wording
 
 const key_reminders = [
   "↑↓ select  ←→ slide  b/B blank page  f foldout  n next tight turn",
-  "a add  e edit  d delete  s setup  u undo  ? help  q quit",
+  "a add  e edit  d delete  r repeats  s setup  u undo  ? help  q quit",
 ]
 
 pub fn show(edit app: App) {
@@ -44,6 +44,7 @@ pub fn show(edit app: App) {
     :arranging => arrange(edit app)
     :help => dialogs.help(edit app)
     :form(_) => dialogs.form(edit app)
+    :repeats(selected) => dialogs.repeats(edit app, selected)
   }
 }
 
@@ -136,5 +137,6 @@ fn editing_keys(edit app: App) {
   }
 
   if ui.is_pressed(:char('d')) { app.remove_selected() }
+  if has_lines and ui.is_pressed(:char('r')) { app.mode = :repeats(0) }
   if ui.is_pressed(:char('s')) { app.mode = :form(forms.setup(app.part())) }
 }

@@ -140,6 +140,25 @@ test "the setup changes the paper and the time that turns need" {
   expect screen_after(["s20\r"]).contains("The margins leave no room")
 }
 
+test "the list of repeats says which cross a turn" {
+  screen = screen_after(["ra24\t9\r"])
+  expect screen.contains("m.16 back to m.1        ✗ 1.0 s to turn 2→1")
+  expect screen.contains("m.24 back to m.9        no turn")
+}
+
+test "a repeat can be given its rests, or deleted" {
+  expect screen_after(["re\t\t1m\t0.5\r"]).contains("✓ 4.5 s to turn 2→1")
+  expect screen_after(["re\t\t1m\r", "e\t\tauto\r"]).contains("✗ 1.0 s to turn 2→1")
+  expect screen_after(["rdde"]).contains("There are none yet.")
+  expect app_after(["rd", "a8\r"]).part().repeats == [Repeat { from: 8, to: 1 }]
+  expect app_after(["rd", escape, "u"]).part() == sample().part()
+}
+
+test "a repeat can't be left pointing past the end" {
+  expect screen_after(["ra29\r"]).contains("From has to be a whole number from 1 to 28.")
+  expect screen_after(["ra28\r", escape, "d"]).contains("A repeat needs measure 28")
+}
+
 test "a screen of any size can be drawn" (columns: u8, rows: u8, selected: u8) {
   var app = sample(), session = ui.Session.new((Int(columns), Int(rows)))
   app.select(selected)
