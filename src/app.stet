@@ -2,12 +2,18 @@
 import ./forms { Form }
 import ./moves { Move }
 import ./part { Part }
+import ./proposals { Proposal }
 import ./review { Review }
 
 // The part as it was before a change, or after one that has been undone.
 type Version { review: Frozen<Review>, selected: Size }
 
-pub type Mode = arranging | help | form(Form) | repeats(selected: Size)
+pub type Mode =
+  | arranging
+  | help
+  | form(Form)
+  | repeats(selected: Size)
+  | proposals(List<Proposal>, chosen: Size)
 
 // `failed` says why the last try didn't work.
 pub type Saving = saved | pending | failed(Text)
@@ -27,7 +33,10 @@ pub type App {
 
 pub fn App.new(take part: Part) -> App { App { review: Frozen.of(Review.new(part)) } }
 
-pub fn App.shown(self) -> read Review { @review.value }
+// The part that's on the screen, which is a proposal while the editor is looking at one.
+pub fn App.shown(self) -> read Review {
+  if @mode is :proposals(offered, chosen) { offered[chosen].review.value } else { @review.value }
+}
 
 pub fn App.part(self) -> read Part { @review.part }
 
@@ -35,18 +44,18 @@ pub fn App.part(self) -> read Part { @review.part }
 pub fn App.select(edit self, line: Int) { @selected = max(min(line, @part().lines.size - 1), 0) }
 
 pub fn App.select_next_page(edit self) {
-  position = @part().positions.get(@selected) else return
-  @select(@part().lines_on(position.page).1)
+  position = @shown().part.positions.get(@selected) else return
+  @select(@shown().part.lines_on(position.page).1)
 }
 
 pub fn App.select_previous_page(edit self) {
-  position = @part().positions.get(@selected - 1) else return
-  @select(@part().lines_on(position.page).0)
+  position = @shown().part.positions.get(@selected - 1) else return
+  @select(@shown().part.lines_on(position.page).0)
 }
 
 // Goes to the line that the next tight turn leaves from, and starts again after the last.
 pub fn App.select_next_tight_turn(edit self) {
-  lines = @review.turns.filter(turn => turn.timing.is_tight()).map(turn => turn.from_line)
+  lines = @shown().turns.filter(turn => turn.timing.is_tight()).map(turn => turn.from_line)
   @select(lines.first_where(line => line > @selected) else lines.first() else return)
 }
 
@@ -120,4 +129,26 @@ pub fn App.close_form(edit self) {
 pub fn App.remove_repeat(edit self, index: Size) {
   fewer = @part().without_repeat(index) catch refusal { return @tell(refusal.message()) }
   @change(fewer, @selected)
+}
+
+pub fn App.propose(edit self) {
+  offered = proposals.propose(@part())
+  if offered.is_empty() {
+    return @tell("No other breaks, blank pages or foldouts would do better.")
+  }
+
+  @mode = :proposals(offered, 0)
+}
+
+// Looks at a later or an earlier proposal, if there is one.
+pub fn App.step_proposal(edit self, step: Int) {
+  if edit @mode is :proposals(offered, chosen) and 0 <= chosen + step < offered.size {
+    chosen += step
+  }
+}
+
+pub fn App.accept_proposal(edit self) {
+  accepted = copy @shown().part
+  @mode = :arranging
+  @change(accepted, @selected)
 }

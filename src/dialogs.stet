@@ -15,6 +15,7 @@ const key_guide = [
   ("←", "slide the line, and those above it, to the page before"),
   ("b B", "insert or remove a blank page before this page"),
   ("f", "add or remove a foldout on this spread"),
+  ("p", "propose better breaks, blank pages or foldouts"),
   ("a i", "add a line after this one, or insert one before it"),
   ("e d", "edit or delete this line"),
   ("r", "list repeats, and skips to a second ending or a coda"),

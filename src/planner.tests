@@ -1,11 +1,5 @@
 import ./music { Repeat }
-import ./samples { line, page_list, part_on, small_paper }
-
-// Makes a part of 30 mm lines, three to a page, with a long rest before each line marked R.
-fn part_like(pattern: Str) -> Part {
-  lines = pattern.char_list().map(mark => line(opening_rest: if mark == 'R' { 8 } else { 0 }))
-  part_on(lines, lines.map(_ => 1))
-}
+import ./samples { page_list, part_like, part_on, small_paper }
 
 test "breaks move to the rests, and facing pages share their lines evenly" {
   expect page_list(plan(part_like("..R...R...."), :breaks)) == "1 1 2 2 3 3 4 4 4 5 5"

@@ -20,3 +20,9 @@ pub fn part_on(lines: [Line], numbers: [PageNumber]) -> Part {
 pub fn page_list(part: Part) -> Text {
   part.pages().map(page => wording.short_name(page)).join(" ")
 }
+
+// Makes a part of 30 mm lines, three to a page, with a long rest before each line marked R.
+pub fn part_like(pattern: Str) -> Part {
+  lines = pattern.char_list().map(mark => line(opening_rest: if mark == 'R' { 8 } else { 0 }))
+  part_on(lines, lines.map(_ => 1))
+}

@@ -2,6 +2,7 @@
 import extra/term_ui as ui
 import extra/tui { Frame, Style }
 import ./app { App }
+import ./cost { Cost }
 import ./dialogs
 import ./forms
 import ./part { Part }
@@ -10,7 +11,7 @@ import ./spread_view { timing_mark, timing_style }
 import ./wording
 
 const key_reminders = [
-  "↑↓ select  ←→ slide  b/B blank page  f foldout  n next tight turn",
+  "↑↓ select  ←→ slide  b/B blank page  f foldout  n next tight turn  p propose",
   "a add  e edit  d delete  r repeats  s setup  u undo  ? help  q quit",
 ]
 
@@ -36,7 +37,7 @@ pub fn show(edit app: App) {
       })
     })
 
-    ui.label(line_details(app.part(), app.selected))
+    ui.label(line_details(app.shown().part, app.selected))
   }
 
   status(app)
@@ -44,6 +45,7 @@ pub fn show(edit app: App) {
     :arranging => arrange(edit app)
     :help => dialogs.help(edit app)
     :form(_) => dialogs.form(edit app)
+    :proposals(_, _) => choose_proposal(edit app)
     :repeats(selected) => dialogs.repeats(edit app, selected)
   }
 }
@@ -65,10 +67,48 @@ fn arrange(edit app: App) {
   if ui.is_pressed(:char('b')) { app.move_selected(:insert_blank) }
   if ui.is_pressed(:char('B')) { app.move_selected(:remove_blank) }
   if ui.is_pressed(:char('f')) { app.move_selected(:toggle_foldout) }
+  if ui.is_pressed(:char('p')) { app.propose() }
   if ui.is_pressed(:char('u')) { app.undo() }
   if ui.is_pressed(:char('U')) { app.redo() }
   if ui.is_pressed(:char('?')) { app.mode = :help }
   if ui.is_pressed(:char('q')) { ui.quit() }
+}
+
+// The pages above show the chosen proposal, and nothing changes until it's accepted.
+fn choose_proposal(edit app: App) {
+  if app.mode is :proposals(offered, chosen) {
+    ui.label("  {"As it is".pad_end(15)}{cost_summary(cost.of_part(app.part()))}", style: Style {
+      dim: true,
+    })
+
+    for index, proposal in offered {
+      mark = if index == chosen { "▸" } else { " " }
+      ui.label(
+        "{mark} {proposal.remedy.title.pad_end(15)}{cost_summary(proposal.cost)}",
+        style: Style { reverse: index == chosen },
+      )
+    }
+  }
+
+  ui.label("↑↓ choose  ←→ look through its pages  Enter accept  Esc cancel", style: Style {
+    dim: true,
+  })
+
+  if ui.is_pressed(:up) or ui.is_pressed(:char('k')) { app.step_proposal(-1) }
+  if ui.is_pressed(:down) or ui.is_pressed(:char('j')) { app.step_proposal(1) }
+  if ui.is_pressed(:left) or ui.is_pressed(:char('h')) { app.select_previous_page() }
+  if ui.is_pressed(:right) or ui.is_pressed(:char('l')) { app.select_next_page() }
+  if ui.is_pressed(:enter) { app.accept_proposal() }
+  if ui.is_pressed(:escape) { app.mode = :arranging }
+}
+
+fn cost_summary(total: Cost) -> Text {
+  var parts: List<Text> = [total.tight_turns.with_noun("tight turn", "tight turns")]
+  if total.tight_turns > 0 { parts[0].add(" ({total.missing} s short)") }
+  parts.push((total.leaves + 1).with_noun("spread", "spreads"))
+  if total.blank_pages > 0 { parts.push("{total.blank_pages} blank") }
+  if total.foldouts > 0 { parts.push(total.foldouts.with_noun("foldout", "foldouts")) }
+  parts.join(", ")
 }
 
 fn header(review: Review) {

@@ -1,6 +1,6 @@
 // A Session runs the view with no terminal.
 import ./music { Line, Repeat }
-import ./samples { line, page_list, part_on }
+import ./samples { line, page_list, part_like, part_on }
 
 const up = "\x1b[A"
 const down = "\x1b[B"
@@ -159,8 +159,64 @@ test "a repeat can't be left pointing past the end" {
   expect screen_after(["ra28\r", escape, "d"]).contains("A repeat needs measure 28")
 }
 
+test "a proposal is shown on the pages, and changes nothing until it's accepted" {
+  part = part_like("..R.......R.")
+  var app = App.new(part)
+  screen = press(edit app, ["p", down, down, right])
+  expect screen.contains("As it is       2 tight turns (6.0 s short), 3 spreads")
+  expect screen.contains("Better breaks  1 tight turn (3.0 s short), 3 spreads")
+  expect screen.contains("▸ Foldouts       0 tight turns, 3 spreads, 1 foldout")
+  expect screen.contains("Every turn has time") and screen.contains("╭ Foldout")
+  expect press(edit app, [escape]).contains("2 of 2 turns too tight") and app.part() == part
+
+  expect press(edit app, ["p", down, "\r"]).contains("Every turn has time")
+  expect press(edit app, ["p"]).contains("No other breaks")
+  _ = press(edit app, ["u"])
+  expect app.part() == part
+}
+
+const every_key = [
+  up,
+  down,
+  left,
+  right,
+  page_up,
+  page_down,
+  end,
+  escape,
+  "\r",
+  "\t",
+  "\x7f",
+  "n",
+  "b",
+  "B",
+  "f",
+  "p",
+  "a",
+  "i",
+  "e",
+  "d",
+  "r",
+  "s",
+  "u",
+  "U",
+  "?",
+  "1",
+  "9",
+  "m",
+]
+
+test "whatever is typed, undo leads back to the start" (choices: List<u8>) {
+  var app = sample()
+  keys = choices.first_items(60).map(choice => every_key[Int(choice) % every_key.size])
+  _ = press(edit app, keys)
+  _ = press(edit app, [escape, escape, "u".repeat(keys.size)])
+  expect app.part() == sample().part()
+}
+
 test "a screen of any size can be drawn" (columns: u8, rows: u8, selected: u8) {
   var app = sample(), session = ui.Session.new((Int(columns), Int(rows)))
   app.select(selected)
+  session.send_keys(each("", "f", "?", "e", "r", "p"))
   _ = render(edit session, edit app)
 }
