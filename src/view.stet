@@ -30,12 +30,12 @@ pub fn show(edit app: App) {
       () => ui.text("This part has no lines yet. Press a to add the first."),
     )
   } else {
-    ui.row(height: :fill, () => {
+    ui.with_size((columns, _) => ui.row(height: :fill, () => {
       spread_view.show(app.shown(), app.selected)
-      ui.panel("Turns", width: :fixed(28), height: :fill, () => {
+      ui.panel("Turns", width: :fixed(if columns < 110 { 28 } else { 38 }), height: :fill, () => {
         ui.canvas((edit frame) => draw_turns(edit frame, app.shown(), app.selected))
       })
-    })
+    }))
 
     ui.label(line_details(app.shown().part, app.selected))
   }
@@ -127,19 +127,23 @@ fn header(review: Review) {
 }
 
 // Lists the turns, with those that leave the selected line's spread underlined. A long list follows
-// the selection.
+// the selection, and its heading counts the turns that are out of view.
 fn draw_turns(edit frame: Frame, review: Review, selected: Size) {
   part = review.part
-  frame.put(0, 0, "  pages  has/needs", Style { dim: true })
   count = min(review.turns.size, max(frame.rows - 1, 0))
   nearest = review.turns.partition_point(turn => turn.from_line < selected)
   start = (nearest - count / 2).clamp(0, review.turns.size - count)
+  more = if count < review.turns.size { " +{review.turns.size - count}" } else { "" }
+  frame.put(0, 0, "  pages  has/needs{more}", Style { dim: true })
   for row, turn in review.turns[start..start + count] {
     timing = turn.timing
     is_here = part.spread_of(turn.from_line) == part.spread_of(selected)
     pages = wording.turn_pages(part, turn).pad_end(6)
     text = "{timing_mark(timing)} {pages} {timing.available}/{timing.needed} {wording.turn_repeat(part, turn)}"
-    frame.put(0, row + 1, text.trim_end(), Style { ..timing_style(timing), underline: is_here })
+    frame.put(0, row + 1, tui.truncate(text.trim_end(), frame.columns), Style {
+      ..timing_style(timing),
+      underline: is_here,
+    })
   }
 }
 

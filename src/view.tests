@@ -70,6 +70,14 @@ test "the selection moves by lines, pages and tight turns, and stops at the ends
   expect app_after(["nnn"]).selected == 3
 }
 
+test "a long list of turns follows the selection" {
+  var app = App.new(part_like(".".repeat(180)))
+  screen = press(edit app, [end])
+  expect screen.contains("has/needs +14")
+    and screen.contains("59→60")
+    and not screen.contains(" 1→2")
+}
+
 test "the selected strip is in view on a page that has more strips than rows" {
   var app = App.new(part_on([line(1); 17], [1; 17]))
   var session = ui.Session.new((80, 12))
