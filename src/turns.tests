@@ -1,5 +1,6 @@
 import ./moves
-import ./music { Line }
+import ./book { PageNumber }
+import ./music { Line, Rest }
 import ./samples { line, part_on }
 
 fn timings(part: Part) -> List<Timing> { find(part).map(turn => turn.timing) }
@@ -64,4 +65,88 @@ test "the editor can give the rests at signs in the middle of lines" {
   expect repeat_turns(Repeat { from: 14, to: 7 })[0].timing.available == 0
   given = Repeat { from: 14, to: 7, rest_before: 3, rest_after: 1.5 }
   expect repeat_turns(given)[0].timing.available == 4.5
+}
+
+// The rest of this file compares the times with counting beats one by one.
+
+type Few = Int where 0 <= it <= 3
+data Sketch { measures: Few, speed: Few, opening: u8, closing: u8, starts_spread: Bool }
+type Sketches = List<Sketch> where 1 <= it.size <= 8
+data Beat { tenths: Int, is_rest: Bool }
+
+// Each measure has two beats, and each beat lasts a whole number of tenths of a second.
+fn sketched_line(sketch: Sketch) -> Line {
+  beats = 2 * (sketch.measures + 1)
+  opening = Int(sketch.opening) % (beats + 1)
+  Line {
+    height: 5,
+    measures: sketch.measures + 1,
+    beats_per_measure: 2,
+    tempo: [40, 60, 120, 200][sketch.speed],
+    opening_rest: Rest(opening),
+    closing_rest: Rest(Int(sketch.closing) % (beats - opening + 1)),
+  }
+}
+
+fn beats_of(printed: Line) -> List<Beat> {
+  count = 2 * printed.measures
+  List.filled_by(count, at => Beat {
+    tenths: 600 / printed.tempo,
+    is_rest: Rest(at) < printed.opening_rest or Rest(count - at) <= printed.closing_rest,
+  })
+}
+
+// Counts the rest of a player who leaves off before the beat `from` and goes on at the beat `to`.
+fn counted_rest(part: Part, from: Int, to: Int) -> Seconds {
+  beats = part.lines.flat_map(printed => beats_of(printed))
+  var tenths = 0
+  for at in reverse 0..from {
+    if not beats[at].is_rest { break }
+    tenths += beats[at].tenths
+    if part.repeats.any(repeat => 2 * (repeat.to - 1) == at) { break }
+  }
+
+  for at in to..beats.size {
+    if not beats[at].is_rest { break }
+    tenths += beats[at].tenths
+    if part.repeats.any(repeat => 2 * repeat.from == at + 1) { break }
+  }
+
+  Seconds.units(tenths)
+}
+
+test "each turn has the rest that a player would count" (
+  sketches: Sketches,
+  signs: List<(u8, u8)>,
+) {
+  lines = sketches.map(sketched_line)
+  numbers = List.filled_by(
+    lines.size,
+    at => PageNumber(1 + 2 * sketches[..at + 1].count(sketch => sketch.starts_spread)),
+  )
+  total = music.measure_count(lines)
+  repeats = signs.first_items(3)
+    .map(((from, to)) => Repeat { from: Int(from) % total + 1, to: Int(to) % total + 1 })
+  part =
+    part_on(lines, numbers).with_repeats(repeats.filter(repeat => repeat.to != repeat.from + 1))
+
+  found = find(part)
+  for turn in found {
+    if turn.repeat is some(index) {
+      repeat = part.repeats[index]
+      expect turn.timing.available == counted_rest(part, 2 * repeat.from, 2 * (repeat.to - 1))
+      continue
+    }
+
+    sharing = found.count(earlier => {
+      earlier.repeat is none
+        and earlier.to_line < turn.to_line
+        and lines[earlier.to_line..turn.to_line]
+          .flat_map(printed => beats_of(printed))
+          .all(beat => beat.is_rest)
+    })
+
+    at = 2 * music.measure_count(lines[..turn.to_line])
+    expect turn.timing.available == max(counted_rest(part, at, at) - Seconds(3 * sharing), 0)
+  }
 }

@@ -1,7 +1,9 @@
-// Types into the built program, PROGRAM, on a terminal of its own, and checks what it draws.
+// Types into the built program, PROGRAM, on a terminal of its own, and checks what it draws and
+// saves.
 //
 // Keep this to starting, a key or two and quitting. Test whole screens with a ui.Session.
 import exec
+import io
 import net
 import settings
 import tasks
@@ -29,9 +31,14 @@ fn main() {
   terminal = Exec.stream(child, :input) else panic("it has no terminal")
   var screen = tui.Pane.new(80, 24, 0)
   wait_for(terminal, edit screen, "0 lines")
+  terminal.add("a25\r".bytes)
+  wait_for(terminal, edit screen, "25 mm at 15 mm")
+  terminal.add("\x1b[C".bytes)
+  wait_for(terminal, edit screen, "Page 2")
   terminal.add("q".bytes)
 
   // Read to the end, since it can't end while the terminal's buffer is full.
   while tasks.limit_waits(10s, () => terminal.next()) is not none {}
   if not exec.wait_for_end(child) is :exited(0) { panic("it didn't end cleanly") }
+  if not io.read_text("part.json").contains(`"page": 2`) { panic("the move wasn't saved") }
 }

@@ -1,0 +1,70 @@
+#!/usr/bin/env python3
+"""Has the built program, $PROGRAM, arrange parts that are far longer than any real one."""
+import fcntl
+import json
+import os
+import pty
+import struct
+import subprocess
+import termios
+import time
+
+PROGRAM = os.environ["PROGRAM"]
+
+
+def type_into_program(keys):
+    keyboard, terminal = pty.openpty()
+    fcntl.ioctl(terminal, termios.TIOCSWINSZ, struct.pack("4H", 24, 80, 0, 0))
+    program = subprocess.Popen([PROGRAM, "part.json"], stdin=terminal, stdout=terminal)
+    os.close(terminal)
+    screen = b""
+    while b"Turns" not in screen:
+        screen += os.read(keyboard, 4096)
+
+    os.write(keyboard, keys)
+    try:
+        while os.read(keyboard, 4096):
+            pass
+    except OSError:
+        pass  # This is how a read says that the program has closed the terminal.
+    assert program.wait() == 0
+
+
+def arrange(name, lines, repeats=(), paper_height=297):
+    """Accepts the last proposal, and checks what's saved."""
+    with open("part.json", "w") as file:
+        strips = [{"line": line} for line in lines]
+        json.dump({"paper": {"height": paper_height}, "repeats": repeats, "strips": strips}, file)
+
+    started = time.monotonic()
+    type_into_program(b"pjj\rq")
+    print(f"{name}: {time.monotonic() - started:.1f} s")
+
+    with open("part.json") as file:
+        strips = json.load(file)["strips"]
+    assert len(strips) == len(lines)
+    assert all(line.items() <= strip["line"].items() for line, strip in zip(lines, strips))
+    places = [(strip["page"], strip["side"] == "foldout", strip["top"]) for strip in strips]
+    assert places == sorted(set(places))
+    assert all(15 <= strip["top"] <= paper_height - 15 - strip["line"]["height"] for strip in strips)
+
+    sheet = subprocess.run([PROGRAM, "part.json", "--sheet"], capture_output=True, check=True)
+    assert b"Every turn has time." in sheet.stdout and not sheet.stderr
+
+
+def line(height, closing_rest):
+    return {"height": height, "measures": 4, "tempo": 120, "closing_rest": closing_rest}
+
+
+# Each stretch of 7 lines ends in a rest, and every fifth stretch has a repeat with none.
+arrange(
+    "10,000 lines and 285 repeats",
+    [line(18 + index % 9, 8 if index % 7 == 6 else 0) for index in range(10_000)],
+    [{"from": 4 * first + 22, "to": 4 * first + 2} for first in range(0, 9_975, 35)],
+)
+arrange("10,000 silent lines", [line(20, 16)] * 10_000)
+arrange(
+    "10,000 thin lines on the tallest paper",
+    [line(1, 8 if index % 50 == 49 else 0) for index in range(10_000)],
+    paper_height=2000,
+)
