@@ -4,8 +4,9 @@
 SPEC.md leaves these open. Each says what the program does for now.
 
 - **How long does a turn take?** 3 seconds forward, and 4 seconds for a repeat, since the player also has to find the place. The editor can change both.
-- **Does a repeat across several leaves take longer?** No. The leaves are taken together, as with a tab, and the screen says how many there are.
+- **Does a repeat across several leaves take longer?** No. The leaves are taken together, as with a tab, and the screen names both pages.
 - **Does a foldout take time to open?** No. It's taken to be open before the music starts. It hangs from a right page, so at most three pages are in view.
+- **Is one very tight turn better than two that are nearly fine?** Yes. Proposals go by the fewest tight turns, and then by the least time that's missing. After that come the fewest foldouts, blank pages and leaves.
 
 ## Rules that must always hold
 1. Every line appears exactly once, and in musical order.
@@ -13,5 +14,19 @@ SPEC.md leaves these open. Each says what the program does for now.
 3. Every real turn is checked, and moving to a facing page or a foldout costs nothing.
 4. The seconds shown for a turn never include time when I'm playing.
 5. A repeat that sends me across a turn is checked too.
-6. A proposal never changes my music, and never makes my turns worse.
+6. A proposal never changes my music, and never gives me more tight turns.
 7. The positions that are saved are the ones that I saw, and my work isn't lost or overwritten.
+
+## Other rules
+- Page 1 is a right page. To start on a left page, leave page 1 blank. A foldout shares its right page's number, and is written 3+.
+- Strips are stacked from the top margin, a gap apart. Those that no longer fit spill onto the next page. Room for a title is added to the first line's height.
+- A line has one tempo and one meter. Measures are numbered from 1, so a pickup counts as a measure.
+- A turn has the whole rest around it, through any silent lines, but not past a repeat sign or back before a repeat's landing. Seconds are rounded down to a tenth, after allowing half a millisecond for rounding.
+- A blank spread takes two turns. Where several turns in a row fall in one rest, each has what the earlier ones leave.
+- Every line break is checked as if it were read straight through, even one just before a second ending or a coda.
+- A repeat keeps its measure numbers when lines change. A change that would leave it past the end is refused.
+- A proposal leaves a page blank if its spread's lines fit on the other page. A dearer remedy is only offered if it does better than the cheaper ones.
+- A foldout stays with its spread when pages shift, and goes when the part no longer reaches it.
+- If a file's positions are missing or don't fit, they're worked out again from its page numbers. The editor is told, and the screen saves them. `--sheet` never writes. A file that's invalid, or has an unknown field, is refused and left alone.
+- A save that fails is shown and tried again. A file that something else has changed is never overwritten. A part that's still unsaved at the end is printed, and the exit code is 1.
+- Lengths are whole millimeters, up to 2,000. A line has up to 9,999 measures of up to 99 beats, at a whole tempo of up to 999. Rests are in hundredths of a beat, a turn takes 0.1 to 600 seconds, and the last page is 9,999.
