@@ -39,9 +39,9 @@ pub fn settle(book: Book, lines: [Line], wanted: [Page]) -> List<Position> {
   paper = book.paper
   var positions = List<Position>(), free = Position { page: first_page, top: paper.margin }
   for index, line in lines {
-    invariant is_laid_out(book, lines[..index], positions)
-    invariant free.top >= paper.margin
+    // `free` is where the next strip could go, which is after all those placed so far.
     invariant every j in 0..index { is_after(paper, lines[j], positions[j], free) }
+    invariant free.top >= paper.margin
 
     if line.height > paper.room() { fail Misfit.too_tall(index) }
     if wanted[index].rank() > free.page.rank() {

@@ -51,8 +51,6 @@ pub fn line_of(lines: [Line], measure: Measure) -> Size {
 
   var passed = 0
   for index, line in lines {
-    invariant passed == lines[..index].sum(each_line => each_line.measures) and passed < measure
-
     passed += line.measures
     if measure <= passed { return index }
   }

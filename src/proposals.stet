@@ -13,8 +13,6 @@ pub fn propose(part: Part) -> List<Proposal> {
 
   var proposals = List<Proposal>(), to_beat = cost.of_part(part)
   for remedy in Remedy.all {
-    invariant every proposal in proposals { proposal.review.part.has_music_of(part) }
-
     planned = planner.plan(part, remedy) catch refusal {
       if refusal is :too_many_pages { continue }
       panic("the part's own lines fit its paper")

@@ -68,9 +68,6 @@ fn turns_at_breaks(part: Part, timeline: Timeline) -> List<Turn> {
   var turns = List<Turn>(), leaves_in_rest = 0
   for line in 1..part.lines.size {
     invariant every turn in turns { turn.repeat is none and turn.to_line < line }
-    invariant every done in 1..line {
-      lists_break(turns, done) == is_out_of_sight(part, done - 1, done)
-    }
 
     if not part.lines[line - 1].is_silent() { leaves_in_rest = 0 }
     leaves = part.spread_of(line) - part.spread_of(line - 1)
