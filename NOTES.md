@@ -1,13 +1,5 @@
 # Notes
 
-## Open questions
-SPEC.md leaves these open. Each says what the program does for now.
-
-- **How long does a turn take?** 3 seconds forward, and 4 seconds for a repeat, since the player also has to find the place. The editor can change both.
-- **Does a repeat across several leaves take longer?** No. The leaves are taken together, as with a tab, and the screen names both pages.
-- **Does a foldout take time to open?** No. It's taken to be open before the music starts. It hangs from a right page, so at most three pages are in view.
-- **Is one very tight turn better than two that are nearly fine?** Yes. Proposals go by the fewest tight turns, and then by the least time that's missing. After that come the fewest foldouts, blank pages and leaves.
-
 ## Rules that must always hold
 1. Every line appears exactly once, and in musical order.
 2. Every strip fits between its page's margins, and never covers another.
@@ -16,8 +8,13 @@ SPEC.md leaves these open. Each says what the program does for now.
 5. A repeat that sends me across a turn is checked too.
 6. A proposal never changes my music, and never gives me more tight turns.
 7. The positions that are saved are the ones that I saw, and my work isn't lost or overwritten.
+8. Every turn is given all of the rest that I listed around it, at any tempo.
 
 ## Other rules
+- A turn takes 3 seconds, and a repeat 4, since the player also has to find the place. The editor can change both.
+- A repeat across several leaves takes no longer. The leaves are taken together, as with a tab, and the screen names both pages.
+- A foldout takes no time, since it's open before the music starts. It hangs from a right page, so at most three pages are in view.
+- Proposals go by the fewest tight turns, and then by the least time that's missing. After that come the fewest foldouts, blank pages and leaves.
 - Page 1 is a right page. To start on a left page, leave page 1 blank. A foldout shares its right page's number, and is written 3+.
 - Strips are stacked from the top margin, a gap apart. Those that no longer fit spill onto the next page. Room for a title is added to the first line's height.
 - A line has one tempo and one meter. Measures are numbered from 1, so a pickup counts as a measure.
