@@ -1,4 +1,4 @@
-import ./samples { part_like }
+import ./samples { part_like, repeat_into_rest }
 
 fn remedies(pattern: Str) -> List<Remedy> {
   propose(part_like(pattern)).map(proposal => proposal.remedy)
@@ -13,6 +13,10 @@ test "a dearer remedy is only proposed if it does more" {
 
 test "nothing is proposed for a part that can't be bettered" {
   expect remedies(each("", "...", "...R..")).is_empty()
+}
+
+test "no foldout is proposed for a repeat that lands on enough rest" {
+  expect propose(repeat_into_rest(height: 260, numbers: [1, 2, 3])).is_empty()
 }
 
 test "a proposal never has more tight turns, and the last leaves nothing to propose" (

@@ -1,6 +1,6 @@
 // Music for the tests of every module.
 import ./book { Book, Page, PageNumber, Paper }
-import ./music { Height, Line, Rest }
+import ./music { Height, Line, Repeat, Rest, Tempo }
 import ./part { Part }
 import ./wording
 
@@ -25,4 +25,18 @@ pub fn page_list(part: Part) -> Text {
 pub fn part_like(pattern: Str) -> Part {
   lines = pattern.char_list().map(mark => line(opening_rest: if mark == 'R' { 8 } else { 0 }))
   part_on(lines, lines.map(_ => 1))
+}
+
+// A repeat from the end of line 3 lands on 12 beats of rest, which begin with line 1's last
+// measure.
+pub fn repeat_into_rest(
+  tempo: Tempo = 132,
+  height: Height = 20,
+  numbers: [PageNumber] = [1, 1, 2],
+) -> Part {
+  played = Line { height, measures: 4, tempo }
+  lines = [Line { ..played, closing_rest: 4 }, Line { ..played, opening_rest: 8 }, played]
+  Part.arranged(Book {}, lines, [Repeat { from: 12, to: 4 }], numbers.map(number => Page {
+    number,
+  }))
 }

@@ -1,6 +1,6 @@
 import ./moves
 import ./music { Repeat }
-import ./samples { line, part_on }
+import ./samples { line, part_on, repeat_into_rest }
 
 test "the sheet lists every strip, blank page and turn" {
   lines = [line(), line(45, 0, 3.5), line(), line(), line()]
@@ -30,4 +30,8 @@ test "the sheet lists every strip, blank page and turn" {
 
 test "a part on one spread has no turns to list" {
   expect text(part_on([line(); 2], [2, 3])).ends_with("\nNo page turns.\n")
+}
+
+test "the sheet gives a repeat the rest that it lands on" {
+  expect text(repeat_into_rest()).ends_with("\n2→1   m.12→4      5.4    4.0\n")
 }

@@ -1,7 +1,8 @@
 import ./moves
 import ./book { PageNumber }
-import ./music { Line, Rest }
-import ./samples { line, part_on }
+import ./music { Line, Rest, Tempo }
+import ./samples { line, part_on, repeat_into_rest }
+import ./wording
 
 fn timings(part: Part) -> List<Timing> { find(part).map(turn => turn.timing) }
 
@@ -65,6 +66,44 @@ test "the editor can give the rests at signs in the middle of lines" {
   expect repeat_turns(Repeat { from: 14, to: 7 })[0].timing.available == 0
   given = Repeat { from: 14, to: 7, rest_before: 3, rest_after: 1.5 }
   expect repeat_turns(given)[0].timing.available == 4.5
+}
+
+test "a repeat that lands on a line's closing rest has all of it" {
+  part = repeat_into_rest()
+  expect timings(part) == [Timing { available: 0, needed: 3 }, Timing { available: 5.4, needed: 4 }]
+  expect wording.verdict(find(part)) == "1 of 2 turns too tight"
+}
+
+fn repeat_seconds_at(tempo: Tempo) -> Seconds { timings(repeat_into_rest(tempo))[1].available }
+
+test repeat_seconds_at {
+  84  => 8.5
+  92  => 7.8
+  104 => 6.9
+  116 => 6.2
+  120 => 6
+  126 => 5.7
+}
+
+test "a repeat that lands on a note has no rest, however short the note is" {
+  part = repeat_into_rest()
+  late_rest = part.with_line_replaced(0, Line { ..part.lines[0], closing_rest: 3.99 })
+  early_landing = part.with_repeats([Repeat { from: 12, to: 3 }])
+  timing = timings(each(late_rest, early_landing))[1]
+  expect timing.available == 0 and timing.is_tight()
+}
+
+test "a turn and a repeat that come to the same rest both have it" {
+  found = find(repeat_into_rest(height: 260, numbers: [1, 2, 3]))
+  expect found.map(turn => (turn.to_line, turn.timing.available)) == [(1, 5.4), (0, 5.4)]
+  expect wording.verdict(found) == "Every turn has time"
+}
+
+test "a skip that lands on a line's closing rest has the silent line after it too" {
+  waltz = Line { height: 20, measures: 4, beats_per_measure: 3, tempo: 208 }
+  lines = [waltz, Line { ..waltz, closing_rest: 3 }, Line { ..waltz, opening_rest: 12 }, waltz]
+  skip = timings(part_on(lines, [1, 2, 2, 2]).with_repeats([Repeat { from: 2, to: 8 }]))[0]
+  expect skip.available == 4.3 and not skip.is_tight()
 }
 
 // The rest of this file compares the times with counting beats one by one.

@@ -1,6 +1,6 @@
 // A Session runs the view with no terminal.
 import ./music { Line, Repeat }
-import ./samples { line, page_list, part_like, part_on }
+import ./samples { line, page_list, part_like, part_on, repeat_into_rest }
 
 const up = "\x1b[A"
 const down = "\x1b[B"
@@ -152,6 +152,13 @@ test "the list of repeats says which cross a turn" {
   screen = screen_after(["ra24\t9\r"])
   expect screen.contains("m.16 back to m.1        ✗ 1.0 s to turn 2→1")
   expect screen.contains("m.24 back to m.9        no turn")
+}
+
+test "both lists give a repeat the rest that it lands on" {
+  var app = App.new(repeat_into_rest())
+  screen = press(edit app, [])
+  expect screen.contains("✓ 2→1    5.4/4.0 m.12→4") and screen.contains("1 of 2 turns too tight")
+  expect press(edit app, ["r"]).contains("m.12 back to m.4        ✓ 5.4 s to turn 2→1")
 }
 
 test "a repeat can be given its rests, or deleted" {
