@@ -31,6 +31,18 @@ test "thirds of a second add up" {
   expect timings(part_on(lines, [1, 2]))[0].available == 3
 }
 
+test "a rest that's a hair short of the time that's needed isn't enough" {
+  // These six beats last 2.9998 seconds.
+  lines = [Line { ..line(closing_rest: 1), tempo: 107 }, Line { ..line(30, 5), tempo: 123 }]
+  expect timings(part_on(lines, [1, 2])) == [Timing { available: 2.9, needed: 3 }]
+}
+
+test "a rest loses nothing, however many lines it runs through" {
+  silent = Line { ..line(opening_rest: 16), tempo: 132 }
+  lines = [line()] + List.filled(2200, silent)
+  expect timings(part_on(lines, [1] + List.filled(2200, PageNumber(2))))[0].available == 16_000
+}
+
 test "a blank spread takes two turns" {
   expect timings(part_on([line(), line(30, 5)], [1, 4])) == [Timing { available: 5, needed: 6 }]
 }
