@@ -118,52 +118,89 @@ test "a skip that lands on a line's closing rest has the silent line after it to
   expect skip.available == 4.3 and not skip.is_tight()
 }
 
-// The rest of this file compares the times with counting beats one by one.
+// The rest of this file compares the times with counting each hundredth of a beat.
 
 type Few = Int where 0 <= it <= 3
-data Sketch { measures: Few, speed: Few, opening: u8, closing: u8, starts_spread: Bool }
-type Sketches = List<Sketch> where 1 <= it.size <= 8
-data Beat { tenths: Int, is_rest: Bool }
 
-// Each measure has two beats, and each beat lasts a whole number of tenths of a second.
+// A rest of whole beats often ends on a bar line, and one that's off by a hundredth just misses it.
+data RestSketch { beats: u8, off: Few }
+
+// A round tempo makes rests that last a whole number of tenths.
+type Speed = round(Few) | exactly(Tempo)
+
+data Sketch {
+  measures: Few,
+  speed: Speed,
+  opening: RestSketch,
+  closing: RestSketch,
+  starts_spread: Bool,
+}
+
+type Sketches = List<Sketch> where 1 <= it.size <= 8
+
+// A hundredth of a beat.
+data Step { tempo: Tempo, is_rest: Bool }
+
+// Each measure has two beats.
+const steps_per_measure = 200
+
+fn sketched_rest(sketch: RestSketch, room: Rest) -> Rest {
+  beats = Int(sketch.beats) % (room.units / 100 + 1)
+  Rest.units((100 * beats + [0, 0, -1, 1][sketch.off]).clamp(0, room.units))
+}
+
 fn sketched_line(sketch: Sketch) -> Line {
-  beats = 2 * (sketch.measures + 1)
-  opening = Int(sketch.opening) % (beats + 1)
+  length = Rest(2 * (sketch.measures + 1))
+  opening_rest = sketched_rest(sketch.opening, length)
   Line {
     height: 5,
     measures: sketch.measures + 1,
     beats_per_measure: 2,
-    tempo: [40, 60, 120, 200][sketch.speed],
-    opening_rest: Rest(opening),
-    closing_rest: Rest(Int(sketch.closing) % (beats - opening + 1)),
+    tempo: match sketch.speed {
+      :round(choice) => [40, 60, 120, 200][choice]
+      :exactly(tempo) => tempo
+    },
+    opening_rest,
+    closing_rest: sketched_rest(sketch.closing, length - opening_rest),
   }
 }
 
-fn beats_of(printed: Line) -> List<Beat> {
-  count = 2 * printed.measures
-  List.filled_by(count, at => Beat {
-    tenths: 600 / printed.tempo,
-    is_rest: Rest(at) < printed.opening_rest or Rest(count - at) <= printed.closing_rest,
+fn steps_of(printed: Line) -> List<Step> {
+  count = steps_per_measure * printed.measures
+  List.filled_by(count, at => Step {
+    tempo: printed.tempo,
+    is_rest: at < printed.opening_rest.units or count - at <= printed.closing_rest.units,
   })
 }
 
-// Counts the rest of a player who leaves off before the beat `from` and goes on at the beat `to`.
-fn counted_rest(part: Part, from: Int, to: Int) -> Seconds {
-  beats = part.lines.flat_map(printed => beats_of(printed))
-  var tenths = 0
-  for at in reverse 0..from {
-    if not beats[at].is_rest { break }
-    tenths += beats[at].tenths
-    if part.repeats.any(repeat => 2 * (repeat.to - 1) == at) { break }
+// A step lasts 6 / tempo tenths of a second. These are added as fractions, and then rounded down.
+fn seconds_of(steps_at_tempo: Map<Tempo, Int>) -> Seconds {
+  var numerator = i128(0), denominator = i128(1)
+  for tempo, count in steps_at_tempo {
+    numerator = numerator * tempo + 6 * count * denominator
+    denominator *= tempo
   }
 
-  for at in to..beats.size {
-    if not beats[at].is_rest { break }
-    tenths += beats[at].tenths
-    if part.repeats.any(repeat => 2 * repeat.from == at + 1) { break }
+  Seconds.units(Int(numerator / denominator))
+}
+
+// Counts the rest of a player who leaves off after one number of measures, and goes on after
+// another.
+fn counted_rest(steps: [Step], repeats: [Repeat], from: Int, to: Int) -> Seconds {
+  var steps_at_tempo = Map<Tempo, Int>()
+  for at in reverse 0..steps_per_measure * from {
+    if not steps[at].is_rest { break }
+    steps_at_tempo.increment(steps[at].tempo)
+    if repeats.any(repeat => steps_per_measure * (repeat.to - 1) == at) { break }
   }
 
-  Seconds.units(tenths)
+  for at in steps_per_measure * to..steps.size {
+    if not steps[at].is_rest { break }
+    steps_at_tempo.increment(steps[at].tempo)
+    if repeats.any(repeat => steps_per_measure * repeat.from == at + 1) { break }
+  }
+
+  seconds_of(steps_at_tempo)
 }
 
 test "each turn has the rest that a player would count" (
@@ -181,11 +218,12 @@ test "each turn has the rest that a player would count" (
   part =
     part_on(lines, numbers).with_repeats(repeats.filter(repeat => repeat.to != repeat.from + 1))
 
+  steps = lines.flat_map(printed => steps_of(printed))
   found = find(part)
   for turn in found {
     if turn.repeat is some(index) {
       repeat = part.repeats[index]
-      expect turn.timing.available == counted_rest(part, 2 * repeat.from, 2 * (repeat.to - 1))
+      expect turn.timing.available == counted_rest(steps, part.repeats, repeat.from, repeat.to - 1)
       continue
     }
 
@@ -193,11 +231,53 @@ test "each turn has the rest that a player would count" (
       earlier.repeat is none
         and earlier.to_line < turn.to_line
         and lines[earlier.to_line..turn.to_line]
-          .flat_map(printed => beats_of(printed))
-          .all(beat => beat.is_rest)
+          .flat_map(printed => steps_of(printed))
+          .all(step => step.is_rest)
     })
 
-    at = 2 * music.measure_count(lines[..turn.to_line])
-    expect turn.timing.available == max(counted_rest(part, at, at) - Seconds(3 * sharing), 0)
+    passed = music.measure_count(lines[..turn.to_line])
+    rest = counted_rest(steps, part.repeats, passed, passed)
+    expect turn.timing.available == max(rest - Seconds(3 * sharing), 0)
+  }
+}
+
+// The sketched lines share a spread, between two lines that are played from end to end.
+test "a sign has the rest that a player would count, at whichever bar line it stands" (
+  sketches: Sketches,
+) {
+  lines = [line()] + sketches.map(sketched_line) + [line()]
+  part = part_on(lines, [1] + List.filled(sketches.size, PageNumber(2)) + [4])
+  steps = lines.flat_map(printed => steps_of(printed))
+  last = music.measure_count(lines)
+  for measure in 5..=last - 4 {
+    for repeat in [
+      Repeat { from: last, to: measure },
+      Repeat { from: 1, to: measure },
+      Repeat { from: measure, to: 1 },
+      Repeat { from: measure, to: last },
+    ] {
+      turn = find(part.with_repeats([repeat])).first_where(found => found.repeat is not none)
+      expect turn?.timing.available == counted_rest(steps, [repeat], repeat.from, repeat.to - 1)
+    }
+  }
+}
+
+// Drawn tempos seldom put a rest at the very edge of a tenth, so this does that for each of them.
+test "at every tempo, a repeat has time just when its rests last long enough" {
+  for tempo in 1..=music.max_tempo {
+    played = Line { ..line(), measures: 20, tempo }
+    enough = Rest.units((4 * 100 * tempo).ceil_div(60))
+    for (rest, is_tight) in [(enough, false), (enough - 0.01, true)] {
+      // The rest is listed or typed before the jump, or else it's listed after the landing.
+      before = part_on([played, Line { ..played, closing_rest: rest }], [1, 2])
+      after = part_on([Line { ..played, opening_rest: rest }, played], [1, 2])
+      for part in [
+        before.with_repeats([Repeat { from: 40, to: 1 }]),
+        before.with_repeats([Repeat { from: 21, to: 1, rest_before: rest }]),
+        after.with_repeats([Repeat { from: 40, to: 1 }]),
+      ] {
+        expect timings(part)[1].is_tight() == is_tight
+      }
+    }
   }
 }
