@@ -18,7 +18,7 @@
 - Page 1 is a right page. To start on a left page, leave page 1 blank. A foldout shares its right page's number, and is written 3+.
 - Strips are stacked from the top margin, a gap apart. Those that no longer fit spill onto the next page. Room for a title is added to the first line's height.
 - A line has one tempo and one meter. Measures are numbered from 1, so a pickup counts as a measure.
-- A turn has the whole rest around it, through any silent lines, but not past a repeat sign or back before a repeat's landing. Seconds are rounded down to a tenth, after allowing half a millisecond for rounding.
+- A turn has the whole rest around it, through any silent lines, but not past a repeat sign or back before a repeat's landing. Its seconds are added up exactly, and then rounded down to a tenth.
 - A blank spread takes two turns. Where several turns in a row fall in one rest, each has what the earlier ones leave.
 - Every line break is checked as if it were read straight through, even one just before a second ending or a coda.
 - A repeat keeps its measure numbers when lines change. A change that would leave it past the end is refused.

@@ -3,7 +3,7 @@
 // Only the breaks between spreads matter to the player. So this finds the cheapest route from the
 // first line to the last, where each step is one spread, and then shares each spread's lines among
 // its pages. A spread uses no more pages than its lines need, and any other page in it is blank.
-import ./book { Book, Page, PageNumber, Paper }
+import ./book { Book, Page, PageNumber, Paper, Seconds }
 import ./cost { Cost }
 import ./music { Line }
 import ./part { Part, Refusal }
@@ -46,7 +46,8 @@ fn Route.is_as_good_as(self, other: Route) -> Bool {
 type Search {
   part: read Part,
   remedy: Remedy,
-  timeline: Timeline,
+  // The rest at the start of each line, which the search asks for many times.
+  rests: List<Seconds>,
   tight_repeats: List<Turn>,
   routes: List<List<Route>>,
 }
@@ -63,7 +64,7 @@ fn Search.new(part: Part, remedy: Remedy) -> Search {
   Search {
     part,
     remedy,
-    timeline,
+    rests: List.filled_by(part.lines.size, line => timeline.rest_at_line(line)),
     tight_repeats: repeats.filter(turn => turn.timing.is_tight()),
     routes,
   }
@@ -72,7 +73,7 @@ fn Search.new(part: Part, remedy: Remedy) -> Search {
 // The cost of turning from a spread that holds the lines `start..end`. A repeat may cross several
 // turns, so it's charged to the spread that has its earlier sign.
 fn Search.cost_of_leaving(self, start: Size, end: Size, leaves_in_rest: Int) -> Cost {
-  timing = turns.time_turn(@timeline, @part.book.pace, end, 1, leaves_in_rest)
+  timing = turns.time_turn(@rests[end], @part.book.pace, 1, leaves_in_rest)
   var total = cost.of_turn(timing).plus(Cost { leaves: 1 })
   for repeat in @tight_repeats {
     if start

@@ -14,7 +14,7 @@ pub fn Review.new(take part: Part) -> Review {
 pub fn Review.timing_after(self, line: Size) -> Timing? {
   if line + 1 >= @part.lines.size { return none }
   if @turn_onto(line + 1) is some(turn) { return turn.timing }
-  turns.time_turn(@timeline, @part.book.pace, line + 1, 1, 0)
+  turns.time_turn(@timeline.rest_at_line(line + 1), @part.book.pace, 1, 0)
 }
 
 // Returns the turn that a player who is reading on makes to reach this line.

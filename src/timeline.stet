@@ -1,19 +1,20 @@
-// When the player plays and rests, reading the part straight through.
+// When the player plays and rests, reading the part straight through. A place is counted in beats
+// from the start of the part, so where a rest begins and ends doesn't depend on the tempo.
+import ./book { Seconds }
+import ./metronome { Metronome, Ticks }
 import ./music { Beats, Line, Measure, Repeat }
 
-// A time from the start of the part, or a length of time.
-pub type Micros = i128
-
 // Everything in a line from its first note to its last. A rest in the middle isn't known.
-pub data Passage { start: Micros, end: Micros }
+pub data Passage { start: Beats, end: Beats }
 
 pub type Timeline {
   // One for each line, and then the end of the part.
-  pub readonly line_starts: List<Micros>,
+  pub readonly line_starts: List<Beats>,
   pub readonly passages: List<Passage>,
   // Where each repeat leaves from, and where it lands.
-  departures: List<Micros>,
-  landings: List<Micros>,
+  departures: List<Beats>,
+  landings: List<Beats>,
+  pub readonly metronome: Metronome,
 }
   claim @line_starts.size > 0
   claim is_in_order(@passages)
@@ -25,14 +26,8 @@ spec fn is_in_order(passages: [Passage]) -> Bool {
   }
 }
 
-// Returns how long some beats last at a line's tempo.
-pub fn duration(line: Line, beats: Beats) -> Micros { Micros(beats.units) * 600_000 / line.tempo }
-
-fn passage(line: Line, start: Micros) -> Passage {
-  Passage {
-    start: start + duration(line, line.opening_rest),
-    end: start + duration(line, line.length()) - duration(line, line.closing_rest),
-  }
+fn passage(line: Line, start: Beats) -> Passage {
+  Passage { start: start + line.opening_rest, end: start + line.length() - line.closing_rest }
 }
 
 pub fn Timeline.new(lines: [Line], repeats: [Repeat] = []) -> Timeline {
@@ -43,7 +38,7 @@ pub fn Timeline.new(lines: [Line], repeats: [Repeat] = []) -> Timeline {
     lines[i].is_silent() or result.passages.has(passage(lines[i], result.line_starts[i]))
   }
 
-  var line_starts: List<Micros> = [0], passages = List<Passage>()
+  var line_starts: List<Beats> = [0], passages = List<Passage>()
   for index, line in lines {
     invariant line_starts.size == index + 1 and is_in_order(passages)
     invariant every earlier in passages { earlier.end <= line_starts[index] }
@@ -53,84 +48,89 @@ pub fn Timeline.new(lines: [Line], repeats: [Repeat] = []) -> Timeline {
 
     start = line_starts[index]
     if not line.is_silent() { passages.push(passage(line, start)) }
-    line_starts.push(start + duration(line, line.length()))
+    line_starts.push(start + line.length())
   }
 
   departures = repeats.map(repeat => bar_line(lines, line_starts, repeat.from, :end))
   landings = repeats.map(repeat => bar_line(lines, line_starts, repeat.to, :start))
-  Timeline { line_starts, passages, departures, landings }
+  Timeline { line_starts, passages, departures, landings, metronome: Metronome.new(lines) }
 }
 
 type Edge = start | end
 
-// Returns when a measure starts or ends.
-fn bar_line(lines: [Line], line_starts: [Micros], measure: Measure, edge: Edge) -> Micros {
+// Returns where a measure starts or ends.
+fn bar_line(lines: [Line], line_starts: [Beats], measure: Measure, edge: Edge) -> Beats {
   index = music.line_of(lines, measure)
   (first, _) = music.measure_numbers(lines, index)
   passed = measure - first + if edge is :end { 1 } else { 0 }
-  line_starts[index] + duration(lines[index], Beats(passed * lines[index].beats_per_measure))
+  line_starts[index] + Beats(passed * lines[index].beats_per_measure)
 }
 
-// The player has nothing to play between these two times.
-spec fn Timeline.is_rest(self, from: Micros, to: Micros) -> Bool {
+// The player has nothing to play between these two places.
+spec fn Timeline.is_rest(self, from: Beats, to: Beats) -> Bool {
   from == to or (from < to and every notes in @passages { notes.end <= from or to <= notes.start })
 }
 
-// Returns when the rest that leads up to this time began.
-fn Timeline.rest_start(self, time: Micros) -> Micros {
-  require time >= 0
+// Returns where the rest that leads up to this place began.
+fn Timeline.rest_start(self, place: Beats) -> Beats {
+  require place >= 0
 
-  claim @is_rest(result, time)
+  claim @is_rest(result, place)
 
-  begun = @passages.partition_point(notes => notes.start < time)
-  if begun == 0 { 0 } else { min(@passages[begun - 1].end, time) }
+  begun = @passages.partition_point(notes => notes.start < place)
+  if begun == 0 { 0 } else { min(@passages[begun - 1].end, place) }
 }
 
-// Returns when the rest that follows this time ends.
-fn Timeline.rest_end(self, time: Micros) -> Micros {
-  claim @is_rest(time, result)
+// Returns where the rest that follows this place ends.
+fn Timeline.rest_end(self, place: Beats) -> Beats {
+  claim @is_rest(place, result)
 
-  over = @passages.partition_point(notes => notes.end <= time)
+  over = @passages.partition_point(notes => notes.end <= place)
   if over == @passages.size {
-    max(@line_starts[@line_starts.size - 1], time)
+    max(@line_starts[@line_starts.size - 1], place)
   } else {
-    max(@passages[over].start, time)
+    max(@passages[over].start, place)
   }
 }
 
-// Returns the rest that the player is sure of before this time. It counts from a repeat's landing,
+// Returns the rest that the player is sure of before this place. It counts from a repeat's landing,
 // since a player who arrives there hasn't had the rest that's printed before it.
-fn Timeline.rest_before(self, time: Micros) -> Micros {
-  claim @is_rest(time - result, time)
+fn Timeline.rest_before(self, place: Beats) -> Beats {
+  claim @is_rest(place - result, place)
 
-  var start = @rest_start(time)
+  var start = @rest_start(place)
   for landing in @landings {
-    if start < landing < time { start = landing }
+    if start < landing < place { start = landing }
   }
 
-  time - start
+  place - start
 }
 
-// Returns the rest that the player is sure of after this time, which is only up to a repeat sign.
-fn Timeline.rest_after(self, time: Micros) -> Micros {
-  claim @is_rest(time, time + result)
+// Returns the rest that the player is sure of after this place, which is only up to a repeat sign.
+fn Timeline.rest_after(self, place: Beats) -> Beats {
+  claim @is_rest(place, place + result)
 
-  var end = @rest_end(time)
+  var end = @rest_end(place)
   for departure in @departures {
-    if time < departure < end { end = departure }
+    if place < departure < end { end = departure }
   }
 
-  end - time
+  end - place
 }
 
 // Returns the length of the unbroken rest around the start of a line.
-pub fn Timeline.rest_at_line(self, index: Size) -> Micros {
+pub fn Timeline.rest_at_line(self, index: Size) -> Seconds {
   require index < @line_starts.size
 
-  @rest_before(@line_starts[index]) + @rest_after(@line_starts[index])
+  start = @line_starts[index]
+  @metronome.seconds(@metronome.between(start - @rest_before(start), start + @rest_after(start)))
 }
 
 // Returns the rest before the repeat at this index is taken, and after it lands.
-pub fn Timeline.rests_at_repeat(self, index: Size) -> (Micros, Micros) {
-  (@rest_before(@departures[index]), @rest_after(@landings[index]))
+pub fn Timeline.rests_at_repeat(self, index: Size) -> (Ticks, Ticks) {
+  (departure, landing) = (@departures[index], @landings[index])
+  (
+    @metronome.between(departure - @rest_before(departure), departure),
+    @metronome.between(landing, landing + @rest_after(landing)),
+  )
 }

@@ -2,7 +2,7 @@
 import ./book { Pace, Seconds }
 import ./music { Repeat }
 import ./part { Part }
-import ./timeline { Micros, Timeline, duration }
+import ./timeline { Timeline }
 
 pub data Timing { available: Seconds, needed: Seconds }
 
@@ -12,16 +12,10 @@ pub fn Timing.is_tight(self) -> Bool { @available < @needed }
 // or none if the player is just reading on.
 pub data Turn { from_line: Size, to_line: Size, repeat: Size?, timing: Timing }
 
-// Rounds down to a tenth, so that a turn never looks safer than it is. The half millisecond makes
-// up for the microseconds that are lost when a tempo doesn't divide a minute.
-fn seconds(time: Micros) -> Seconds { Seconds.units(Int((time + 500) / 100_000)) }
-
-// Times the turn onto a line. If the player has no notes on a whole spread, several turns fall in
+// Times a turn at a break. If the player has no notes on a whole spread, several turns fall in
 // one rest, and each gets what the leaves turned before it have left.
-pub fn time_turn(timeline: Timeline, pace: Pace, line: Size, leaves: Int, earlier: Int) -> Timing {
-  require line < timeline.line_starts.size
-
-  left = seconds(timeline.rest_at_line(line)) - pace.turn * earlier
+pub fn time_turn(rest: Seconds, pace: Pace, leaves: Int, earlier: Int) -> Timing {
+  left = rest - pace.turn * earlier
   Timing { available: max(left, 0), needed: pace.turn * leaves }
 }
 
@@ -33,9 +27,12 @@ pub fn time_repeat(part: Part, timeline: Timeline, index: Size) -> Turn {
   from_line = music.line_of(part.lines, repeat.from)
   to_line = music.line_of(part.lines, repeat.to)
   (listed_before, listed_after) = timeline.rests_at_repeat(index)
-  before = repeat.rest_before.map(rest => duration(part.lines[from_line], rest)) else listed_before
-  after = repeat.rest_after.map(rest => duration(part.lines[to_line], rest)) else listed_after
-  timing = Timing { available: seconds(before + after), needed: part.book.pace.repeat }
+  metronome = timeline.metronome
+  before = repeat.rest_before.map(rest => metronome.duration(rest, part.lines[from_line].tempo))
+    else listed_before
+  after = repeat.rest_after.map(rest => metronome.duration(rest, part.lines[to_line].tempo))
+    else listed_after
+  timing = Timing { available: metronome.seconds(before.add(after)), needed: part.book.pace.repeat }
   Turn { from_line, to_line, repeat: index, timing }
 }
 
@@ -73,7 +70,7 @@ fn turns_at_breaks(part: Part, timeline: Timeline) -> List<Turn> {
     leaves = part.spread_of(line) - part.spread_of(line - 1)
     if leaves == 0 { continue }
 
-    timing = time_turn(timeline, part.book.pace, line, leaves, leaves_in_rest)
+    timing = time_turn(timeline.rest_at_line(line), part.book.pace, leaves, leaves_in_rest)
     turns.push(Turn { from_line: line - 1, to_line: line, repeat: none, timing })
     leaves_in_rest += leaves
   }
