@@ -21,8 +21,7 @@ pub type Timeline {
 
 spec fn is_in_order(passages: [Passage]) -> Bool {
   every i in 0..passages.size {
-    passages[i].start <= passages[i].end
-      and every j in 0..i { passages[j].end <= passages[i].start }
+    passages[i].start < passages[i].end and every j in 0..i { passages[j].end <= passages[i].start }
   }
 }
 
@@ -31,11 +30,21 @@ fn passage(line: Line, start: Beats) -> Passage {
 }
 
 pub fn Timeline.new(lines: [Line], repeats: [Repeat] = []) -> Timeline {
-  claim result.line_starts.size == lines.size + 1
+  claim result.line_starts.size == lines.size + 1 and result.line_starts[0] == 0
+  claim every i, line in lines {
+    result.line_starts[i + 1] == result.line_starts[i] + line.length()
+  }
 
   // No line's notes are left out.
   claim every i in 0..lines.size {
     lines[i].is_silent() or result.passages.has(passage(lines[i], result.line_starts[i]))
+  }
+
+  // Nothing else is taken for notes.
+  claim every notes in result.passages {
+    any i in 0..lines.size {
+      not lines[i].is_silent() and notes == passage(lines[i], result.line_starts[i])
+    }
   }
 
   var line_starts: List<Beats> = [0], passages = List<Passage>()
@@ -44,6 +53,12 @@ pub fn Timeline.new(lines: [Line], repeats: [Repeat] = []) -> Timeline {
     invariant every earlier in passages { earlier.end <= line_starts[index] }
     invariant every i in 0..index {
       lines[i].is_silent() or passages.has(passage(lines[i], line_starts[i]))
+    }
+
+    invariant every notes in passages {
+      any i in 0..index {
+        not lines[i].is_silent() and notes == passage(lines[i], line_starts[i])
+      }
     }
 
     start = line_starts[index]
@@ -69,6 +84,14 @@ fn bar_line(lines: [Line], line_starts: [Beats], measure: Measure, edge: Edge) -
 // The player has nothing to play between these two places.
 spec fn Timeline.is_rest(self, from: Beats, to: Beats) -> Bool {
   from == to or (from < to and every notes in @passages { notes.end <= from or to <= notes.start })
+}
+
+spec fn Timeline.has_notes_up_to(self, place: Beats) -> Bool {
+  any notes in @passages { notes.start < place <= notes.end }
+}
+
+spec fn Timeline.has_notes_from(self, place: Beats) -> Bool {
+  any notes in @passages { notes.start <= place < notes.end }
 }
 
 // Returns where the rest that leads up to this place began.
@@ -98,6 +121,10 @@ fn Timeline.rest_end(self, place: Beats) -> Beats {
 fn Timeline.rest_before(self, place: Beats) -> Beats {
   claim @is_rest(place - result, place)
 
+  // None of the rest is left out.
+  spec first = place - result
+  claim first == 0 or @has_notes_up_to(first) or (first < place and @landings.has(first))
+
   var start = @rest_start(place)
   for landing in @landings {
     if start < landing < place { start = landing }
@@ -109,6 +136,12 @@ fn Timeline.rest_before(self, place: Beats) -> Beats {
 // Returns the rest that the player is sure of after this place, which is only up to a repeat sign.
 fn Timeline.rest_after(self, place: Beats) -> Beats {
   claim @is_rest(place, place + result)
+
+  // None of the rest is left out.
+  spec last = place + result
+  claim last >= @line_starts[@line_starts.size - 1]
+    or @has_notes_from(last)
+    or (place < last and @departures.has(last))
 
   var end = @rest_end(place)
   for departure in @departures {
