@@ -68,3 +68,11 @@ arrange(
     [line(1, 8 if index % 50 == 49 else 0) for index in range(10_000)],
     paper_height=2000,
 )
+# These make the largest numbers that timing a rest can need.
+arrange(
+    "10,000 of the longest lines, at every tempo",
+    [
+        {**line(20, 900_000), "measures": 9_999, "beats_per_measure": 99, "tempo": index % 999 + 1}
+        for index in range(10_000)
+    ],
+)
