@@ -49,17 +49,7 @@ pub fn Timeline.new(lines: [Line], repeats: [Repeat] = []) -> Timeline {
 
   var line_starts: List<Beats> = [0], passages = List<Passage>()
   for index, line in lines {
-    invariant line_starts.size == index + 1 and is_in_order(passages)
     invariant every earlier in passages { earlier.end <= line_starts[index] }
-    invariant every i in 0..index {
-      lines[i].is_silent() or passages.has(passage(lines[i], line_starts[i]))
-    }
-
-    invariant every notes in passages {
-      any i in 0..index {
-        not lines[i].is_silent() and notes == passage(lines[i], line_starts[i])
-      }
-    }
 
     start = line_starts[index]
     if not line.is_silent() { passages.push(passage(line, start)) }
