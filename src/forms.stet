@@ -140,6 +140,15 @@ fn with_setup(part: Part, fields: [Field]) -> Part {
 
 // Returns the part with these answers in it, or fails with a Mistake.
 pub fn Form.applied_to(self, part: Part) -> Part {
+  // A form changes only the music that it asks about.
+  claim if succeeds {
+    @subject is :new_line(_) | :line(_) or result.lines == part.lines
+  }
+
+  claim if succeeds {
+    @subject is :new_repeat | :repeat(_) or result.repeats == part.repeats
+  }
+
   match @subject {
     :new_line(index) => part.with_line_inserted(index, read_line(@fields))
     :line(index) => part.with_line_replaced(index, read_line(@fields))

@@ -62,3 +62,7 @@ pub fn line_of(lines: [Line], measure: Measure) -> Size {
 // the skip to a second ending or a coda. A line doesn't list the rests in its middle, so the editor
 // may give the rests at the two signs.
 pub data Repeat { from: Measure, to: Measure, rest_before: Rest? = none, rest_after: Rest? = none }
+
+pub spec fn Repeat.is_within(self, lines: [Line]) -> Bool {
+  max(@from, @to) <= lines.sum(line => line.measures)
+}

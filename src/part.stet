@@ -12,6 +12,8 @@ pub type Part {
 }
   // Every line appears once, in order, within the margins and clear of the others.
   claim is_laid_out(@book, @lines, @positions)
+  // No repeat is left pointing past the end.
+  claim every repeat in @repeats { repeat.is_within(@lines) }
 
 pub type Refusal =
   | too_tall(index: Size)
@@ -42,6 +44,10 @@ pub fn Part.new() -> Part {
 }
 
 fn check_music(lines: [Line], repeats: [Repeat]) {
+  claim if succeeds {
+    every repeat in repeats { repeat.is_within(lines) }
+  }
+
   if lines.find_where(line => not line.has_room_for_rests()) is some(index) {
     fail Refusal.rests_too_long(index)
   }
@@ -124,6 +130,7 @@ pub fn Part.with_line_inserted(self, index: Size, line: Line) -> Part {
   require index <= @lines.size
 
   claim if succeeds { result.lines == @lines[..index] + [line] + @lines[index..] }
+  claim if succeeds { result.repeats == @repeats }
 
   var lines = copy @lines, wanted = @pages()
   lines.insert(index, line)
@@ -138,6 +145,8 @@ pub fn Part.with_line_replaced(self, index: Size, line: Line) -> Part {
     result.lines == @lines[..index] + [line] + @lines[index + 1..]
   }
 
+  claim if succeeds { result.repeats == @repeats }
+
   var lines = copy @lines
   lines[index] = line
   Part.arranged(@book, lines, @repeats, @pages())
@@ -147,6 +156,7 @@ pub fn Part.without_line(self, index: Size) -> Part {
   require index < @lines.size
 
   claim if succeeds { result.lines == @lines[..index] + @lines[index + 1..] }
+  claim if succeeds { result.repeats == @repeats }
 
   var lines = copy @lines, wanted = @pages()
   lines.remove(index)
@@ -155,11 +165,23 @@ pub fn Part.without_line(self, index: Size) -> Part {
 }
 
 pub fn Part.with_repeats(self, take repeats: List<Repeat>) -> Part {
+  claim if succeeds {
+    result.lines == @lines and is_permutation(result.repeats, old repeats)
+  }
+
   repeats.sort_by(repeat => (repeat.from, repeat.to))
   Part.arranged(@book, @lines, repeats, @pages())
 }
 
 pub fn Part.with_repeat(self, repeat: Repeat) -> Part {
+  claim if succeeds { result.lines == @lines }
+  claim if succeeds {
+    is_permutation(
+      result.repeats,
+      if @repeats.has(repeat) { @repeats } else { @repeats + [repeat] },
+    )
+  }
+
   var repeats = copy @repeats
   repeats.push_unique(repeat)
   @with_repeats(repeats)
@@ -167,6 +189,9 @@ pub fn Part.with_repeat(self, repeat: Repeat) -> Part {
 
 pub fn Part.without_repeat(self, index: Size) -> Part {
   require index < @repeats.size
+
+  claim if succeeds { result.lines == @lines }
+  claim if succeeds { is_permutation(result.repeats, @repeats.without(index)) }
 
   @with_repeats(@repeats[..index] + @repeats[index + 1..])
 }

@@ -50,3 +50,10 @@ test "a repeat has to go somewhere in the part" {
   expect part.with_repeats([Repeat { from: 8, to: 1 }])
     .without_line(0) fails Refusal.no_such_measure(8)
 }
+
+test "repeats are kept in order, and adding one twice lists it once" {
+  (early, late) = (Repeat { from: 4, to: 1 }, Repeat { from: 8, to: 5 })
+  part = part_on([line(); 2], [1, 2]).with_repeat(late).with_repeat(early).with_repeat(late)
+  expect part.repeats == [early, late]
+  expect part.without_repeat(0).repeats == [late]
+}
