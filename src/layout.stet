@@ -29,12 +29,39 @@ pub spec fn is_laid_out(book: Book, lines: [Line], positions: [Position]) -> Boo
     }
 }
 
+// The first strip on a page is at the top margin, and each other is a gap below the one before.
+pub spec fn is_stacked(paper: Paper, lines: [Line], positions: [Position]) -> Bool {
+  positions.size <= lines.size and every i, position in positions {
+    position.top
+      == if i > 0 and position.page == positions[i - 1].page {
+        positions[i - 1].top + lines[i - 1].height + paper.gap
+      } else {
+        paper.margin
+      }
+  }
+}
+
+// These positions put each line on the page that's wanted for it.
+pub spec fn is_as_wanted(book: Book, lines: [Line], wanted: [Page], positions: [Position]) -> Bool {
+  is_laid_out(book, lines, positions)
+    and is_stacked(book.paper, lines, positions)
+    and wanted.size == lines.size
+    and every i in 0..lines.size { positions[i].page == wanted[i] }
+}
+
 // Stacks each line on the page that's wanted for it. If that page is full, or an earlier line has
 // gone past it, the line moves on to the first page that will do.
 pub fn settle(book: Book, lines: [Line], wanted: [Page]) -> List<Position> {
   require wanted.size == lines.size
 
-  claim if succeeds { is_laid_out(book, lines, result) }
+  claim if succeeds {
+    is_laid_out(book, lines, result) and is_stacked(book.paper, lines, result)
+  }
+
+  // If the lines fit where they're wanted, then that's where they go.
+  claim every fit: List<Position> {
+    if is_as_wanted(book, lines, wanted, fit) { succeeds and result == fit }
+  }
 
   paper = book.paper
   var positions = List<Position>(), free = Position { page: first_page, top: paper.margin }
@@ -42,6 +69,17 @@ pub fn settle(book: Book, lines: [Line], wanted: [Page]) -> List<Position> {
     // `free` is where the next strip could go, which is after all those placed so far.
     invariant every j in 0..index { is_after(paper, lines[j], positions[j], free) }
     invariant free.top >= paper.margin
+    invariant positions.size == index and is_stacked(paper, lines, positions)
+    invariant if index == 0 {
+      free.page == first_page and free.top == paper.margin
+    } else {
+      free.page == positions[index - 1].page
+        and free.top == positions[index - 1].top + lines[index - 1].height + paper.gap
+    }
+
+    invariant every fit: List<Position> {
+      if is_as_wanted(book, lines, wanted, fit) { positions == fit[..index] }
+    }
 
     if line.height > paper.room() { fail Misfit.too_tall(index) }
     if wanted[index].rank() > free.page.rank() {

@@ -1,7 +1,7 @@
 // A player's part: the music, the book, and where each strip is pasted. Each change returns a new
 // part, or fails with a Refusal.
 import ./book { Book, Pace, Page, Paper, first_page }
-import ./layout { Position, is_laid_out }
+import ./layout { Position, is_as_wanted, is_laid_out, is_stacked }
 import ./music { Line, Measure, Repeat }
 
 pub type Part {
@@ -12,6 +12,7 @@ pub type Part {
 }
   // Every line appears once, in order, within the margins and clear of the others.
   claim is_laid_out(@book, @lines, @positions)
+  claim is_stacked(@book.paper, @lines, @positions)
   // No repeat is left pointing past the end.
   claim every repeat in @repeats { repeat.is_within(@lines) }
 
@@ -70,6 +71,13 @@ pub fn Part.arranged(
   require wanted.size == lines.size
 
   claim if succeeds { result.lines == old lines and result.repeats == old repeats }
+  claim if succeeds {
+    result.book.paper == old book.paper and result.book.pace == old book.pace
+  }
+
+  claim every fit: List<Position> {
+    if succeeds and is_as_wanted(old book, old lines, wanted, fit) { result.positions == fit }
+  }
 
   check_music(lines, repeats)
   positions = layout.settle(book, lines, wanted) catch misfit {
@@ -168,6 +176,8 @@ pub fn Part.with_repeats(self, take repeats: List<Repeat>) -> Part {
   claim if succeeds {
     result.lines == @lines and is_permutation(result.repeats, old repeats)
   }
+
+  claim if succeeds { result.positions == @positions }
 
   repeats.sort_by(repeat => (repeat.from, repeat.to))
   Part.arranged(@book, @lines, repeats, @pages())
