@@ -33,6 +33,9 @@ pub fn Page.spread(self) -> Int { @number / 2 }
 pub type Side = left | right | foldout
 
 pub fn Page.side(self) -> Side {
+  claim (result is :foldout) == @is_foldout
+  claim (result is :right) == (not @is_foldout and @number % 2 == 1)
+
   if @is_foldout { :foldout } else if @number % 2 == 0 { :left } else { :right }
 }
 

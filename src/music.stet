@@ -63,6 +63,9 @@ pub fn line_of(lines: [Line], measure: Measure) -> Size {
 // may give the rests at the two signs.
 pub data Repeat { from: Measure, to: Measure, rest_before: Rest? = none, rest_after: Rest? = none }
 
-pub spec fn Repeat.is_within(self, lines: [Line]) -> Bool {
-  max(@from, @to) <= lines.sum(line => line.measures)
+// Each line has room for its rests, and each repeat jumps between two measures of the part.
+pub spec fn is_playable(lines: [Line], repeats: [Repeat]) -> Bool {
+  every line in lines { line.has_room_for_rests() } and every repeat in repeats {
+    max(repeat.from, repeat.to) <= lines.sum(line => line.measures) and repeat.to != repeat.from + 1
+  }
 }

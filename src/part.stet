@@ -13,8 +13,12 @@ pub type Part {
   // Every line appears once, in order, within the margins and clear of the others.
   claim is_laid_out(@book, @lines, @positions)
   claim is_stacked(@book.paper, @lines, @positions)
-  // No repeat is left pointing past the end.
-  claim every repeat in @repeats { repeat.is_within(@lines) }
+  claim music.is_playable(@lines, @repeats)
+  claim every spread in @book.spreads_with_foldout { reaches(@positions, spread) }
+
+pub spec fn reaches(positions: [Position], spread: Int) -> Bool {
+  positions.last() is some(last) and spread <= last.page.spread()
+}
 
 pub type Refusal =
   | too_tall(index: Size)
@@ -45,9 +49,7 @@ pub fn Part.new() -> Part {
 }
 
 fn check_music(lines: [Line], repeats: [Repeat]) {
-  claim if succeeds {
-    every repeat in repeats { repeat.is_within(lines) }
-  }
+  claim succeeds == music.is_playable(lines, repeats)
 
   if lines.find_where(line => not line.has_room_for_rests()) is some(index) {
     fail Refusal.rests_too_long(index)
@@ -76,7 +78,17 @@ pub fn Part.arranged(
   }
 
   claim every fit: List<Position> {
-    if succeeds and is_as_wanted(old book, old lines, wanted, fit) { result.positions == fit }
+    if music.is_playable(old lines, old repeats)
+        and is_as_wanted(old book, old lines, wanted, fit) {
+      succeeds and result.positions == fit
+    }
+  }
+
+  claim if succeeds {
+    every spread: Int {
+      result.book.spreads_with_foldout.has(spread)
+        == ((old book).spreads_with_foldout.has(spread) and reaches(result.positions, spread))
+    }
   }
 
   check_music(lines, repeats)

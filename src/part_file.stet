@@ -3,6 +3,7 @@
 import io
 import json { Json }
 import ./book { Book, Pace, Page, PageNumber, Paper, Side }
+import ./layout { Position, is_as_wanted }
 import ./music { Line, Repeat }
 import ./part { Part, Refusal }
 
@@ -21,7 +22,25 @@ data Saved {
 
 Saved is Json { is_saved = true }
 
+// Each of the part's lines is saved with its own position, and nothing else about it is left out.
+spec fn Saved.describes(self, part: Part) -> Bool {
+  @paper == part.book.paper
+    and @pace == part.book.pace
+    and @repeats == part.repeats
+    and @foldouts.map(number => number / 2) == part.book.spreads_with_foldout
+    and @strips.size == part.lines.size
+    and every i, strip in @strips {
+      strip.line == part.lines[i] and strip.is_at(part.positions[i])
+    }
+}
+
+spec fn Strip.is_at(self, position: Position) -> Bool {
+  @page == position.page.number and @side == position.page.side() and @top == position.top
+}
+
 fn to_saved(part: Part) -> Saved {
+  claim result.describes(part)
+
   strips = List.filled_by(part.lines.size, index => {
     position = part.positions[index]
     Strip {
@@ -36,21 +55,55 @@ fn to_saved(part: Part) -> Saved {
   Saved { paper: part.book.paper, pace: part.book.pace, foldouts, repeats: part.repeats, strips }
 }
 
-fn from_saved(saved: Saved) -> Part {
-  var spreads_with_foldout = saved.foldouts.map(number => Page { number }.spread()).sorted()
-  spreads_with_foldout.dedup()
-  Part.arranged(
-    Book { paper: saved.paper, pace: saved.pace, spreads_with_foldout },
-    saved.strips.map(strip => strip.line),
-    saved.repeats,
-    saved.strips.map(strip => Page {
-      number: strip.page,
-      is_foldout: strip.side is some(:foldout),
-    }),
-  )
+spec fn is_same_part(a: Part, b: Part) -> Bool {
+  a.has_music_of(b)
+    and a.positions == b.positions
+    and a.book.paper == b.book.paper
+    and a.book.pace == b.book.pace
+    and every spread: Int {
+      a.book.spreads_with_foldout.has(spread) == b.book.spreads_with_foldout.has(spread)
+    }
 }
 
-pub fn encode(part: Part) -> Text { json.pretty(json.encode(to_saved(part))) + "\n" }
+fn from_saved(saved: Saved) -> Part {
+  claim every part: Part {
+    if saved.describes(part) { succeeds and is_same_part(result, part) }
+  }
+
+  var spreads_with_foldout = saved.foldouts.map(number => Page { number }.spread()).sorted()
+  spreads_with_foldout.dedup()
+  book = Book { paper: saved.paper, pace: saved.pace, spreads_with_foldout }
+  lines = saved.strips.map(strip => strip.line)
+  wanted =
+    saved.strips.map(strip => Page { number: strip.page, is_foldout: strip.side is some(:foldout) })
+
+  prove every part: Part {
+    if saved.describes(part) {
+      lines == part.lines and is_as_wanted(book, lines, wanted, part.positions)
+    }
+  } by {
+    prove lines == part.lines
+    prove every i in 0..lines.size { part.positions[i].page == wanted[i] }
+    prove every spread: Int {
+      book.spreads_with_foldout.has(spread) == part.book.spreads_with_foldout.has(spread)
+    }
+
+    prove layout.is_laid_out(book, lines, part.positions)
+  }
+
+  Part.arranged(book, lines, saved.repeats, wanted)
+}
+
+spec fn is_file_of(bytes: [u8], part: Part) -> Bool {
+  is_utf8(bytes)
+    and any saved: Saved { json.means_as_saved(bytes, saved) and saved.describes(part) }
+}
+
+pub fn encode(part: Part) -> Text {
+  claim is_file_of(result, part)
+
+  json.pretty(json.encode(to_saved(part))) + "\n"
+}
 
 // `is_rearranged` means that the positions in the file were missing or didn't fit its lines.
 pub data Decoded { part: Part, is_rearranged: Bool = false }
@@ -58,6 +111,13 @@ pub data Decoded { part: Part, is_rearranged: Bool = false }
 pub data Invalid { reason: Text }
 
 pub fn decode(bytes: [u8]) -> Decoded {
+  // A file that this program wrote always opens, with every strip where it was.
+  claim every written: Part {
+    if is_file_of(bytes, written) {
+      succeeds and is_same_part(result.part, written) and not result.is_rearranged
+    }
+  }
+
   saved = json.decode_saved<Saved>(bytes) catch e { fail Invalid { reason: "{e}" } }
   part = from_saved(saved) catch refusal { fail Invalid { reason: refusal.message() } }
   Decoded { part, is_rearranged: to_saved(part).strips != saved.strips }
