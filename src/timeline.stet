@@ -1,6 +1,7 @@
 // When the player plays and rests, reading the part straight through. A place is counted in beats
 // from the start of the part, so where a rest begins and ends doesn't depend on the tempo.
 import ./book { Seconds }
+import ./counting { after_measures, is_played, line_start }
 import ./metronome { Metronome, Ticks }
 import ./music { Beats, Line, Measure, Repeat }
 
@@ -8,6 +9,8 @@ import ./music { Beats, Line, Measure, Repeat }
 pub data Passage { start: Beats, end: Beats }
 
 pub type Timeline {
+  pub readonly lines: ProofOnly<List<Line>>,
+  pub readonly repeats: ProofOnly<List<Repeat>>,
   // One for each line, and then the end of the part.
   pub readonly line_starts: List<Beats>,
   pub readonly passages: List<Passage>,
@@ -16,8 +19,40 @@ pub type Timeline {
   landings: List<Beats>,
   pub readonly metronome: Metronome,
 }
-  claim @line_starts.size > 0
+  claim @metronome.lines == @lines
+  claim @line_starts.size == @lines.size + 1
+  claim every i, start in @line_starts { start.units == line_start(@lines, i) }
   claim is_in_order(@passages)
+  claim every notes in @passages {
+    notes.start >= 0 and notes.end.units <= line_start(@lines, @lines.size)
+  }
+  claim are_notes_of(@lines, @lines.size, @passages)
+  claim @departures.size == @repeats.size
+    and @landings.size == @repeats.size
+    and every i, repeat in @repeats {
+      @departures[i].units == after_measures(@lines, repeat.from)
+        and @landings[i].units == after_measures(@lines, repeat.to - 1)
+    }
+
+spec fn Passage.is_of_line(self, lines: [Line], index: Int) -> Bool {
+  0 <= index < lines.size
+    and @start.units == line_start(lines, index) + lines[index].opening_rest.units
+    and @end.units
+      == line_start(lines, index)
+        + counting.steps_in(lines[index])
+        - lines[index].closing_rest.units
+}
+
+// None of the first `count` lines' notes are left out, and nothing else is taken for notes.
+spec fn are_notes_of(lines: [Line], count: Int, passages: [Passage]) -> Bool {
+  count <= lines.size
+    and every i in 0..count {
+      not counting.has_notes(lines[i]) or any notes in passages { notes.is_of_line(lines, i) }
+    }
+    and every notes in passages {
+      any i in 0..count { notes.is_of_line(lines, i) }
+    }
+}
 
 spec fn is_in_order(passages: [Passage]) -> Bool {
   every i in 0..passages.size {
@@ -30,26 +65,15 @@ fn passage(line: Line, start: Beats) -> Passage {
 }
 
 pub fn Timeline.new(lines: [Line], repeats: [Repeat] = []) -> Timeline {
-  claim result.line_starts.size == lines.size + 1 and result.line_starts[0] == 0
-  claim every i, line in lines {
-    result.line_starts[i + 1] == result.line_starts[i] + line.length()
-  }
-
-  // No line's notes are left out.
-  claim every i in 0..lines.size {
-    lines[i].is_silent() or result.passages.has(passage(lines[i], result.line_starts[i]))
-  }
-
-  // Nothing else is taken for notes.
-  claim every notes in result.passages {
-    any i in 0..lines.size {
-      not lines[i].is_silent() and notes == passage(lines[i], result.line_starts[i])
-    }
-  }
+  claim result.lines == lines and result.repeats == repeats
 
   var line_starts: List<Beats> = [0], passages = List<Passage>()
   for index, line in lines {
-    invariant every earlier in passages { earlier.end <= line_starts[index] }
+    invariant every earlier in passages { earlier.start >= 0 and earlier.end <= line_starts[index] }
+    invariant line_starts.size == index + 1
+    invariant every i, earlier in line_starts { earlier.units == line_start(lines, i) }
+    invariant is_in_order(passages)
+    invariant are_notes_of(lines, index, passages)
 
     start = line_starts[index]
     if not line.is_silent() { passages.push(passage(line, start)) }
@@ -58,16 +82,29 @@ pub fn Timeline.new(lines: [Line], repeats: [Repeat] = []) -> Timeline {
 
   departures = repeats.map(repeat => bar_line(lines, line_starts, repeat.from, :end))
   landings = repeats.map(repeat => bar_line(lines, line_starts, repeat.to, :start))
-  Timeline { line_starts, passages, departures, landings, metronome: Metronome.new(lines) }
+  Timeline {
+    lines: proof_only(lines),
+    repeats: proof_only(repeats),
+    line_starts,
+    passages,
+    departures,
+    landings,
+    metronome: Metronome.new(lines),
+  }
 }
 
 type Edge = start | end
 
 // Returns where a measure starts or ends.
 fn bar_line(lines: [Line], line_starts: [Beats], measure: Measure, edge: Edge) -> Beats {
+  proved require every i, start in line_starts { start.units == line_start(lines, i) }
+
+  claim result.units == after_measures(lines, if edge is :end { measure } else { measure - 1 })
+
   index = music.line_of(lines, measure)
   (first, _) = music.measure_numbers(lines, index)
   passed = measure - first + if edge is :end { 1 } else { 0 }
+  proof counting.bar_line_within_line(lines, index, passed)
   line_starts[index] + Beats(passed * lines[index].beats_per_measure)
 }
 
@@ -82,6 +119,11 @@ spec fn Timeline.has_notes_up_to(self, place: Beats) -> Bool {
 
 spec fn Timeline.has_notes_from(self, place: Beats) -> Bool {
   any notes in @passages { notes.start <= place < notes.end }
+}
+
+proof fn Timeline.passages_are_played(self, step: Int) {
+  claim is_played(@lines, step)
+    == any notes in @passages { notes.start.units <= step < notes.end.units }
 }
 
 // Returns where the rest that leads up to this place began.
@@ -109,6 +151,7 @@ fn Timeline.rest_end(self, place: Beats) -> Beats {
 // Returns the rest that the player is sure of before this place. It counts from a repeat's landing,
 // since a player who arrives there hasn't had the rest that's printed before it.
 fn Timeline.rest_before(self, place: Beats) -> Beats {
+  claim place.units - result.units == counting.rest_start(@lines, @repeats, place.units)
   claim @is_rest(place - result, place)
 
   // None of the rest is left out.
@@ -120,11 +163,21 @@ fn Timeline.rest_before(self, place: Beats) -> Beats {
     if start < landing < place { start = landing }
   }
 
+  prove every step in start.units..place.units { not is_played(@lines, step) } by {
+    @passages_are_played(step)
+  }
+
+  proof @passages_are_played(start.units - 1)
+  prove every landing in @landings { not (start < landing < place) }
+  proof counting.counts_back_to(@lines, @repeats, place.units, start.units)
   place - start
 }
 
 // Returns the rest that the player is sure of after this place, which is only up to a repeat sign.
 fn Timeline.rest_after(self, place: Beats) -> Beats {
+  proved require place.units <= line_start(@lines, @lines.size)
+
+  claim place.units + result.units == counting.rest_end(@lines, @repeats, place.units)
   claim @is_rest(place, place + result)
 
   // None of the rest is left out.
@@ -138,6 +191,13 @@ fn Timeline.rest_after(self, place: Beats) -> Beats {
     if place < departure < end { end = departure }
   }
 
+  prove every step in place.units..end.units { not is_played(@lines, step) } by {
+    @passages_are_played(step)
+  }
+
+  proof @passages_are_played(end.units)
+  prove every departure in @departures { not (place < departure < end) }
+  proof counting.counts_on_to(@lines, @repeats, place.units, end.units)
   end - place
 }
 
