@@ -27,6 +27,15 @@ pub spec fn measures_before(lines: [Line], index: Int) -> Int {
   lines[..index.clamp(0, lines.size)].sum(line => line.measures)
 }
 
+// The index of the line that a measure is printed on.
+pub spec fn line_with(lines: [Line], measure: Int) -> Int {
+  claim 0 <= result < max(lines.size, 1)
+
+  if lines.is_empty() { return 0 }
+  if measure > measures_before(lines, lines.size - 1) { return lines.size - 1 }
+  line_with(lines[..lines.size - 1], measure)
+}
+
 // The place after this many measures. Each line adds those of them that it has.
 pub spec fn after_measures(lines: [Line], count: Int) -> Int {
   claim 0 <= result <= line_start(lines, lines.size)
@@ -90,4 +99,60 @@ pub spec fn ticks_until(lines: [Line], rate: Int, place: Int) -> Int {
   last = lines.last() else return 0
   steps = (place - line_start(lines, lines.size - 1)).clamp(0, steps_in(last))
   ticks_until(lines[..lines.size - 1], rate, place) + ticks_on(last, rate, steps)
+}
+
+pub spec fn ticks_before(lines: [Line], repeats: [Repeat], rate: Int, place: Int) -> Int {
+  ticks_until(lines, rate, place) - ticks_until(lines, rate, rest_start(lines, repeats, place))
+}
+
+pub spec fn ticks_after(lines: [Line], repeats: [Repeat], rate: Int, place: Int) -> Int {
+  ticks_until(lines, rate, rest_end(lines, repeats, place)) - ticks_until(lines, rate, place)
+}
+
+pub spec fn ticks_at_break(lines: [Line], repeats: [Repeat], rate: Int, index: Int) -> Int {
+  place = line_start(lines, index)
+  ticks_before(lines, repeats, rate, place) + ticks_after(lines, repeats, rate, place)
+}
+
+// A rest that's typed into a repeat goes at the tempo of its sign's line.
+spec fn ticks_typed(lines: [Line], rate: Int, measure: Int, steps: Int) -> Int {
+  if lines.is_empty() { 0 } else { ticks_on(lines[line_with(lines, measure)], rate, steps) }
+}
+
+pub spec fn ticks_at_repeat(lines: [Line], repeats: [Repeat], rate: Int, repeat: Repeat) -> Int {
+  before = match repeat.rest_before {
+    some(typed) => ticks_typed(lines, rate, repeat.from, typed.units)
+    none => ticks_before(lines, repeats, rate, after_measures(lines, repeat.from))
+  }
+
+  after = match repeat.rest_after {
+    some(typed) => ticks_typed(lines, rate, repeat.to, typed.units)
+    none => ticks_after(lines, repeats, rate, after_measures(lines, repeat.to - 1))
+  }
+
+  before + after
+}
+
+// The plainest exact rate. Any other gives the same seconds.
+spec fn product_of_tempos(lines: [Line]) -> Int {
+  claim result > 0
+
+  last = lines.last() else return 1
+  product_of_tempos(lines[..lines.size - 1]) * last.tempo
+}
+
+// The rest around the start of a line, in tenths of a second, rounded down.
+pub spec fn tenths_at_break(lines: [Line], repeats: [Repeat], index: Int) -> Int {
+  opaque
+
+  rate = product_of_tempos(lines)
+  ticks_at_break(lines, repeats, rate, index).floor_div(rate)
+}
+
+// The same, for the rest before a repeat is taken and after it lands.
+pub spec fn tenths_at_repeat(lines: [Line], repeats: [Repeat], repeat: Repeat) -> Int {
+  opaque
+
+  rate = product_of_tempos(lines)
+  ticks_at_repeat(lines, repeats, rate, repeat).floor_div(rate)
 }

@@ -69,7 +69,7 @@ fn common_multiple(tempos: [Tempo]) -> Integer {
 
     factor = missing_factor(multiple, tempo)
     prove every i in 0..index { multiple.value() * factor % distinct[i] == 0 } by {
-      stays_multiple(multiple.value(), distinct[i], factor)
+      counting.stays_multiple(multiple.value(), distinct[i], factor)
     }
 
     multiple = multiple.mul_int(factor)
@@ -88,22 +88,8 @@ fn missing_factor(number: Integer, tempo: Tempo) -> Int {
   shared = remainder.gcd(tempo)
   spec times = division.quotient.value() * (tempo / shared) + remainder / shared
   prove number.value() * (tempo / shared) == times * tempo
-  proof is_multiple(times, tempo)
+  proof counting.is_multiple(times, tempo)
   tempo / shared
-}
-
-proof fn is_multiple(times: Int, divisor: Int) {
-  require divisor > 0
-
-  claim times * divisor % divisor == 0
-}
-
-proof fn stays_multiple(number: Int, divisor: Int, factor: Int) {
-  require divisor > 0 and number % divisor == 0
-
-  claim number * factor % divisor == 0
-
-  is_multiple(number / divisor * factor, divisor)
 }
 
 fn divide(dividend: Integer, divisor: Integer) -> big.Division {
@@ -148,7 +134,7 @@ fn Metronome.time_at(self, beat: Beats) -> Ticks {
 
 // Rounds down to a tenth, so that a turn never looks safer than it is.
 pub fn Metronome.seconds(self, time: Ticks) -> Seconds {
-  claim result.units * @rate() <= time.value() < (result.units + 1) * @rate()
+  claim result.units == time.value().floor_div(@rate())
 
   Seconds.units(
     divide(time, @ticks_per_tenth).quotient.to_int() else panic("no part lasts that long")

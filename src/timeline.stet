@@ -205,12 +205,31 @@ fn Timeline.rest_after(self, place: Beats) -> Beats {
 pub fn Timeline.rest_at_line(self, index: Size) -> Seconds {
   require index < @line_starts.size
 
+  claim result.units == counting.tenths_at_break(@lines, @repeats, index)
+
+  proof counting.break_at_any_rate(@lines, @repeats, @metronome.rate(), index)
   start = @line_starts[index]
   @metronome.seconds(@metronome.between(start - @rest_before(start), start + @rest_after(start)))
 }
 
 // Returns the rest before the repeat at this index is taken, and after it lands.
 pub fn Timeline.rests_at_repeat(self, index: Size) -> (Ticks, Ticks) {
+  proved require index < @repeats.size
+
+  spec repeat = @repeats[index]
+  claim result.0.value() == counting.ticks_before(
+    @lines,
+    @repeats,
+    @metronome.rate(),
+    after_measures(@lines, repeat.from),
+  )
+  claim result.1.value() == counting.ticks_after(
+    @lines,
+    @repeats,
+    @metronome.rate(),
+    after_measures(@lines, repeat.to - 1),
+  )
+
   (departure, landing) = (@departures[index], @landings[index])
   (
     @metronome.between(departure - @rest_before(departure), departure),

@@ -1,5 +1,6 @@
 // Finds the page turns in a part, and whether the player has time for each.
 import ./book { Pace, Seconds }
+import ./counting
 import ./music { Repeat }
 import ./part { Part }
 import ./timeline { Timeline }
@@ -15,17 +16,45 @@ pub data Turn { from_line: Size, to_line: Size, repeat: Size?, timing: Timing }
 // Times a turn at a break. If the player has no notes on a whole spread, several turns fall in
 // one rest, and each gets what the leaves turned before it have left.
 pub fn time_turn(rest: Seconds, pace: Pace, leaves: Int, earlier: Int) -> Timing {
+  claim result.available.units == max(rest.units - pace.turn.units * earlier, 0)
+  claim result.needed.units == pace.turn.units * leaves
+
+  // A turn is called safe just when the rest has time for its leaves and all the earlier ones.
+  claim if leaves > 0 {
+    result.is_tight() == (rest.units < pace.turn.units * (earlier + leaves))
+  }
+
   left = rest - pace.turn * earlier
   Timing { available: max(left, 0), needed: pace.turn * leaves }
+}
+
+pub spec fn is_timeline_of(part: Part, timeline: Timeline) -> Bool {
+  timeline.lines == part.lines and timeline.repeats == part.repeats
+}
+
+// A repeat's turn joins the lines that its signs are on, and has the rest that's counted at them.
+spec fn is_right_for_repeat(part: Part, turn: Turn, index: Int) -> Bool {
+  part.repeats.get(index) is some(repeat)
+    and turn.from_line == counting.line_with(part.lines, repeat.from)
+    and turn.to_line == counting.line_with(part.lines, repeat.to)
+    and turn.timing.available.units == counting.tenths_at_repeat(part.lines, part.repeats, repeat)
+    and turn.timing.needed == part.book.pace.repeat
 }
 
 // Times the repeat at this index, as if it crossed a turn. Its leaves are all turned together.
 pub fn time_repeat(part: Part, timeline: Timeline, index: Size) -> Turn {
   require index < part.repeats.size
+  proved require is_timeline_of(part, timeline)
+
+  claim result.repeat == index and is_right_for_repeat(part, result, index)
 
   repeat = part.repeats[index]
   from_line = music.line_of(part.lines, repeat.from)
   to_line = music.line_of(part.lines, repeat.to)
+  proof counting.finds_line(part.lines, repeat.from, from_line)
+  proof counting.finds_line(part.lines, repeat.to, to_line)
+  proof counting.repeat_at_any_rate(part.lines, part.repeats, timeline.metronome.rate(), repeat)
+
   (listed_before, listed_after) = timeline.rests_at_repeat(index)
   metronome = timeline.metronome
   before = repeat.rest_before.map(rest => metronome.duration(rest, part.lines[from_line].tempo))
@@ -36,7 +65,7 @@ pub fn time_repeat(part: Part, timeline: Timeline, index: Size) -> Turn {
   Turn { from_line, to_line, repeat: index, timing }
 }
 
-spec fn is_out_of_sight(part: Part, from_line: Size, to_line: Size) -> Bool {
+spec fn is_out_of_sight(part: Part, from_line: Int, to_line: Int) -> Bool {
   part.positions[from_line].page.number / 2 != part.positions[to_line].page.number / 2
 }
 
@@ -51,8 +80,8 @@ spec fn lists_repeat(turns: [Turn], index: Size) -> Bool {
 spec fn crosses_turn(part: Part, repeat: Repeat) -> Bool {
   is_out_of_sight(
     part,
-    music.line_of(part.lines, repeat.from),
-    music.line_of(part.lines, repeat.to),
+    counting.line_with(part.lines, repeat.from),
+    counting.line_with(part.lines, repeat.to),
   )
 }
 
@@ -79,6 +108,8 @@ fn turns_at_breaks(part: Part, timeline: Timeline) -> List<Turn> {
 }
 
 fn turns_at_repeats(part: Part, timeline: Timeline) -> List<Turn> {
+  proved require is_timeline_of(part, timeline)
+
   claim every turn in result { turn.repeat is not none }
   claim every index, repeat in part.repeats {
     lists_repeat(result, index) == crosses_turn(part, repeat)

@@ -91,3 +91,125 @@ pub proof fn counts_on_to(lines: [Line], repeats: [Repeat], place: Int, end: Int
     counts_on_to(lines, repeats, place + 1, end)
   }
 }
+
+pub proof fn finds_line(lines: [Line], measure: Int, index: Int) {
+  require 0 <= index < lines.size
+  require measures_before(lines, index) < measure <= measures_before(lines, index + 1)
+
+  claim line_with(lines, measure) == index
+
+  earlier = lines[..lines.size - 1]
+  if index < earlier.size {
+    prove measures_before(lines, index + 1) <= measures_before(lines, earlier.size)
+    finds_line(earlier, measure, index)
+  }
+}
+
+pub proof fn is_multiple(times: Int, divisor: Int) {
+  require divisor > 0
+
+  claim times * divisor % divisor == 0
+}
+
+pub proof fn stays_multiple(number: Int, divisor: Int, factor: Int) {
+  require divisor > 0 and number % divisor == 0
+
+  claim number * factor % divisor == 0
+
+  is_multiple(number / divisor * factor, divisor)
+}
+
+proof fn product_is_exact(lines: [Line]) {
+  claim is_exact_rate(lines, product_of_tempos(lines))
+
+  if lines.last() is some(last) {
+    earlier = lines[..lines.size - 1]
+    product = product_of_tempos(earlier)
+    product_is_exact(earlier)
+    is_multiple(product, last.tempo)
+    prove every line in earlier { product * last.tempo % line.tempo == 0 } by {
+      stays_multiple(product, line.tempo, last.tempo)
+    }
+  }
+}
+
+proof fn steps_scale(line: Line, a: Int, b: Int, steps: Int) {
+  require a % line.tempo == 0 and b % line.tempo == 0
+
+  claim ticks_on(line, a, steps) * b == ticks_on(line, b, steps) * a
+
+  prove a / line.tempo * b == b / line.tempo * a
+}
+
+proof fn time_scales(lines: [Line], a: Int, b: Int, place: Int) {
+  require is_exact_rate(lines, a) and is_exact_rate(lines, b)
+
+  claim ticks_until(lines, a, place) * b == ticks_until(lines, b, place) * a
+
+  if lines.last() is some(last) {
+    time_scales(lines[..lines.size - 1], a, b, place)
+    steps_scale(last, a, b, (place - line_start(lines, lines.size - 1)).clamp(0, steps_in(last)))
+  }
+}
+
+proof fn equal_fractions_round_alike(x: Int, a: Int, y: Int, b: Int, whole: Int) {
+  require a > 0 and b > 0 and x * b == y * a
+  require whole * a <= x < (whole + 1) * a
+
+  claim y.floor_div(b) == whole
+
+  prove whole * a * b <= x * b < (whole + 1) * a * b
+  prove whole * b <= y < (whole + 1) * b
+}
+
+pub proof fn break_at_any_rate(lines: [Line], repeats: [Repeat], rate: Int, index: Int) {
+  require is_exact_rate(lines, rate)
+
+  claim tenths_at_break(lines, repeats, index)
+    == ticks_at_break(lines, repeats, rate, index).floor_div(rate)
+
+  product = product_of_tempos(lines)
+  product_is_exact(lines)
+  time_scales(lines, rate, product, rest_start(lines, repeats, line_start(lines, index)))
+  time_scales(lines, rate, product, rest_end(lines, repeats, line_start(lines, index)))
+  ticks = ticks_at_break(lines, repeats, rate, index)
+  equal_fractions_round_alike(
+    ticks,
+    rate,
+    ticks_at_break(lines, repeats, product, index),
+    product,
+    ticks.floor_div(rate),
+  )
+}
+
+pub proof fn repeat_at_any_rate(lines: [Line], repeats: [Repeat], rate: Int, repeat: Repeat) {
+  require is_exact_rate(lines, rate) and lines.size > 0
+
+  claim tenths_at_repeat(lines, repeats, repeat)
+    == ticks_at_repeat(lines, repeats, rate, repeat).floor_div(rate)
+
+  product = product_of_tempos(lines)
+  product_is_exact(lines)
+  departure = after_measures(lines, repeat.from)
+  landing = after_measures(lines, repeat.to - 1)
+  time_scales(lines, rate, product, rest_start(lines, repeats, departure))
+  time_scales(lines, rate, product, departure)
+  time_scales(lines, rate, product, landing)
+  time_scales(lines, rate, product, rest_end(lines, repeats, landing))
+  if repeat.rest_before is some(typed) {
+    steps_scale(lines[line_with(lines, repeat.from)], rate, product, typed.units)
+  }
+
+  if repeat.rest_after is some(typed) {
+    steps_scale(lines[line_with(lines, repeat.to)], rate, product, typed.units)
+  }
+
+  ticks = ticks_at_repeat(lines, repeats, rate, repeat)
+  equal_fractions_round_alike(
+    ticks,
+    rate,
+    ticks_at_repeat(lines, repeats, product, repeat),
+    product,
+    ticks.floor_div(rate),
+  )
+}
