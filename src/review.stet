@@ -1,17 +1,32 @@
 // A part with its turns worked out, so that drawing a screen doesn't do that again.
+import ./counting
 import ./part { Part }
 import ./timeline { Timeline }
 import ./turns { Timing, Turn }
 
 pub type Review { pub readonly part: Part, pub readonly turns: List<Turn>, timeline: Timeline }
+  claim turns.are_turns_of(@part, @turns)
+  claim turns.is_timeline_of(@part, @timeline)
 
 pub fn Review.new(take part: Part) -> Review {
+  claim result.part == old part
+
   Review { turns: turns.find(part), timeline: Timeline.new(part.lines, part.repeats), part }
 }
 
 // Times the turn after a line, or the one that there would be if a spread ended there. The last
 // line has none.
 pub fn Review.timing_after(self, line: Size) -> Timing? {
+  claim (result is none) == (line + 1 >= @part.lines.size)
+  claim if result is some(timing) {
+    match @turn_onto(line + 1) {
+      some(turn) => timing == turn.timing
+      none => timing.available.units
+          == max(counting.tenths_at_break(@part.lines, @part.repeats, line + 1), 0)
+        and timing.needed == @part.book.pace.turn
+    }
+  }
+
   if line + 1 >= @part.lines.size { return none }
   if @turn_onto(line + 1) is some(turn) { return turn.timing }
   turns.time_turn(@timeline.rest_at_line(line + 1), @part.book.pace, 1, 0)
@@ -19,5 +34,9 @@ pub fn Review.timing_after(self, line: Size) -> Timing? {
 
 // Returns the turn that a player who is reading on makes to reach this line.
 pub fn Review.turn_onto(self, line: Size) -> Turn? {
+  claim every turn: Turn {
+    (result == turn) == (@turns.has(turn) and turn.repeat is none and turn.to_line == line)
+  }
+
   @turns.first_where(turn => turn.repeat is none and turn.to_line == line)
 }

@@ -85,8 +85,65 @@ spec fn crosses_turn(part: Part, repeat: Repeat) -> Bool {
   )
 }
 
+// How many leaves are turned to reach this line from the one before.
+spec fn leaves_onto(part: Part, line: Int) -> Int {
+  claim result >= 0
+
+  if line < 1 or line >= part.positions.size { return 0 }
+  part.positions[line].page.number / 2 - part.positions[line - 1].page.number / 2
+}
+
+// How many leaves have been turned since the last note, by the end of this line.
+spec fn leaves_since_notes(part: Part, line: Int) -> Int {
+  claim result >= 0
+
+  if line < 1 or line >= part.lines.size or counting.has_notes(part.lines[line]) { return 0 }
+  leaves_since_notes(part, line - 1) + leaves_onto(part, line)
+}
+
+// A turn at a break has the rest that's counted there, less what earlier turns in it need.
+spec fn is_right_for_break(part: Part, turn: Turn) -> Bool {
+  per_leaf = part.book.pace.turn.units
+  rest = counting.tenths_at_break(part.lines, part.repeats, turn.to_line)
+  turn.from_line + 1 == turn.to_line
+    and turn.to_line < part.lines.size
+    and turn.timing.available.units
+      == max(rest - per_leaf * leaves_since_notes(part, turn.from_line), 0)
+    and turn.timing.needed.units == per_leaf * leaves_onto(part, turn.to_line)
+}
+
+spec fn lists_none_twice(turns: [Turn]) -> Bool {
+  every i in 0..turns.size {
+    every j in 0..i {
+      turns[i].repeat != turns[j].repeat or turns[i].to_line != turns[j].to_line
+    }
+  }
+}
+
+// A line break or a repeat is listed if, and only if, it leads out of sight. Each is listed once,
+// in order, with its own lines and seconds.
+pub spec fn are_turns_of(part: Part, turns: [Turn]) -> Bool {
+  every line in 1..part.lines.size {
+    lists_break(turns, line) == is_out_of_sight(part, line - 1, line)
+  }
+    and every index, repeat in part.repeats {
+      lists_repeat(turns, index) == crosses_turn(part, repeat)
+    }
+    and lists_none_twice(turns)
+    and every i in 1..turns.size { turns[i - 1].from_line <= turns[i].from_line }
+    and every turn in turns {
+      match turn.repeat {
+        some(index) => is_right_for_repeat(part, turn, index)
+        none => is_right_for_break(part, turn)
+      }
+    }
+}
+
 fn turns_at_breaks(part: Part, timeline: Timeline) -> List<Turn> {
-  claim every turn in result { turn.repeat is none }
+  proved require is_timeline_of(part, timeline)
+
+  claim every turn in result { turn.repeat is none and is_right_for_break(part, turn) }
+  claim lists_none_twice(result)
   claim every line in 1..part.lines.size {
     lists_break(result, line) == is_out_of_sight(part, line - 1, line)
   }
@@ -94,6 +151,9 @@ fn turns_at_breaks(part: Part, timeline: Timeline) -> List<Turn> {
   var turns = List<Turn>(), leaves_in_rest = 0
   for line in 1..part.lines.size {
     invariant every turn in turns { turn.repeat is none and turn.to_line < line }
+    invariant every turn in turns { is_right_for_break(part, turn) }
+    invariant lists_none_twice(turns)
+    invariant leaves_in_rest == leaves_since_notes(part, line - 2) + leaves_onto(part, line - 1)
 
     if not part.lines[line - 1].is_silent() { leaves_in_rest = 0 }
     leaves = part.spread_of(line) - part.spread_of(line - 1)
@@ -110,7 +170,11 @@ fn turns_at_breaks(part: Part, timeline: Timeline) -> List<Turn> {
 fn turns_at_repeats(part: Part, timeline: Timeline) -> List<Turn> {
   proved require is_timeline_of(part, timeline)
 
-  claim every turn in result { turn.repeat is not none }
+  claim every turn in result {
+    turn.repeat is some(index) and is_right_for_repeat(part, turn, index)
+  }
+
+  claim lists_none_twice(result)
   claim every index, repeat in part.repeats {
     lists_repeat(result, index) == crosses_turn(part, repeat)
   }
@@ -131,14 +195,7 @@ fn turns_at_repeats(part: Part, timeline: Timeline) -> List<Turn> {
 
 // Returns the turns in the order of the lines that they leave. A repeat is met before reading on.
 pub fn find(part: Part) -> List<Turn> {
-  // A line break or a repeat is listed if, and only if, it leads out of sight.
-  claim every line in 1..part.lines.size {
-    lists_break(result, line) == is_out_of_sight(part, line - 1, line)
-  }
-
-  claim every index, repeat in part.repeats {
-    lists_repeat(result, index) == crosses_turn(part, repeat)
-  }
+  claim are_turns_of(part, result)
 
   timeline = Timeline.new(part.lines, part.repeats)
   (turns_at_repeats(part, timeline) + turns_at_breaks(part, timeline)).sorted_by(
