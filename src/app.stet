@@ -4,6 +4,7 @@ import ./moves { Move }
 import ./part { Part }
 import ./proposals { Proposal }
 import ./review { Review }
+import ./turns { tight_count }
 
 // The part as it was before a change, or after one that has been undone.
 type Version { review: Frozen<Review>, selected: Size }
@@ -132,6 +133,14 @@ pub fn App.remove_repeat(edit self, index: Size) {
 }
 
 pub fn App.propose(edit self) {
+  claim @part() == old @part()
+  claim if old @mode is :arranging and @mode is :proposals(shown, _) {
+    every proposal in shown {
+      proposal.review.part.has_music_of(@part())
+        and tight_count(proposal.review.turns) <= tight_count(@review.turns)
+    }
+  }
+
   offered = proposals.propose(@part())
   if offered.is_empty() {
     return @tell("No other breaks, blank pages or foldouts would do better.")
@@ -148,6 +157,8 @@ pub fn App.step_proposal(edit self, step: Int) {
 }
 
 pub fn App.accept_proposal(edit self) {
+  claim @part() == old @shown().part and @shown().part == @part()
+
   accepted = copy @shown().part
   @mode = :arranging
   @change(accepted, @selected)

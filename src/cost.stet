@@ -1,7 +1,7 @@
 // How good an arrangement is.
 import ./book { Seconds }
 import ./part { Part }
-import ./turns { Timing }
+import ./turns { Timing, tight_count }
 
 // Costs are compared field by field, so no saving in paper makes up for a worse turn.
 pub data Cost {
@@ -30,6 +30,8 @@ pub fn of_turn(timing: Timing) -> Cost {
 }
 
 pub fn of_part(part: Part) -> Cost {
+  claim result.tight_turns == tight_count(turns.find(part))
+
   last = part.positions.last() else return Cost {}
   var cost = Cost {
     foldouts: part.book.spreads_with_foldout.size,

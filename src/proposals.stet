@@ -3,6 +3,7 @@ import ./cost { Cost }
 import ./part { Part, Refusal }
 import ./planner { Remedy }
 import ./review { Review }
+import ./turns { tight_count }
 
 pub data Proposal { remedy: Remedy, review: Frozen<Review>, cost: Cost }
 
@@ -10,6 +11,12 @@ pub data Proposal { remedy: Remedy, review: Frozen<Review>, cost: Cost }
 // only proposed if it beats both the part and the proposals before it.
 pub fn propose(part: Part) -> List<Proposal> {
   claim every proposal in result { proposal.review.part.has_music_of(part) }
+
+  // No proposal has more tight turns than the part, and each says how many it has.
+  claim every proposal in result {
+    tight_count(proposal.review.turns) <= tight_count(turns.find(part))
+      and proposal.cost.tight_turns == tight_count(proposal.review.turns)
+  }
 
   var proposals = List<Proposal>(), to_beat = cost.of_part(part)
   for remedy in Remedy.all {

@@ -5,6 +5,7 @@ import ./timeline { Timeline }
 import ./turns { Timing, Turn }
 
 pub type Review { pub readonly part: Part, pub readonly turns: List<Turn>, timeline: Timeline }
+  claim @turns == turns.find(@part)
   claim turns.are_turns_of(@part, @turns)
   claim turns.is_timeline_of(@part, @timeline)
 

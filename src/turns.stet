@@ -13,6 +13,10 @@ pub fn Timing.is_tight(self) -> Bool { @available < @needed }
 // or none if the player is just reading on.
 pub data Turn { from_line: Size, to_line: Size, repeat: Size?, timing: Timing }
 
+pub spec fn tight_count(turns: [Turn]) -> Int {
+  turns.count(turn => turn.timing.available < turn.timing.needed)
+}
+
 // Times a turn at a break. If the player has no notes on a whole spread, several turns fall in
 // one rest, and each gets what the leaves turned before it have left.
 pub fn time_turn(rest: Seconds, pace: Pace, leaves: Int, earlier: Int) -> Timing {
