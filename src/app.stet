@@ -20,7 +20,7 @@ pub type Mode =
 pub type Saving = saved | pending | failed(Text)
 
 pub type App {
-  pub saving: Saving = :saved,
+  pub readonly saving: Saving = :saved,
   pub mode: Mode = :arranging,
   review: Frozen<Review>,
   // The index of a line, or 0 if there are none.
@@ -31,6 +31,10 @@ pub type App {
   undone: List<Version> = [],
 }
   claim @selected == 0 or @selected < @review.part.lines.size
+  // A part that has changed, or was waiting to be saved, is never taken to be saved.
+  claim every method except [set_saving] {
+    if @saving is :saved { old @saving is :saved and @review.part == old @review.part }
+  }
 
 pub fn App.new(take part: Part) -> App { App { review: Frozen.of(Review.new(part)) } }
 
@@ -62,6 +66,9 @@ pub fn App.select_next_tight_turn(edit self) {
 
 // Every change to the part goes through here, so that it can be undone.
 pub fn App.change(edit self, take part: Part, selected: Int) {
+  claim @part() == old part
+  claim @part() == old @part() or (@past.last() is some(last) and last.review.part == old @part())
+
   if part == @part() { return }
   @past.push(@version())
   @undone.clear()
@@ -88,6 +95,8 @@ fn App.restore(edit self, version: Version) {
   @select(version.selected)
   if @saving is :saved { @saving = :pending }
 }
+
+pub fn App.set_saving(edit self, take saving: Saving) { @saving = saving }
 
 pub fn App.tell(edit self, notice: Str) { @notice = notice }
 

@@ -22,6 +22,9 @@ data Options {
 
 Options is cli.Cli { file as "FILE" }
 
+// The only way that a file is written is the one that looks for somebody else's changes.
+claim never uses files except [files.read, part_file.save]
+
 // How long the program has to finish after a signal such as SIGTERM.
 const time_to_stop = 5s
 
@@ -44,6 +47,8 @@ fn load(path: Path, edit known: KnownContents) -> Decoded? {
 }
 
 fn print_sheet(path: Path) {
+  claim never uses files except [files.read]
+
   var known = KnownContents.new()
   loaded = load(path, edit known) else fail Failure { message: "{io.error(path, :missing)}" }
   if loaded.is_rearranged {
@@ -63,20 +68,24 @@ fn open(path: Path) -> State {
   var app = App.new(loaded.part)
   if loaded.is_rearranged {
     app.tell(rearranged_notice)
-    app.saving = :pending
+    app.set_saving(:pending)
   }
 
   State { app, known }
 }
 
 fn save(path: Path, edit state: State) {
+  // What's saved is the editor's part, and it only counts as saved if that worked.
+  claim before part_file.save(_, _, saved) { saved == old state.app.part() }
+  claim if state.app.saving is :saved { part_file.save returned _ }
+
   part_file.save(path, edit state.known, state.app.part()) catch e {
-    state.app.saving =
-      :failed(if e.reason is :changed { "something else has changed the file" } else { "{e}" })
+    reason = if e.reason is :changed { "something else has changed the file" } else { "{e}" }
+    state.app.set_saving(:failed(reason))
     return
   }
 
-  state.app.saving = :saved
+  state.app.set_saving(:saved)
 }
 
 // Takes over the terminal, runs the view until it ends, and then puts the terminal back.

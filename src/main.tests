@@ -4,7 +4,7 @@ import system { FakeDisk, FakeEnv, FakeLog, FakeStdin, FakeStdout }
 import tasks
 import unix { FakeTerminal }
 import extra/tui
-import ./samples { line, page_list, part_on }
+import ./samples { line, page_list, part_like, part_on }
 
 with Env = FakeEnv { vars: Map(), arguments: ["part.json"] },
   Fs, Disk, FileInfo, FileControl = FakeDisk.new(),
@@ -125,4 +125,47 @@ test "positions that are missing from the file are added" {
   Stdin.after(1s, "q")
   expect main() == 0 and was_shown("positions were missing")
   expect not part_file.decode(Fs.files["part.json"]).is_rearranged
+}
+
+test "a file that something else changes meanwhile is kept, and the editor's part is printed" {
+  start_with_one_line()
+
+  // Even putting back what this session had loaded counts as a change.
+  theirs = each(part_file.encode(part_on([line()], [1])), "shopping list", "")
+  Stdin.after(1s, right)
+  Stdin.after(3s, right)
+  Stdin.after(9s, "q")
+  (code, _) = tasks.all(main, () => {
+    _ = tasks.sleep(2s)
+    io.save("part.json", theirs)
+  })
+
+  expect code == 1 and Fs.files["part.json"] == theirs
+  expect was_shown("Not saved: something else has changed the file")
+  expect Stdout.out.ends_with(part_file.encode(part_on([line()], [3])))
+}
+
+test "a save that failed is tried again, with no key being pressed" {
+  start_with_one_line()
+  Fs.free_bytes = 0
+  Stdin.after(1s, right)
+  Stdin.after(9s, "q")
+  (code, pages) = tasks.all(main, () => {
+    _ = tasks.sleep(2s)
+    Fs.free_bytes = 1_000_000
+    _ = tasks.sleep(1s)
+    saved_pages()
+  })
+
+  expect code == 0 and pages == "2" and was_shown("Not saved")
+}
+
+test "a proposal is saved if it's accepted, and not if it's only looked at" {
+  run_as_written()
+  Fs.files["part.json"] = part_file.encode(part_like("......")).into_bytes()
+  (keys, pages) = each(("\rq", "2 2 2 3 3 3"), ("\x03", "1 2 2 2 3 3"))
+  Stdin.after(1s, "j" + right + "p")
+  Stdin.after(3s, keys)
+  _ = main()
+  expect saved_pages() == pages
 }

@@ -139,6 +139,9 @@ pub fn load(path: Path, edit known: KnownContents) -> Decoded? {
 
 // Fails with `changed` sooner than overwrite what somebody else has saved.
 pub fn save(path: Path, edit known: KnownContents, part: Part) {
+  claim if succeeds { io.update returned _ }
+  claim never uses files except [io.update]
+
   bytes = encode(part).into_bytes()
   known.versions.push_unique(bytes)
   io.update(path, wait: 1s, found => {

@@ -68,3 +68,17 @@ test "whatever fails, the file is whole, and the next save works" {
   expect found == second or (found == first and not has_saved)
   expect is_saved(edit known, third)
 }
+
+test "after a crash and a power cut, the file is whole, and has any save that was reported" {
+  (first, second) = (part_on([line()], [1]), part_on([line()], [2]))
+  expect is_saved_as_new(first)
+  has_saved = simulate(() => sim.with_crashes(() => {
+    var known = KnownContents.new()
+    _ = load("part.json", edit known) catch _ { return false }
+    is_saved(edit known, second)
+  }))
+
+  Disk.restart(Sim.below(9))
+  found = decode(Fs.files["part.json"]).part
+  expect found == second or (found == first and not has_saved)
+}
