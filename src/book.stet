@@ -44,6 +44,14 @@ pub fn Page.rank(self) -> Int {
   2 * @number + if @is_foldout { 1 } else { 0 }
 }
 
+// The rule about musical order compares ranks, so they have to follow the printed numbers.
+claim every a: Page {
+  every b: Page {
+    (a.rank() < b.rank())
+      == (a.number < b.number or (a.number == b.number and b.is_foldout and not a.is_foldout))
+  }
+}
+
 pub fn Page.name(self) -> Text {
   if @is_foldout { "page {@number}'s foldout" } else { "page {@number}" }
 }

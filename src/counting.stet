@@ -67,6 +67,9 @@ pub spec fn is_played(lines: [Line], step: Int) -> Bool {
 pub spec fn rest_start(lines: [Line], repeats: [Repeat], place: Int) -> Int {
   claim min(place, 0) <= result <= place
   claim every step in result..place { not is_played(lines, step) }
+  claim result <= 0
+    or is_played(lines, result - 1)
+    or (result < place and is_landing(lines, repeats, result))
 
   if place <= 0 or is_played(lines, place - 1) { return place }
   if is_landing(lines, repeats, place - 1) { return place - 1 }
@@ -77,6 +80,9 @@ pub spec fn rest_start(lines: [Line], repeats: [Repeat], place: Int) -> Int {
 pub spec fn rest_end(lines: [Line], repeats: [Repeat], place: Int) -> Int {
   claim place <= result <= max(place, line_start(lines, lines.size))
   claim every step in place..result { not is_played(lines, step) }
+  claim result >= line_start(lines, lines.size)
+    or is_played(lines, result)
+    or (place < result and is_departure(lines, repeats, result))
   decreases max(line_start(lines, lines.size) - place, 0)
 
   if place >= line_start(lines, lines.size) or is_played(lines, place) { return place }
@@ -155,4 +161,42 @@ pub spec fn tenths_at_repeat(lines: [Line], repeats: [Repeat], repeat: Repeat) -
 
   rate = product_of_tempos(lines)
   ticks_at_repeat(lines, repeats, rate, repeat).floor_div(rate)
+}
+
+// The rest of this file checks the counting itself, against what a player would expect of it.
+
+pub proof fn tempo_is_beats_in_a_minute(line: Line, rate: Int) {
+  require is_exact_rate([line], rate)
+
+  claim ticks_on(line, rate, 100 * line.tempo) == 600 * rate
+}
+
+// Only a repeat's sign can cost a turn any of the rests that are listed on either side of it.
+pub proof fn listed_rests_are_counted(lines: [Line], repeats: [Repeat], index: Int) {
+  require 1 <= index < lines.size
+
+  spec place = line_start(lines, index)
+  spec start = rest_start(lines, repeats, place)
+  spec end = rest_end(lines, repeats, place)
+  claim place - start >= min(lines[index - 1].closing_rest.units, steps_in(lines[index - 1]))
+    or (start < place and is_landing(lines, repeats, start))
+  claim end - place >= min(lines[index].opening_rest.units, steps_in(lines[index]))
+    or (place < end and is_departure(lines, repeats, end))
+
+  played_within_line(lines, index - 1, start - 1)
+  played_within_line(lines, index, end)
+  line_starts_in_order(lines, index, lines.size)
+}
+
+// A player who plays right up to a break, and right from it, has no time there.
+pub proof fn no_time_between_notes(lines: [Line], repeats: [Repeat], index: Int) {
+  require 1 <= index < lines.size
+  require has_notes(lines[index - 1]) and lines[index - 1].closing_rest == 0
+  require has_notes(lines[index]) and lines[index].opening_rest == 0
+
+  claim tenths_at_break(lines, repeats, index) == 0
+
+  place = line_start(lines, index)
+  played_within_line(lines, index - 1, place - 1)
+  played_within_line(lines, index, place)
 }

@@ -201,6 +201,16 @@ fn turns_at_repeats(part: Part, timeline: Timeline) -> List<Turn> {
 pub fn find(part: Part) -> List<Turn> {
   claim are_turns_of(part, result)
 
+  // No turn is called safe unless its rest is as long as the player needs.
+  claim every turn in result {
+    turn.timing.is_tight() or match turn.repeat {
+      some(index) => counting.tenths_at_repeat(part.lines, part.repeats, part.repeats[index])
+        >= part.book.pace.repeat.units
+      none => counting.tenths_at_break(part.lines, part.repeats, turn.to_line)
+        >= part.book.pace.turn.units
+    }
+  }
+
   timeline = Timeline.new(part.lines, part.repeats)
   (turns_at_repeats(part, timeline) + turns_at_breaks(part, timeline)).sorted_by(
     turn => turn.from_line

@@ -7,6 +7,29 @@ pub proof fn line_starts_in_order(lines: [Line], earlier: Int, later: Int) {
   claim line_start(lines, earlier) + steps_in(lines[earlier]) <= line_start(lines, later)
 }
 
+proof fn played_within_line(lines: [Line], index: Int, step: Int) {
+  require 0 <= index < lines.size
+
+  spec line = lines[index]
+  spec passed = step - line_start(lines, index)
+  claim if 0 <= passed < steps_in(line) {
+    is_played(lines, step)
+      == (line.opening_rest.units <= passed < steps_in(line) - line.closing_rest.units)
+  }
+
+  prove every i in 0..index {
+    line_start(lines, i) + steps_in(lines[i]) <= line_start(lines, index)
+  } by {
+    line_starts_in_order(lines, i, index)
+  }
+
+  prove every i in index + 1..lines.size {
+    line_start(lines, index) + steps_in(line) <= line_start(lines, i)
+  } by {
+    line_starts_in_order(lines, index, i)
+  }
+}
+
 pub proof fn time_starts_at_zero(lines: [Line], rate: Int) {
   claim ticks_until(lines, rate, 0) == 0
 }
