@@ -1,5 +1,6 @@
 // Music for the tests of every module.
 import ./book { Book, Page, PageNumber, Paper }
+import ./moves { Move }
 import ./music { Height, Line, Repeat, Rest, Tempo }
 import ./part { Part }
 import ./wording
@@ -39,4 +40,16 @@ pub fn repeat_into_rest(
   Part.arranged(Book {}, lines, [Repeat { from: 12, to: 4 }], numbers.map(number => Page {
     number,
   }))
+}
+
+// Makes these moves in a part whose lines all differ, so that a number from the wrong one shows.
+pub fn moved_about(steps: [(Move, u8)]) -> Part {
+  lines = [line(30, 1, 2), line(60, 0.25, 3), line(25, 16), line(100, 5, 0.5), line(20, 1.5, 7)]
+  var part = part_on(lines, [1; 5])
+    .with_repeats([Repeat { from: 20, to: 1 }, Repeat { from: 2, to: 13, rest_before: 1.25 }])
+  for (move, choice) in steps.first_items(12) {
+    part = moves.apply(part, move, Int(choice) % lines.size) catch _ { continue }
+  }
+
+  part
 }

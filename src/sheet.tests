@@ -1,6 +1,6 @@
-import ./moves
+import ./moves { Move }
 import ./music { Repeat }
-import ./samples { line, part_on, repeat_into_rest }
+import ./samples { line, moved_about, part_on, repeat_into_rest }
 
 test "the sheet lists every strip, blank page and turn" {
   lines = [line(), line(45, 0, 3.5), line(), line(), line()]
@@ -34,4 +34,22 @@ test "a part on one spread has no turns to list" {
 
 test "the sheet gives a repeat the rest that it lands on" {
   expect text(repeat_into_rest()).ends_with("\n2→1   m.12→4      5.4    4.0\n")
+}
+
+test "after any moves, the sheet has each line once, in order, at its position" (
+  steps: List<(Move, u8)>,
+) {
+  part = moved_about(steps)
+  rows = strip_table(part)
+    .lines()[1..]
+    .filter(row => not row.ends_with("blank"))
+    .map(row => row.words().list().join(" "))
+  expect rows.size == part.lines.size
+  for index, position in part.positions {
+    number = position.page.number
+    side = if position.page.is_foldout { "+ foldout" } else { [" left", " right"][number % 2] }
+    measures = "{4 * index + 1}-{4 * index + 4}"
+    expect rows[index]
+      == "{number}{side} {index + 1} {measures} {position.top} {part.lines[index].height}"
+  }
 }

@@ -1,6 +1,7 @@
 // A Session runs the view with no terminal.
+import ./moves { Move }
 import ./music { Line, Repeat }
-import ./samples { line, page_list, part_like, part_on, repeat_into_rest }
+import ./samples { line, moved_about, page_list, part_like, part_on, repeat_into_rest }
 
 const up = "\x1b[A"
 const down = "\x1b[B"
@@ -227,6 +228,63 @@ test "whatever is typed, undo leads back to the start" (choices: List<u8>) {
   _ = press(edit app, keys)
   _ = press(edit app, [escape, escape, "u".repeat(keys.size)])
   expect app.part() == sample().part()
+}
+
+test "while a proposal is shown, only Enter changes the part, and to the one that's shown" (
+  choices: List<u8>,
+) {
+  part = part_like("..R.......R.")
+  var app = App.new(part)
+  keys = choices.first_items(20).map(choice => every_key[Int(choice) % every_key.size])
+  _ = press(edit app, ["p"] + keys.filter(key => key != "\r" and key != escape))
+  expect app.mode is :proposals(_, _) and app.part() == part and app.saving is :saved
+
+  shown = copy app.shown().part
+  _ = press(edit app, ["\r"])
+  expect app.part() == shown and shown != part and app.saving is :pending
+}
+
+test "after any moves, the screen shows each line's position and every turn's seconds" (
+  steps: List<(Move, u8)>,
+) {
+  part = moved_about(steps)
+  review = Review.new(part)
+  var app = App.new(part)
+  for index, position in part.positions {
+    app.select(index)
+    screen = press(edit app, [])
+    expect screen.contains("{part.lines[index].height} mm at {position.top} mm")
+
+    title = if position.page.is_foldout { "Foldout" } else { "Page {position.page.number}" }
+    seconds = if review.timing_after(index) is some(timing) { "{timing.available}s" } else { "end" }
+    expect selected_strip(screen) == (title, seconds)
+
+    for turn in review.turns {
+      (available, needed) = (turn.timing.available, turn.timing.needed)
+      mark = if available < needed { "✗" } else { "✓" }
+      expect screen.contains(
+        "{mark} {wording.turn_pages(part, turn).pad_end(6)} {available}/{needed}"
+      )
+    }
+  }
+}
+
+// Returns the title of the page that the selected strip is drawn on, and the strip's last word.
+fn selected_strip(screen: Str) -> (Text, Text) {
+  row = screen.lines().first_where(text => text.contains("▸")) else panic("a strip is selected")
+  (before, some(after)) = row.cut_text("▸") else panic("the row has the mark")
+
+  // Each page has a border on either side.
+  heading = screen.lines()[1].split_text("╭ ").list()[before.count("│") / 2 + 1]
+  (heading.cut_text(" ─").0, after.cut_text("│").0.words().last() else "")
+}
+
+test "a form that's submitted as it was opened changes nothing" {
+  part = moved_about([])
+  var app = App.new(part)
+  app.select(each(0..5))
+  _ = press(edit app, [each("e", "s", "re", "r" + down + "e"), "\r"])
+  expect app.mode is not :form(_) and app.part() == part and app.saving is :saved
 }
 
 test "a screen of any size can be drawn" (columns: u8, rows: u8, selected: u8) {
