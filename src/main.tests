@@ -109,6 +109,13 @@ test "the last change is saved after a hangup" {
   expect saved_pages() == "2"
 }
 
+test "the last change is saved if the keyboard goes away" {
+  start_with_one_line()
+  Stdin.after(1s, right)
+  Stdin.stays_open = false
+  expect main() == 130 and saved_pages() == "2"
+}
+
 test "a part that can't be saved says so, and is printed at the end" {
   start_with_one_line()
   Fs.free_bytes = 0
@@ -118,10 +125,20 @@ test "a part that can't be saved says so, and is printed at the end" {
   expect Stdout.out.ends_with(part_file.encode(part_on([line()], [2])))
 }
 
-test "positions that are missing from the file are added" {
+fn start_without_positions() {
   run_as_written()
   Fs.files["part.json"] =
     copy `{"strips": [{"line": {"height": 9, "measures": 4, "tempo": 90}}]}`.bytes
+}
+
+test "what's waiting to be saved is saved even if the terminal can't be used" {
+  start_without_positions()
+  Terminal.attached = false
+  expect main() == 1 and not part_file.decode(Fs.files["part.json"]).is_rearranged
+}
+
+test "positions that are missing from the file are added" {
+  start_without_positions()
   Stdin.after(1s, "q")
   expect main() == 0 and was_shown("positions were missing")
   expect not part_file.decode(Fs.files["part.json"]).is_rearranged

@@ -63,6 +63,28 @@ test "the screen shows facing pages, and the seconds at every turn" {
   expect screen.contains("Line 3: m.9-12 · 30 mm at 10 mm")
 }
 
+// Returns the color of the first piece of text on the screen that has this in it.
+fn color_of(text: Str, selected: Size) -> tui.Color? {
+  var app = sample(), session = ui.Session.new((80, 24))
+  app.select(selected)
+  frame = session.render((edit provider) => with ui.View = edit provider { show(edit app) })
+  for row in frame.runs() {
+    if row.first_where(run => run.text.contains(text)) is some(run) { return run.style.color }
+  }
+
+  none
+}
+
+test "a turn is green if it has time and red if it hasn't, but a short break with no turn isn't" {
+  expect color_of(each("4.0/3.0", "4.0s"), 0) == some(:green)
+  expect color_of(each("1.0/3.0", "1.0s"), 2) == some(:red)
+  expect color_of("0.0s", 0) == Style {}.color
+}
+
+test "the turn out of a spread is the one after its foldout" {
+  expect screen_after([page_down, "f", end, up, right]).contains("turn out ▶ 1.0 s ✗")
+}
+
 test "the selection moves by lines, pages and tight turns, and stops at the ends" {
   expect app_after([up]).selected == 0 and app_after([end, down]).selected == 6
   expect app_after([page_down, page_down]).selected == 4
@@ -110,6 +132,7 @@ test "a move that's refused says why, until the next key" {
 test "undo and redo bring back the part and the selection" {
   expect pages_after([right, right, "uu"]) == pages_after([])
   expect pages_after([right, right, "uuU"]) == pages_after([right])
+  expect pages_after([right, right, "uuUUu"]) == pages_after([right])
   expect app_after([down, right, end, "u"]).selected == 1
   expect screen_after([right, "u", "b", "U"]).contains("nothing to redo")
 }
@@ -170,6 +193,19 @@ test "a repeat can be given its rests, or deleted" {
   expect app_after(["rd", escape, "u"]).part() == sample().part()
 }
 
+test "it's the selected repeat that's edited or deleted" {
+  first = Repeat { from: 16, to: 1 }
+  expect app_after(["ra24\t9\r", down, "d"]).part().repeats == [first]
+  expect app_after(["ra24\t9\r", down, "e20\r"]).part().repeats
+    == [first, Repeat { from: 20, to: 9 }]
+}
+
+test "a measure of rest at a sign is in the meter of that sign's line" {
+  var app = App.new(part_on([Line { ..line(), beats_per_measure: 3 }, line()], [1, 2]))
+  _ = press(edit app, ["ra7\t2\t1m\t1m\r"])
+  expect app.part().repeats == [Repeat { from: 7, to: 2, rest_before: 4, rest_after: 3 }]
+}
+
 test "a repeat can't be left pointing past the end" {
   expect screen_after(["ra29\r"]).contains("From has to be a whole number from 1 to 28.")
   expect screen_after(["ra28\r", escape, "d"]).contains("A repeat needs measure 28")
@@ -189,6 +225,24 @@ test "a proposal is shown on the pages, and changes nothing until it's accepted"
   expect press(edit app, ["p"]).contains("No other breaks")
   _ = press(edit app, ["u"])
   expect app.part() == part
+}
+
+test "a proposal looks the same before and after it's accepted" {
+  var app = App.new(part_like("..R.......R."))
+  app.select(each(0..12))
+  preview = press(edit app, ["p", each(up, down)])
+  accepted = press(edit app, ["\r"])
+
+  // The list of proposals makes the pages shorter, so this compares what doesn't move with them.
+  expect turns_and_details(preview) == turns_and_details(accepted)
+  expect turns_and_details(preview).size == app.shown().turns.size + 1
+}
+
+fn turns_and_details(screen: Str) -> List<Text> {
+  screen.lines()
+    .flat_map(row => row.split_text("│").list())
+    .filter(cell => cell.contains("/3.0") or cell.contains(" mm at "))
+    .map(cell => "{cell}")
 }
 
 const every_key = [
