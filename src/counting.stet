@@ -184,8 +184,6 @@ pub proof fn listed_rests_are_counted(lines: [Line], repeats: [Repeat], index: I
     or (place < end and is_departure(lines, repeats, end))
 
   played_within_line(lines, index - 1, start - 1)
-  played_within_line(lines, index, end)
-  line_starts_in_order(lines, index, lines.size)
 }
 
 // A player who plays right up to a break, and right from it, has no time there.
@@ -198,5 +196,4 @@ pub proof fn no_time_between_notes(lines: [Line], repeats: [Repeat], index: Int)
 
   place = line_start(lines, index)
   played_within_line(lines, index - 1, place - 1)
-  played_within_line(lines, index, place)
 }

@@ -68,8 +68,6 @@ pub fn settle(book: Book, lines: [Line], wanted: [Page]) -> List<Position> {
   for index, line in lines {
     // `free` is where the next strip could go, which is after all those placed so far.
     invariant every j in 0..index { is_after(paper, lines[j], positions[j], free) }
-    invariant free.top >= paper.margin
-    invariant positions.size == index and is_stacked(paper, lines, positions)
     invariant if index == 0 {
       free.page == first_page and free.top == paper.margin
     } else {

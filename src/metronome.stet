@@ -68,9 +68,7 @@ fn common_multiple(tempos: [Tempo]) -> Integer {
     invariant every i in 0..index { multiple.value() % distinct[i] == 0 }
 
     factor = missing_factor(multiple, tempo)
-    prove every i in 0..index { multiple.value() * factor % distinct[i] == 0 } by {
-      counting.stays_multiple(multiple.value(), distinct[i], factor)
-    }
+    prove every i in 0..index { multiple.value() * factor % distinct[i] == 0 }
 
     multiple = multiple.mul_int(factor)
   }
@@ -86,9 +84,6 @@ fn missing_factor(number: Integer, tempo: Tempo) -> Int {
   division = divide(number, Integer.from_int(tempo))
   remainder = division.remainder.to_int() else panic("it's less than the tempo")
   shared = remainder.gcd(tempo)
-  spec times = division.quotient.value() * (tempo / shared) + remainder / shared
-  prove number.value() * (tempo / shared) == times * tempo
-  proof counting.is_multiple(times, tempo)
   tempo / shared
 }
 

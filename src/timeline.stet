@@ -69,10 +69,7 @@ pub fn Timeline.new(lines: [Line], repeats: [Repeat] = []) -> Timeline {
 
   var line_starts: List<Beats> = [0], passages = List<Passage>()
   for index, line in lines {
-    invariant every earlier in passages { earlier.start >= 0 and earlier.end <= line_starts[index] }
-    invariant line_starts.size == index + 1
     invariant every i, earlier in line_starts { earlier.units == line_start(lines, i) }
-    invariant is_in_order(passages)
     invariant are_notes_of(lines, index, passages)
 
     start = line_starts[index]
@@ -163,12 +160,6 @@ fn Timeline.rest_before(self, place: Beats) -> Beats {
     if start < landing < place { start = landing }
   }
 
-  prove every step in start.units..place.units { not is_played(@lines, step) } by {
-    @passages_are_played(step)
-  }
-
-  proof @passages_are_played(start.units - 1)
-  prove every landing in @landings { not (start < landing < place) }
   proof counting.counts_back_to(@lines, @repeats, place.units, start.units)
   place - start
 }
@@ -191,12 +182,7 @@ fn Timeline.rest_after(self, place: Beats) -> Beats {
     if place < departure < end { end = departure }
   }
 
-  prove every step in place.units..end.units { not is_played(@lines, step) } by {
-    @passages_are_played(step)
-  }
-
   proof @passages_are_played(end.units)
-  prove every departure in @departures { not (place < departure < end) }
   proof counting.counts_on_to(@lines, @repeats, place.units, end.units)
   end - place
 }

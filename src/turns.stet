@@ -155,8 +155,6 @@ fn turns_at_breaks(part: Part, timeline: Timeline) -> List<Turn> {
   var turns = List<Turn>(), leaves_in_rest = 0
   for line in 1..part.lines.size {
     invariant every turn in turns { turn.repeat is none and turn.to_line < line }
-    invariant every turn in turns { is_right_for_break(part, turn) }
-    invariant lists_none_twice(turns)
     invariant leaves_in_rest == leaves_since_notes(part, line - 2) + leaves_onto(part, line - 1)
 
     if not part.lines[line - 1].is_silent() { leaves_in_rest = 0 }
@@ -186,9 +184,6 @@ fn turns_at_repeats(part: Part, timeline: Timeline) -> List<Turn> {
   var turns = List<Turn>()
   for index in 0..part.repeats.size {
     invariant every turn in turns { turn.repeat is some(listed) and listed < index }
-    invariant every done in 0..index {
-      lists_repeat(turns, done) == crosses_turn(part, part.repeats[done])
-    }
 
     turn = time_repeat(part, timeline, index)
     if part.spread_of(turn.from_line) != part.spread_of(turn.to_line) { turns.push(turn) }

@@ -16,18 +16,6 @@ proof fn played_within_line(lines: [Line], index: Int, step: Int) {
     is_played(lines, step)
       == (line.opening_rest.units <= passed < steps_in(line) - line.closing_rest.units)
   }
-
-  prove every i in 0..index {
-    line_start(lines, i) + steps_in(lines[i]) <= line_start(lines, index)
-  } by {
-    line_starts_in_order(lines, i, index)
-  }
-
-  prove every i in index + 1..lines.size {
-    line_start(lines, index) + steps_in(line) <= line_start(lines, i)
-  } by {
-    line_starts_in_order(lines, index, i)
-  }
 }
 
 pub proof fn time_starts_at_zero(lines: [Line], rate: Int) {
@@ -50,7 +38,6 @@ pub proof fn time_within_line(lines: [Line], rate: Int, index: Int, steps: Int) 
 
   start = line_start(lines, index)
   earlier = lines[..lines.size - 1]
-  prove line_start(earlier, index) == start
   if index == earlier.size {
     time_stops_at_end(earlier, rate, start, start + steps)
   } else {
@@ -74,8 +61,6 @@ pub proof fn bar_line_within_line(lines: [Line], index: Int, measures: Int) {
     == line_start(lines, index) + 100 * measures * lines[index].beats_per_measure
 
   earlier = lines[..lines.size - 1]
-  prove line_start(earlier, index) == line_start(lines, index)
-  prove measures_before(earlier, index) == measures_before(lines, index)
   if index == earlier.size {
     last_bar_line(earlier, measures_before(lines, index) + measures)
   } else {
@@ -122,24 +107,7 @@ pub proof fn finds_line(lines: [Line], measure: Int, index: Int) {
   claim line_with(lines, measure) == index
 
   earlier = lines[..lines.size - 1]
-  if index < earlier.size {
-    prove measures_before(lines, index + 1) <= measures_before(lines, earlier.size)
-    finds_line(earlier, measure, index)
-  }
-}
-
-pub proof fn is_multiple(times: Int, divisor: Int) {
-  require divisor > 0
-
-  claim times * divisor % divisor == 0
-}
-
-pub proof fn stays_multiple(number: Int, divisor: Int, factor: Int) {
-  require divisor > 0 and number % divisor == 0
-
-  claim number * factor % divisor == 0
-
-  is_multiple(number / divisor * factor, divisor)
+  if index < earlier.size { finds_line(earlier, measure, index) }
 }
 
 proof fn product_is_exact(lines: [Line]) {
@@ -147,12 +115,7 @@ proof fn product_is_exact(lines: [Line]) {
 
   if lines.last() is some(last) {
     earlier = lines[..lines.size - 1]
-    product = product_of_tempos(earlier)
     product_is_exact(earlier)
-    is_multiple(product, last.tempo)
-    prove every line in earlier { product * last.tempo % line.tempo == 0 } by {
-      stays_multiple(product, line.tempo, last.tempo)
-    }
   }
 }
 
@@ -160,8 +123,6 @@ proof fn steps_scale(line: Line, a: Int, b: Int, steps: Int) {
   require a % line.tempo == 0 and b % line.tempo == 0
 
   claim ticks_on(line, a, steps) * b == ticks_on(line, b, steps) * a
-
-  prove a / line.tempo * b == b / line.tempo * a
 }
 
 proof fn time_scales(lines: [Line], a: Int, b: Int, place: Int) {
@@ -169,10 +130,7 @@ proof fn time_scales(lines: [Line], a: Int, b: Int, place: Int) {
 
   claim ticks_until(lines, a, place) * b == ticks_until(lines, b, place) * a
 
-  if lines.last() is some(last) {
-    time_scales(lines[..lines.size - 1], a, b, place)
-    steps_scale(last, a, b, (place - line_start(lines, lines.size - 1)).clamp(0, steps_in(last)))
-  }
+  if lines.last() is some(last) { time_scales(lines[..lines.size - 1], a, b, place) }
 }
 
 proof fn equal_fractions_round_alike(x: Int, a: Int, y: Int, b: Int, whole: Int) {
@@ -182,7 +140,6 @@ proof fn equal_fractions_round_alike(x: Int, a: Int, y: Int, b: Int, whole: Int)
   claim y.floor_div(b) == whole
 
   prove whole * a * b <= x * b < (whole + 1) * a * b
-  prove whole * b <= y < (whole + 1) * b
 }
 
 pub proof fn break_at_any_rate(lines: [Line], repeats: [Repeat], rate: Int, index: Int) {
@@ -193,6 +150,8 @@ pub proof fn break_at_any_rate(lines: [Line], repeats: [Repeat], rate: Int, inde
 
   product = product_of_tempos(lines)
   product_is_exact(lines)
+
+  // The times of both ends of the rest scale with the rate, and so its length does.
   time_scales(lines, rate, product, rest_start(lines, repeats, line_start(lines, index)))
   time_scales(lines, rate, product, rest_end(lines, repeats, line_start(lines, index)))
   ticks = ticks_at_break(lines, repeats, rate, index)
