@@ -1,5 +1,8 @@
 # Notes
 
+## Open questions
+- Should two turns in one rest share it when a repeat lands between them? Take a silent line of 16 seconds, alone on its spread, where a repeat lands 4 seconds before the end. The turn out is counted from the landing, and is still charged 3 seconds for the turn in, so it shows 1.0 and is tight. Rule 8 could be read as giving it 4.0. It stays as it is for now, since it can only warn too much, and a player who lands there has just made the repeat's turn.
+
 ## Rules that must always hold
 1. Every line appears exactly once, and in musical order.
 2. Every strip fits between its page's margins, and never covers another.
