@@ -81,6 +81,13 @@ test "a turn is green if it has time and red if it hasn't, but a short break wit
   expect color_of("0.0s", 0) == Style {}.color
 }
 
+test "a silent strip at the top of a spread only offers what the turn in has left" {
+  one_bar_rest = Line { ..line(opening_rest: 4), measures: 1 }
+  var app = App.new(part_on([line(), one_bar_rest, line()], [1, 2, 3]))
+  expect selected_strip(press(edit app, [down])) == ("Page 2", "1.0s")
+  expect press(edit app, [down, right, up]).contains("turn out ▶ 1.0 s ✗")
+}
+
 test "the turn out of a spread is the one after its foldout" {
   expect screen_after([page_down, "f", end, up, right]).contains("turn out ▶ 1.0 s ✗")
 }
