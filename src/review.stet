@@ -1,5 +1,4 @@
 // A part with its turns worked out, so that drawing a screen doesn't do that again.
-import ./counting
 import ./part { Part }
 import ./timeline { Timeline }
 import ./turns { Timing, Turn }
@@ -19,12 +18,16 @@ pub fn Review.new(take part: Part) -> Review {
 // line has none.
 pub fn Review.timing_after(self, line: Size) -> Timing? {
   claim (result is none) == (line + 1 >= @part.lines.size)
+
+  // The seconds are the same whether the turn has been put there or not.
+  claim if result is some(timing) {
+    timing.available.units == turns.tenths_left_after(@part, line)
+  }
+
   claim if result is some(timing) {
     match @turn_onto(line + 1) {
       some(turn) => timing == turn.timing
-      none => timing.available.units
-          == max(counting.tenths_at_break(@part.lines, @part.repeats, line + 1), 0)
-        and timing.needed == @part.book.pace.turn
+      none => timing.needed == @part.book.pace.turn
     }
   }
 

@@ -105,15 +105,17 @@ spec fn leaves_since_notes(part: Part, line: Int) -> Int {
   leaves_since_notes(part, line - 1) + leaves_onto(part, line)
 }
 
-// A turn at a break has the rest that's counted there, less what earlier turns in it need.
+// A turn after this line has the rest that's counted there, less what earlier turns in it need.
+pub spec fn tenths_left_after(part: Part, line: Int) -> Int {
+  rest = counting.tenths_at_break(part.lines, part.repeats, line + 1)
+  max(rest - part.book.pace.turn.units * leaves_since_notes(part, line), 0)
+}
+
 spec fn is_right_for_break(part: Part, turn: Turn) -> Bool {
-  per_leaf = part.book.pace.turn.units
-  rest = counting.tenths_at_break(part.lines, part.repeats, turn.to_line)
   turn.from_line + 1 == turn.to_line
     and turn.to_line < part.lines.size
-    and turn.timing.available.units
-      == max(rest - per_leaf * leaves_since_notes(part, turn.from_line), 0)
-    and turn.timing.needed.units == per_leaf * leaves_onto(part, turn.to_line)
+    and turn.timing.available.units == tenths_left_after(part, turn.from_line)
+    and turn.timing.needed.units == part.book.pace.turn.units * leaves_onto(part, turn.to_line)
 }
 
 spec fn lists_none_twice(turns: [Turn]) -> Bool {
