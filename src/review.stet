@@ -33,7 +33,7 @@ pub fn Review.timing_after(self, line: Size) -> Timing? {
 
   if line + 1 >= @part.lines.size { return none }
   if @turn_onto(line + 1) is some(turn) { return turn.timing }
-  turns.time_turn(@timeline.rest_at_line(line + 1), @part.book.pace, 1, 0)
+  turns.time_break_after(@part, @timeline, line)
 }
 
 // Returns the turn that a player who is reading on makes to reach this line.

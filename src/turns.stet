@@ -118,6 +118,27 @@ spec fn is_right_for_break(part: Part, turn: Turn) -> Bool {
     and turn.timing.needed.units == part.book.pace.turn.units * leaves_onto(part, turn.to_line)
 }
 
+// Times the turn that there would be if a spread ended with this line.
+pub fn time_break_after(part: Part, timeline: Timeline, line: Size) -> Timing {
+  require line + 1 < part.lines.size
+  proved require is_timeline_of(part, timeline)
+
+  claim result.available.units == tenths_left_after(part, line)
+  claim result.needed == part.book.pace.turn
+
+  var last_played = line
+  while last_played > 0 and part.lines[last_played].is_silent() {
+    invariant last_played <= line
+    invariant leaves_since_notes(part, line)
+      == leaves_since_notes(part, last_played) + part.spread_of(line) - part.spread_of(last_played)
+
+    last_played -= 1
+  }
+
+  earlier = part.spread_of(line) - part.spread_of(last_played)
+  time_turn(timeline.rest_at_line(line + 1), part.book.pace, 1, earlier)
+}
+
 spec fn lists_none_twice(turns: [Turn]) -> Bool {
   every i in 0..turns.size {
     every j in 0..i {
