@@ -128,7 +128,6 @@ pub fn time_break_after(part: Part, timeline: Timeline, line: Size) -> Timing {
 
   var last_played = line
   while last_played > 0 and part.lines[last_played].is_silent() {
-    invariant last_played <= line
     invariant leaves_since_notes(part, line)
       == leaves_since_notes(part, last_played) + part.spread_of(line) - part.spread_of(last_played)
 

@@ -65,7 +65,6 @@ pub proof fn bar_line_within_line(lines: [Line], index: Int, measures: Int) {
     last_bar_line(earlier, measures_before(lines, index) + measures)
   } else {
     bar_line_within_line(earlier, index, measures)
-    prove measures_before(lines, index) + measures <= measures_before(lines, earlier.size)
   }
 }
 
