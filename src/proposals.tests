@@ -1,4 +1,5 @@
-import ./samples { part_like, repeat_into_rest }
+import ./music { Repeat }
+import ./samples { line, page_list, part_like, part_with, repeat_into_rest }
 
 fn remedies(pattern: Str) -> List<Remedy> {
   propose(part_like(pattern)).map(proposal => proposal.remedy)
@@ -15,8 +16,18 @@ test "nothing is proposed for a part that can't be bettered" {
   expect remedies(each("", "...", "...R..")).is_empty()
 }
 
-test "no foldout is proposed for a repeat that lands on enough rest" {
-  expect propose(repeat_into_rest(height: 260, numbers: [1, 2, 3])).is_empty()
+test "no foldout is proposed for a repeat that lands on enough rest for it and the turn" {
+  expect propose(repeat_into_rest(tempo: 100, height: 260, numbers: [1, 2, 3])).is_empty()
+}
+
+test "a proposal mends a repeat that a turn leaves too little" {
+  lines = [line(100, 0, 3), line(100), line(100, 4)]
+  part = part_with(Repeat { from: 9, to: 5 }, lines, [1, 1, 2])
+  expect turns.find(part).map(turn => turn.timing.available) == [4, 1]
+
+  [proposal] = propose(part) else panic("there's one proposal")
+  expect page_list(proposal.review.part) == "1 2 2" and proposal.cost.foldouts == 0
+  expect proposal.review.turns.map(turn => turn.timing.available) == [3]
 }
 
 test "a proposal never has more tight turns, and the last leaves nothing to propose" (

@@ -28,6 +28,25 @@ pub fn part_like(pattern: Str) -> Part {
   part_on(lines, lines.map(_ => 1))
 }
 
+pub fn part_with(repeat: Repeat, lines: [Line], numbers: [PageNumber]) -> Part {
+  Part.arranged(Book {}, copy lines, [repeat], numbers.map(number => Page { number }))
+}
+
+// Line 2 opens with 4 seconds of rest, in which the player turns to it and then goes back.
+pub fn turn_and_back(
+  closing_rest: Rest = 0,
+  rest_before: Rest? = none,
+  page: PageNumber = 2,
+) -> Part {
+  lines = [line(20, 0, closing_rest), line(20, 4)]
+  part_with(Repeat { from: 5, to: 1, rest_before }, lines, [1, page])
+}
+
+// Two lines are on each of two pages, and the first page closes with 4 seconds of rest.
+pub fn two_pages(repeat: Repeat = Repeat { from: 12, to: 5 }) -> Part {
+  part_with(repeat, [line(20), line(20, 0, 4), line(20), line(20)], [1, 1, 2, 2])
+}
+
 // A repeat from the end of line 3 lands on 12 beats of rest, which begin with line 1's last
 // measure.
 pub fn repeat_into_rest(
@@ -37,9 +56,7 @@ pub fn repeat_into_rest(
 ) -> Part {
   played = Line { height, measures: 4, tempo }
   lines = [Line { ..played, closing_rest: 4 }, Line { ..played, opening_rest: 8 }, played]
-  Part.arranged(Book {}, lines, [Repeat { from: 12, to: 4 }], numbers.map(number => Page {
-    number,
-  }))
+  part_with(Repeat { from: 12, to: 4 }, lines, numbers)
 }
 
 // Makes these moves in a part whose lines all differ, so that a number from the wrong one shows.

@@ -1,6 +1,6 @@
 import ./moves { Move }
 import ./music { Repeat }
-import ./samples { line, moved_about, part_on, repeat_into_rest }
+import ./samples { line, moved_about, part_on, repeat_into_rest, turn_and_back }
 
 test "the sheet lists every strip, blank page and turn" {
   lines = [line(), line(45, 0, 3.5), line(), line(), line()]
@@ -34,6 +34,10 @@ test "a part on one spread has no turns to list" {
 
 test "the sheet gives a repeat the rest that it lands on" {
   expect text(repeat_into_rest()).ends_with("\n2→1   m.12→4      5.4    4.0\n")
+}
+
+test "the sheet gives a repeat only what a turn leaves of their rest" {
+  expect text(turn_and_back()).ends_with("\n2→1   m.5→1       1.0    4.0  too tight\n")
 }
 
 test "after any moves, the sheet has each line once, in order, at its position" (

@@ -1,7 +1,7 @@
 import ./moves
 import ./book { PageNumber }
 import ./music { Line, Rest, Tempo }
-import ./samples { line, part_on, repeat_into_rest }
+import ./samples { line, part_on, repeat_into_rest, turn_and_back, two_pages }
 import ./wording
 
 fn timings(part: Part) -> List<Timing> { find(part).map(turn => turn.timing) }
@@ -112,10 +112,36 @@ test "a repeat that lands on a note has no rest, however short the note is" {
   expect timing.available == 0 and timing.is_tight()
 }
 
-test "a turn and a repeat that come to the same rest both have it" {
+// Returns the seconds at each turn, in the order that they're listed.
+fn seconds(part: Part) -> List<Seconds> { timings(part).map(timing => timing.available) }
+
+test "a repeat has what a turn before its sign leaves of their rest" {
+  expect timings(turn_and_back())
+    == [Timing { available: 4, needed: 3 }, Timing { available: 1, needed: 4 }]
+  expect wording.verdict(find(turn_and_back())) == "1 of 2 turns too tight"
+  expect seconds(turn_and_back(closing_rest: 3)) == [7, 4]
+  expect wording.verdict(find(turn_and_back(closing_rest: 3))) == "Every turn has time"
+  expect timings(turn_and_back(closing_rest: 2.99))[1] == Timing { available: 3.9, needed: 4 }
+}
+
+test "a repeat has what a turn after its landing leaves of their rest" {
   found = find(repeat_into_rest(height: 260, numbers: [1, 2, 3]))
-  expect found.map(turn => (turn.to_line, turn.timing.available)) == [(1, 5.4), (0, 5.4)]
-  expect wording.verdict(found) == "Every turn has time"
+  expect found.map(turn => (turn.to_line, turn.timing.available)) == [(1, 5.4), (0, 2.4)]
+  expect wording.verdict(found) == "1 of 2 turns too tight"
+}
+
+test "a repeat has no less than nothing" { expect seconds(turn_and_back(page: 4)) == [4, 0] }
+
+test "nothing comes off a rest that's typed" {
+  expect seconds(turn_and_back(rest_before: 4)) == [4, 4]
+  expect seconds(two_pages(Repeat { from: 16, to: 8, rest_after: 4 })) == [4, 4]
+}
+
+test "a turn at the far end of a repeat's rest counts, and one at its sign or landing doesn't" {
+  expect seconds(two_pages(Repeat { from: 16, to: 8 })) == [4, 1]
+  expect find(two_pages(Repeat { from: 8, to: 1 })).map(turn => turn.repeat) == [none]
+  expect seconds(two_pages(Repeat { from: 8, to: 13 })) == [4, 4]
+  expect seconds(turn_and_back().with_repeats([Repeat { from: 2, to: 5 }])) == [4, 4]
 }
 
 test "a skip that lands on a line's closing rest has the silent line after it too" {

@@ -1,7 +1,9 @@
 // A Session runs the view with no terminal.
 import ./moves { Move }
 import ./music { Line, Repeat }
-import ./samples { line, moved_about, page_list, part_like, part_on, repeat_into_rest }
+import ./samples {
+  line, moved_about, page_list, part_like, part_on, repeat_into_rest, turn_and_back,
+}
 
 const up = "\x1b[A"
 const down = "\x1b[B"
@@ -190,6 +192,14 @@ test "both lists give a repeat the rest that it lands on" {
   screen = press(edit app, [])
   expect screen.contains("✓ 2→1    5.4/4.0 m.12→4") and screen.contains("1 of 2 turns too tight")
   expect press(edit app, ["r"]).contains("m.12 back to m.4        ✓ 5.4 s to turn 2→1")
+}
+
+test "both lists give a repeat only what a turn leaves of their rest" {
+  var app = App.new(turn_and_back())
+  screen = press(edit app, [])
+  expect screen.contains("✓ 1→2    4.0/3.0") and screen.contains("✗ 2→1    1.0/4.0 m.5→1")
+  expect screen.contains("1 of 2 turns too tight") and selected_strip(screen) == ("Page 1", "4.0s")
+  expect press(edit app, ["r"]).contains("m.5 back to m.1         ✗ 1.0 s to turn 2→1")
 }
 
 test "a repeat can be given its rests, or deleted" {
