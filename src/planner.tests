@@ -1,4 +1,4 @@
-import ./music { Repeat }
+import ./music { Repeat, Rest }
 import ./samples { page_list, part_like, part_on, small_paper }
 
 test "breaks move to the rests, and facing pages share their lines evenly" {
@@ -52,10 +52,13 @@ fn sketched(sketches: [Sketch], signs: [(u8, u8)]) -> Part {
     },
   })
 
-  repeats = signs.first_items(3).map(((from, to)) => {
-    Repeat { from: Int(from) % lines.size + 1, to: Int(to) % lines.size + 1 }
-  })
+  with_signs(lines, signs.first_items(3))
+}
 
+fn with_signs(lines: [Line], signs: [(u8, u8)]) -> Part {
+  total = music.measure_count(lines)
+  repeats =
+    signs.map(((from, to)) => Repeat { from: Int(from) % total + 1, to: Int(to) % total + 1 })
   part_on(lines, lines.map(_ => 1))
     .with_repeats(repeats.filter(repeat => repeat.to != repeat.from + 1))
 }
@@ -79,8 +82,7 @@ fn with_turns(part: Part, bits: Int) -> Part? {
   part.moved_to(book, spilled.pages())
 }
 
-test "no arrangement costs less than the plan" (sketches: Sketches, signs: List<(u8, u8)>) {
-  part = sketched(sketches, signs)
+fn expect_cheapest_plans(part: Part) {
   var costs = List<Cost>()
   for bits in 0..1 << part.lines.size {
     if with_turns(part, bits) is some(arranged) { costs.push(cost.of_part(arranged)) }
@@ -90,4 +92,25 @@ test "no arrangement costs less than the plan" (sketches: Sketches, signs: List<
   expect cost.of_part(plan(part, :foldouts)) == costs.min()
   expect cost.of_part(plan(part, :blank_pages)) == unfolded.min()
   expect cost.of_part(plan(part, :breaks)) == unfolded.filter(found => found.blank_pages == 0).min()
+}
+
+test "no arrangement costs less than the plan" (sketches: Sketches, signs: List<(u8, u8)>) {
+  expect_cheapest_plans(sketched(sketches, signs))
+}
+
+// Each line has two measures of three seconds, and most rests reach the bar line between them.
+test "nor does one where turns fall in the rests of repeats" (
+  sketches: Sketches,
+  signs: [(u8, u8); 4],
+) {
+  lines = sketches.map(sketch => Line {
+    height: [30, 45, 60, 100][sketch.height],
+    measures: 2,
+    beats_per_measure: 3,
+    tempo: 60,
+    opening_rest: Rest([0, 3, 3, 6][sketch.opening]),
+    closing_rest: Rest([0, 1, 3, 3][sketch.closing]),
+  })
+
+  expect_cheapest_plans(with_signs(lines, signs))
 }

@@ -36,12 +36,40 @@ pub spec fn is_timeline_of(part: Part, timeline: Timeline) -> Bool {
   timeline.lines == part.lines and timeline.repeats == part.repeats
 }
 
-// A repeat's turn joins the lines that its signs are on, and has the rest that's counted at them.
+// How many leaves are turned at the breaks from one place to another, including any at those
+// places, on the way to this line.
+spec fn leaves_within(part: Part, first: Int, last: Int, line: Int) -> Int {
+  claim result >= 0
+
+  if line < 1 { return 0 }
+  is_within = first <= counting.line_start(part.lines, line) <= last
+  leaves_within(part, first, last, line - 1) + if is_within { leaves_onto(part, line) } else { 0 }
+}
+
+// How many leaves are turned in the rest that's counted before a repeat's sign, and after its
+// landing. A break right at the sign or the landing isn't turned then, and a typed rest has none.
+spec fn leaves_at_repeat(part: Part, repeat: Repeat) -> Int {
+  departure = counting.after_measures(part.lines, repeat.from)
+  landing = counting.after_measures(part.lines, repeat.to - 1)
+  start = counting.rest_start(part.lines, part.repeats, departure)
+  end = counting.rest_end(part.lines, part.repeats, landing)
+  before = leaves_within(part, start, departure - 1, part.lines.size - 1)
+  after = leaves_within(part, landing + 1, end, part.lines.size - 1)
+  (if repeat.rest_before is none { before } else { 0 })
+    + (if repeat.rest_after is none { after } else { 0 })
+}
+
+// A repeat's turn joins the lines that its signs are on. It has the rest that's counted at them,
+// less what the other turns in that rest need.
 spec fn is_right_for_repeat(part: Part, turn: Turn, index: Int) -> Bool {
   part.repeats.get(index) is some(repeat)
     and turn.from_line == counting.line_with(part.lines, repeat.from)
     and turn.to_line == counting.line_with(part.lines, repeat.to)
-    and turn.timing.available.units == counting.tenths_at_repeat(part.lines, part.repeats, repeat)
+    and turn.timing.available.units == max(
+      counting.tenths_at_repeat(part.lines, part.repeats, repeat)
+        - part.book.pace.turn.units * leaves_at_repeat(part, repeat),
+      0,
+    )
     and turn.timing.needed == part.book.pace.repeat
 }
 
@@ -218,11 +246,13 @@ fn turns_at_repeats(part: Part, timeline: Timeline) -> List<Turn> {
 pub fn find(part: Part) -> List<Turn> {
   claim are_turns_of(part, result)
 
-  // No turn is called safe unless its rest is as long as the player needs.
+  // No turn is called safe unless its rest is as long as the player needs. A repeat's rest also
+  // has time for every leaf that's turned in it.
   claim every turn in result {
     turn.timing.is_tight() or match turn.repeat {
       some(index) => counting.tenths_at_repeat(part.lines, part.repeats, part.repeats[index])
         >= part.book.pace.repeat.units
+          + part.book.pace.turn.units * leaves_at_repeat(part, part.repeats[index])
       none => counting.tenths_at_break(part.lines, part.repeats, turn.to_line)
         >= part.book.pace.turn.units
     }

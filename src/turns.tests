@@ -217,23 +217,42 @@ fn seconds_of(steps_at_tempo: Map<Tempo, Int>) -> Seconds {
   Seconds.units(Int(numerator / denominator))
 }
 
+// `turning` is the time that's needed for the line breaks that the player comes to in the rest.
+data Counted { rest: Seconds, turning: Seconds }
+
+fn Counted.left(self) -> Seconds { max(@rest - @turning, 0) }
+
+// Returns the time that's needed at each place where a player who is reading on has to turn.
+fn turning_times(part: Part) -> Map<Int, Seconds> {
+  var times = Map<Int, Seconds>(), place = 0
+  for index in 1..part.lines.size {
+    place += steps_per_measure * part.lines[index - 1].measures
+    times[place] = part.book.pace.turn * (part.spread_of(index) - part.spread_of(index - 1))
+  }
+
+  times
+}
+
 // Counts the rest of a player who leaves off after one number of measures, and goes on after
 // another.
-fn counted_rest(steps: [Step], repeats: [Repeat], from: Int, to: Int) -> Seconds {
-  var steps_at_tempo = Map<Tempo, Int>()
+fn counted_rest(steps: [Step], part: Part, from: Int, to: Int) -> Counted {
+  times = turning_times(part)
+  var steps_at_tempo = Map<Tempo, Int>(), turning = Seconds(0)
   for at in reverse 0..steps_per_measure * from {
     if not steps[at].is_rest { break }
     steps_at_tempo.increment(steps[at].tempo)
-    if repeats.any(repeat => steps_per_measure * (repeat.to - 1) == at) { break }
+    if times.get(at) is some(needed) { turning += needed }
+    if part.repeats.any(repeat => steps_per_measure * (repeat.to - 1) == at) { break }
   }
 
   for at in steps_per_measure * to..steps.size {
     if not steps[at].is_rest { break }
     steps_at_tempo.increment(steps[at].tempo)
-    if repeats.any(repeat => steps_per_measure * repeat.from == at + 1) { break }
+    if times.get(at + 1) is some(needed) { turning += needed }
+    if part.repeats.any(repeat => steps_per_measure * repeat.from == at + 1) { break }
   }
 
-  seconds_of(steps_at_tempo)
+  Counted { rest: seconds_of(steps_at_tempo), turning }
 }
 
 test "each turn has the rest that a player would count" (
@@ -256,7 +275,9 @@ test "each turn has the rest that a player would count" (
   for turn in found {
     if turn.repeat is some(index) {
       repeat = part.repeats[index]
-      expect turn.timing.available == counted_rest(steps, part.repeats, repeat.from, repeat.to - 1)
+      counted = counted_rest(steps, part, repeat.from, repeat.to - 1)
+      expect turn.timing.is_tight() or counted.turning + turn.timing.needed <= counted.rest
+      expect turn.timing.available == counted.left()
       continue
     }
 
@@ -269,7 +290,7 @@ test "each turn has the rest that a player would count" (
     })
 
     passed = music.measure_count(lines[..turn.to_line])
-    rest = counted_rest(steps, part.repeats, passed, passed)
+    rest = counted_rest(steps, part, passed, passed).rest
     expect turn.timing.available == max(rest - Seconds(3 * sharing), 0)
   }
 }
@@ -278,7 +299,8 @@ test "each turn has the rest that a player would count" (
 test "a sign has the rest that a player would count, at whichever bar line it stands" (
   sketches: Sketches,
 ) {
-  lines = [line()] + sketches.map(sketched_line) + [line()]
+  played = Line { ..line(), beats_per_measure: 2 }
+  lines = [played] + sketches.map(sketched_line) + [played]
   part = part_on(lines, [1] + List.filled(sketches.size, PageNumber(2)) + [4])
   steps = lines.flat_map(printed => steps_of(printed))
   last = music.measure_count(lines)
@@ -289,8 +311,10 @@ test "a sign has the rest that a player would count, at whichever bar line it st
       Repeat { from: measure, to: 1 },
       Repeat { from: measure, to: last },
     ] {
-      turn = find(part.with_repeats([repeat])).first_where(found => found.repeat is not none)
-      expect turn?.timing.available == counted_rest(steps, [repeat], repeat.from, repeat.to - 1)
+      signed = part.with_repeats([repeat])
+      turn = find(signed).first_where(found => found.repeat is not none)
+      expect turn?.timing.available
+        == counted_rest(steps, signed, repeat.from, repeat.to - 1).left()
     }
   }
 }
