@@ -2,18 +2,11 @@
 
 ## Open questions
 These can hide a tight turn:
-- Should a turn and a repeat in one rest share it? Page 2 opens with 4 seconds of rest, and a repeat then goes back to page 1. The turn needs 3 and the repeat 4, and both are called safe. That's enough for a player who knows to stay on page 1, but one who turns and then turns back needs 7. Each has the whole rest, as you asked for when a repeat lands just before a turn.
 - Should a repeat move with its music when a line is added or deleted before it? It keeps its measure numbers, which suits putting in a line that was forgotten. But a tight repeat can then fall within one spread, and leave the list of turns with no warning.
-- Should a rest that's typed into a repeat be refused if it can't be true? 400 beats are accepted in a part that has 32, and `all` gives the whole line even if it's full of notes. Both make the repeat safe.
 
 These can lose work:
 - Should a `top` that's set by hand in the file be kept if it fits? A first strip that's put at 60 mm goes back to the margin, and opening the screen saves that, with no undo. The notice says that it didn't fit.
 - Should a part that can't be saved be written to a second file? It's only printed at the end, so closing the terminal while "Not saved" is showing loses the changes.
-
-These can only warn too much, or waste paper:
-- Should two turns in one rest share it when a repeat lands between them? Take a silent line of 16 seconds, alone on its spread, where a repeat lands 4 seconds before the end. The turn out is counted from the landing, and is still charged 3 seconds for the turn in, so it shows 1.0 and is tight. Rule 8 could be read as giving it 4.0. It stays as it is for now, since it can only warn too much, and a player who lands there has just made the repeat's turn.
-- Should a break that's never read straight through be checked? One just before a coda can be tight, though the player only gets there by the skip.
-- Should a proposal spread a few lines over two pages to avoid a blank one? It never does, so it can offer a blank page, and then say that nothing would do better, where moving strips by hand needs none.
 
 ## Rules that must always hold
 1. Every line appears exactly once, and in musical order.
@@ -23,7 +16,8 @@ These can only warn too much, or waste paper:
 5. A repeat that sends me across a turn is checked too.
 6. A proposal never changes my music, and never gives me more tight turns.
 7. The positions that are saved are the ones that I saw, and my work isn't lost or overwritten.
-8. Every turn is given all of the rest that I listed around it, at any tempo.
+8. Every turn is given the rest that I listed around it, at any tempo. That rest stops at a repeat's sign or landing, and is shared with the ordinary turns that are made in it.
+9. If a repeat is called safe, its rest has time for it and for every ordinary turn made in that rest.
 
 ## Other rules
 - A turn takes 3 seconds, and a repeat 4, since the player also has to find the place. The editor can change both.
@@ -34,10 +28,12 @@ These can only warn too much, or waste paper:
 - Strips are stacked from the top margin, a gap apart. Those that no longer fit spill onto the next page. Room for a title is added to the first line's height.
 - A line has one tempo and one meter. Measures are numbered from 1, so a pickup counts as a measure.
 - A turn has the whole rest around it, through any silent lines, but not past a repeat sign or back before a repeat's landing. Its seconds are added up exactly, and then rounded down to a tenth.
-- A blank spread takes two turns. Where several turns at line breaks fall in one rest, each has what the earlier ones leave. A repeat's turn shares with none of them.
+- A blank spread takes two turns. Where several ordinary turns, those at line breaks, fall in one rest, each has what the earlier ones leave, even if a landing lies between them. Nothing comes off them for a repeat.
+- A repeat has what the ordinary turns in its rest leave, and never less than 0.0. Those are the turns from the start of its counted rest to its sign, and from its landing to the end of that rest. One at either far end counts, and one exactly at the sign or the landing doesn't. Each side is counted by itself, so where the repeated music is all rest, a turn in it is charged for both times through.
+- A rest that's typed into a repeat is taken on trust, since a pause can outlast its written beats. No turn comes off that side.
 - Every line break is checked as if it were read straight through, even one just before a second ending or a coda.
 - A repeat keeps its measure numbers when lines change. A change that would leave it past the end is refused.
-- A proposal leaves a page blank if its spread's lines fit on the other page. A dearer remedy is only offered if it does better than the cheaper ones.
+- A proposal leaves a page blank if its spread's lines fit on the other page, and doesn't spread them over both to avoid that. A dearer remedy is only offered if it does better than the cheaper ones.
 - A foldout stays with its spread when pages shift, and goes when the part no longer reaches it.
 - If a file's positions are missing, or aren't where stacking puts them, they're worked out again from its page numbers. The editor is told, and the screen saves them. `--sheet` never writes. A file that's invalid, or has an unknown field, is refused and left alone.
 - A save that fails is shown and tried again. A file that something else has changed is never overwritten. A part that's still unsaved at the end is printed, and the exit code is 1.

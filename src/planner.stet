@@ -7,8 +7,12 @@ import ./book { Book, Page, PageNumber, Paper, Seconds }
 import ./cost { Cost }
 import ./music { Line }
 import ./part { Part, Refusal }
+import ./repeat_costs { Counts, RepeatCosts }
 import ./timeline { Timeline }
-import ./turns { Turn }
+import ./turns
+
+// How many routes are continued from one line, where they differ in what they leave for repeats.
+const max_routes = 32
 
 // What the search may use, from the cheapest to print to the dearest.
 pub table Remedy | title: Str      | allows_blank_pages: Bool | allows_foldouts: Bool {
@@ -32,6 +36,8 @@ data Route {
   unevenness: Int = 0,
   // The leaves turned since the last note, which leave less time for the next turn.
   leaves_in_rest: Int = 0,
+  // The turns that leave less time for repeats which aren't in `cost` yet.
+  counts: Counts = [],
   // Where the last spread began, and which of the routes to there this one continues.
   previous: (Size, Size)? = none,
   // The next spread has two bound pages, unless it's page 1.
@@ -39,7 +45,9 @@ data Route {
 }
 
 fn Route.is_as_good_as(self, other: Route) -> Bool {
-  (@cost, @unevenness) <= (other.cost, other.unevenness) and @leaves_in_rest <= other.leaves_in_rest
+  (@cost, @unevenness) <= (other.cost, other.unevenness)
+    and @leaves_in_rest <= other.leaves_in_rest
+    and every i in 0..@counts.size { @counts[i] <= other.counts[i] }
 }
 
 // `routes` has a list for each line, and one for the end of the part.
@@ -48,13 +56,12 @@ type Search {
   remedy: Remedy,
   // The rest at the start of each line, which the search asks for many times.
   rests: List<Seconds>,
-  tight_repeats: List<Turn>,
+  repeats: RepeatCosts,
   routes: List<List<Route>>,
 }
 
 fn Search.new(part: Part, remedy: Remedy) -> Search {
   timeline = Timeline.new(part.lines, part.repeats)
-  repeats = List.filled_by(part.repeats.size, index => turns.time_repeat(part, timeline, index))
   var routes = List.filled(part.lines.size + 1, List<Route>())
   routes[0].push(Route { bound_pages: 1 })
   if remedy.allows_blank_pages {
@@ -65,26 +72,15 @@ fn Search.new(part: Part, remedy: Remedy) -> Search {
     part,
     remedy,
     rests: List.filled_by(part.lines.size, line => timeline.rest_at_line(line)),
-    tight_repeats: repeats.filter(turn => turn.timing.is_tight()),
+    repeats: RepeatCosts.new(part, timeline),
     routes,
   }
 }
 
-// The cost of turning from a spread that holds the lines `start..end`. A repeat may cross several
-// turns, so it's charged to the spread that has its earlier sign.
-fn Search.cost_of_leaving(self, start: Size, end: Size, leaves_in_rest: Int) -> Cost {
-  timing = turns.time_turn(@rests[end], @part.book.pace, 1, leaves_in_rest)
-  var total = cost.of_turn(timing).plus(Cost { leaves: 1 })
-  for repeat in @tight_repeats {
-    if start
-        <= min(repeat.from_line, repeat.to_line)
-        < end
-        <= max(repeat.from_line, repeat.to_line) {
-      total = total.plus(cost.of_turn(repeat.timing))
-    }
-  }
-
-  total
+// The cost of a turn onto this line.
+fn Search.cost_of_turn(self, line: Size, leaves_in_rest: Int) -> Cost {
+  timing = turns.time_turn(@rests[line], @part.book.pace, 1, leaves_in_rest)
+  cost.of_turn(timing).plus(Cost { leaves: 1 })
 }
 
 // Continues one route with each spread that could begin at `start`.
@@ -92,12 +88,13 @@ fn Search.extend(edit self, start: Size, route_index: Size) {
   route = @routes[start][route_index]
   paper = @part.book.paper
   var stack = Stack { room: paper.room(), gap: paper.gap }
-  var filled = 0, leaves_in_rest = route.leaves_in_rest
+  var filled = 0, leaves_in_rest = route.leaves_in_rest, so_far = route.cost
   for end in start + 1..=@part.lines.size {
     line = @part.lines[end - 1]
     stack.add(line)
     filled += line.height + paper.gap
     if not line.is_silent() { leaves_in_rest = 0 }
+    so_far = so_far.plus(@repeats.charge(route.counts, start, end))
 
     foldouts = max(stack.pages - route.bound_pages, 0)
     if foldouts > (if @remedy.allows_foldouts { 1 } else { 0 }) { return }
@@ -105,23 +102,34 @@ fn Search.extend(edit self, start: Size, route_index: Size) {
     if end < @part.lines.size {
       step.blank_pages = max(route.bound_pages - stack.pages, 0)
       if step.blank_pages > 0 and not @remedy.allows_blank_pages { continue }
-      step = step.plus(@cost_of_leaving(start, end, leaves_in_rest))
+      step = step.plus(@cost_of_turn(end, leaves_in_rest))
     }
 
     empty = stack.pages * (paper.room() + paper.gap) - filled
-    keep(edit @routes[end], Route {
-      cost: route.cost.plus(step),
+    @keep(end, Route {
+      cost: so_far.plus(step),
       unevenness: route.unevenness + empty * empty / stack.pages,
       leaves_in_rest: leaves_in_rest + 1,
+      counts: @repeats.after_turn(route.counts, start, end),
       previous: (start, route_index),
     })
   }
 }
 
-fn keep(edit routes: List<Route>, route: Route) {
+// Keeps a route to this line, unless another is as good whatever follows.
+fn Search.keep(edit self, line: Size, take route: Route) {
+  edit routes = @routes[line]
   if routes.any(other => other.is_as_good_as(route)) { return }
   routes.retain(other => not route.is_as_good_as(other))
   routes.push(route)
+
+  // Repeats that overlap can double the routes, so the one that looks dearest has to go.
+  if routes.size > max_routes and not routes[0].counts.is_empty() {
+    dearest = routes.find_max_by(
+      kept => (kept.cost.plus(@repeats.owed(kept.counts, line)), kept.unevenness)
+    ) else panic("there are several")
+    routes.remove(dearest)
+  }
 }
 
 // Returns the lines `start..end` of each spread on the cheapest route. Page 1 may have none.

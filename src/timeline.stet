@@ -198,18 +198,32 @@ pub fn Timeline.rest_at_line(self, index: Size) -> Seconds {
   @metronome.seconds(@metronome.between(start - @rest_before(start), start + @rest_after(start)))
 }
 
+// Returns the last line that starts before this place, or else the first line.
+fn Timeline.line_before(self, place: Beats) -> Size {
+  @line_starts[1..@line_starts.size - 1].partition_point(start => start < place)
+}
+
+// Returns the last line that starts at this place or before it.
+fn Timeline.line_at(self, place: Beats) -> Size {
+  @line_starts[1..@line_starts.size - 1].partition_point(start => start <= place)
+}
+
+// The rest on one side of a repeat. `far_line` is the furthest line that it touches, which is the
+// one beyond a break if it just reaches that break.
+pub data SignRest { time: Ticks, far_line: Size }
+
 // Returns the rest before the repeat at this index is taken, and after it lands.
-pub fn Timeline.rests_at_repeat(self, index: Size) -> (Ticks, Ticks) {
+pub fn Timeline.rests_at_repeat(self, index: Size) -> (SignRest, SignRest) {
   proved require index < @repeats.size
 
   spec repeat = @repeats[index]
-  claim result.0.value() == counting.ticks_before(
+  claim result.0.time.value() == counting.ticks_before(
     @lines,
     @repeats,
     @metronome.rate(),
     after_measures(@lines, repeat.from),
   )
-  claim result.1.value() == counting.ticks_after(
+  claim result.1.time.value() == counting.ticks_after(
     @lines,
     @repeats,
     @metronome.rate(),
@@ -217,8 +231,9 @@ pub fn Timeline.rests_at_repeat(self, index: Size) -> (Ticks, Ticks) {
   )
 
   (departure, landing) = (@departures[index], @landings[index])
+  (start, end) = (departure - @rest_before(departure), landing + @rest_after(landing))
   (
-    @metronome.between(departure - @rest_before(departure), departure),
-    @metronome.between(landing, landing + @rest_after(landing)),
+    SignRest { time: @metronome.between(start, departure), far_line: @line_before(start) },
+    SignRest { time: @metronome.between(landing, end), far_line: @line_at(end) },
   )
 }

@@ -2,7 +2,7 @@ import ./samples { line }
 
 fn Timeline.seconds_at_repeat(self, index: Size) -> (Seconds, Seconds) {
   (before, after) = @rests_at_repeat(index)
-  (@metronome.seconds(before), @metronome.seconds(after))
+  (@metronome.seconds(before.time), @metronome.seconds(after.time))
 }
 
 test "a rest at a line break is the closing rest and the next opening rest" {

@@ -3,7 +3,7 @@ import ./book { Pace, Seconds }
 import ./counting
 import ./music { Repeat }
 import ./part { Part }
-import ./timeline { Timeline }
+import ./timeline { SignRest, Timeline }
 
 pub data Timing { available: Seconds, needed: Seconds }
 
@@ -73,12 +73,20 @@ spec fn is_right_for_repeat(part: Part, turn: Turn, index: Int) -> Bool {
     and turn.timing.needed == part.book.pace.repeat
 }
 
-// Times the repeat at this index, as if it crossed a turn. Its leaves are all turned together.
-pub fn time_repeat(part: Part, timeline: Timeline, index: Size) -> Turn {
+// What's known of a repeat before the lines are put on pages. Its rest runs from `first_line` to
+// its sign on `from_line`, and then from its landing on `to_line` to `last_line`.
+pub data Jump { first_line: Size, from_line: Size, to_line: Size, last_line: Size, rest: Seconds }
+
+// Times the repeat's turn, if this many leaves are turned at breaks in its rest. Its own leaves are
+// all turned together.
+pub fn Jump.timing(self, pace: Pace, leaves_in_rest: Int) -> Timing {
+  Timing { available: max(@rest - pace.turn * leaves_in_rest, 0), needed: pace.repeat }
+}
+
+// Returns the jump of the repeat at this index.
+pub fn jump_of(part: Part, timeline: Timeline, index: Size) -> Jump {
   require index < part.repeats.size
   proved require is_timeline_of(part, timeline)
-
-  claim result.repeat == index and is_right_for_repeat(part, result, index)
 
   repeat = part.repeats[index]
   from_line = music.line_of(part.lines, repeat.from)
@@ -87,14 +95,39 @@ pub fn time_repeat(part: Part, timeline: Timeline, index: Size) -> Turn {
   proof counting.finds_line(part.lines, repeat.to, to_line)
   proof counting.repeat_at_any_rate(part.lines, part.repeats, timeline.metronome.rate(), repeat)
 
-  (listed_before, listed_after) = timeline.rests_at_repeat(index)
+  // A typed rest is taken to stay on its own line, so no turn falls in it.
+  var (before, after) = timeline.rests_at_repeat(index)
   metronome = timeline.metronome
-  before = repeat.rest_before.map(rest => metronome.duration(rest, part.lines[from_line].tempo))
-    else listed_before
-  after = repeat.rest_after.map(rest => metronome.duration(rest, part.lines[to_line].tempo))
-    else listed_after
-  timing = Timing { available: metronome.seconds(before.add(after)), needed: part.book.pace.repeat }
-  Turn { from_line, to_line, repeat: index, timing }
+  if repeat.rest_before is some(typed) {
+    before = SignRest {
+      time: metronome.duration(typed, part.lines[from_line].tempo),
+      far_line: from_line,
+    }
+  }
+
+  if repeat.rest_after is some(typed) {
+    after = SignRest {
+      time: metronome.duration(typed, part.lines[to_line].tempo),
+      far_line: to_line,
+    }
+  }
+
+  rest = metronome.seconds(before.time.add(after.time))
+  Jump { first_line: before.far_line, from_line, to_line, last_line: after.far_line, rest }
+}
+
+// Times the repeat at this index, as if it crossed a turn.
+fn time_repeat(part: Part, timeline: Timeline, index: Size) -> Turn {
+  require index < part.repeats.size
+  proved require is_timeline_of(part, timeline)
+
+  claim result.repeat == index and is_right_for_repeat(part, result, index)
+
+  jump = jump_of(part, timeline, index)
+  before = part.spread_of(jump.from_line) - part.spread_of(jump.first_line)
+  after = part.spread_of(jump.last_line) - part.spread_of(jump.to_line)
+  timing = jump.timing(part.book.pace, before + after)
+  Turn { from_line: jump.from_line, to_line: jump.to_line, repeat: index, timing }
 }
 
 spec fn is_out_of_sight(part: Part, from_line: Int, to_line: Int) -> Bool {

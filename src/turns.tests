@@ -53,11 +53,10 @@ test "two turns in one rest don't both get all of it" {
   expect timings(part).map(timing => timing.available) == [4, 1, 4]
 }
 
-// NOTES.md has an open question about this.
 test "two turns share a rest, even if a repeat lands between them" {
   part = part_on([line(), line(opening_rest: 16), line()], [1, 2, 4])
     .with_repeat(Repeat { from: 12, to: 8 })
-  expect timings(part).map(timing => timing.available) == [16, 1, 4]
+  expect timings(part).map(timing => timing.available) == [16, 1, 1]
 }
 
 // Lines 2 and 3 face each other, and measures 5 to 12 are on them.

@@ -62,6 +62,17 @@ arrange(
     [line(18 + index % 9, 8 if index % 7 == 6 else 0) for index in range(10_000)],
     [{"from": 4 * first + 22, "to": 4 * first + 2} for first in range(0, 9_975, 35)],
 )
+# Each 50 lines have 20 repeats, one inside another, with a break in the rest at both ends of each.
+# That's past both of the search's limits.
+arrange(
+    "10,000 lines and 4,000 repeats that share their rests with turns",
+    [{**line(120, 4), "opening_rest": 4}] * 10_000,
+    [
+        {"from": 4 * (first + 45 - depth) + 1, "to": 4 * (first + depth) + 4}
+        for first in range(0, 10_000, 50)
+        for depth in range(20)
+    ],
+)
 arrange("10,000 silent lines", [line(20, 16)] * 10_000)
 arrange(
     "10,000 thin lines on the tallest paper",
