@@ -45,6 +45,12 @@ pub spec fn after_measures(lines: [Line], count: Int) -> Int {
   after_measures(lines[..lines.size - 1], count) + 100 * measures * last.beats_per_measure
 }
 
+// This is the last line that starts before a place, or else it's the first line.
+pub spec fn is_line_before(lines: [Line], index: Int, place: Int) -> Bool {
+  0 <= index < lines.size
+    and every i in 1..lines.size { (line_start(lines, i) < place) == (i <= index) }
+}
+
 // A repeat leaves from the end of a measure, and lands on the start of one.
 pub spec fn is_departure(lines: [Line], repeats: [Repeat], place: Int) -> Bool {
   any repeat in repeats { place == after_measures(lines, repeat.from) }

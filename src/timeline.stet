@@ -200,11 +200,15 @@ pub fn Timeline.rest_at_line(self, index: Size) -> Seconds {
 
 // Returns the last line that starts before this place, or else the first line.
 fn Timeline.line_before(self, place: Beats) -> Size {
+  claim counting.is_line_before(@lines, result, place.units)
+
   @line_starts[1..@line_starts.size - 1].partition_point(start => start < place)
 }
 
 // Returns the last line that starts at this place or before it.
 fn Timeline.line_at(self, place: Beats) -> Size {
+  claim counting.is_line_before(@lines, result, place.units + 1)
+
   @line_starts[1..@line_starts.size - 1].partition_point(start => start <= place)
 }
 
@@ -228,6 +232,16 @@ pub fn Timeline.rests_at_repeat(self, index: Size) -> (SignRest, SignRest) {
     @repeats,
     @metronome.rate(),
     after_measures(@lines, repeat.to - 1),
+  )
+  claim counting.is_line_before(
+    @lines,
+    result.0.far_line,
+    counting.rest_start(@lines, @repeats, after_measures(@lines, repeat.from)),
+  )
+  claim counting.is_line_before(
+    @lines,
+    result.1.far_line,
+    counting.rest_end(@lines, @repeats, after_measures(@lines, repeat.to - 1)) + 1,
   )
 
   (departure, landing) = (@departures[index], @landings[index])

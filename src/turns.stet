@@ -46,6 +46,18 @@ spec fn leaves_within(part: Part, first: Int, last: Int, line: Int) -> Int {
   leaves_within(part, first, last, line - 1) + if is_within { leaves_onto(part, line) } else { 0 }
 }
 
+proof fn leaves_within_lines(part: Part, first: Int, last: Int, low: Int, high: Int, line: Int) {
+  require first <= last + 1 and 0 <= line < part.lines.size
+  require counting.is_line_before(part.lines, low, first)
+  require counting.is_line_before(part.lines, high, last + 1)
+
+  claim leaves_within(part, first, last, line)
+    == part.positions[min(high, line)].page.number / 2
+      - part.positions[min(low, line)].page.number / 2
+
+  if line > 0 { leaves_within_lines(part, first, last, low, high, line - 1) }
+}
+
 // How many leaves are turned in the rest that's counted before a repeat's sign, and after its
 // landing. A break right at the sign or the landing isn't turned then, and a typed rest has none.
 spec fn leaves_at_repeat(part: Part, repeat: Repeat) -> Int {
@@ -88,6 +100,17 @@ pub fn jump_of(part: Part, timeline: Timeline, index: Size) -> Jump {
   require index < part.repeats.size
   proved require is_timeline_of(part, timeline)
 
+  spec taken = part.repeats[index]
+  claim result.from_line == counting.line_with(part.lines, taken.from)
+  claim result.to_line == counting.line_with(part.lines, taken.to)
+  claim result.rest.units == counting.tenths_at_repeat(part.lines, part.repeats, taken)
+  claim max(result.first_line, result.last_line) < part.lines.size
+  claim leaves_at_repeat(part, taken)
+    == part.spread_of(result.from_line)
+      - part.spread_of(result.first_line)
+      + part.spread_of(result.last_line)
+      - part.spread_of(result.to_line)
+
   repeat = part.repeats[index]
   from_line = music.line_of(part.lines, repeat.from)
   to_line = music.line_of(part.lines, repeat.to)
@@ -95,8 +118,29 @@ pub fn jump_of(part: Part, timeline: Timeline, index: Size) -> Jump {
   proof counting.finds_line(part.lines, repeat.to, to_line)
   proof counting.repeat_at_any_rate(part.lines, part.repeats, timeline.metronome.rate(), repeat)
 
-  // A typed rest is taken to stay on its own line, so no turn falls in it.
   var (before, after) = timeline.rests_at_repeat(index)
+  spec departure = counting.after_measures(part.lines, repeat.from)
+  spec landing = counting.after_measures(part.lines, repeat.to - 1)
+  proof counting.measure_within_line(part.lines, repeat.from, from_line)
+  proof counting.measure_within_line(part.lines, repeat.to, to_line)
+  proof leaves_within_lines(
+    part,
+    counting.rest_start(part.lines, part.repeats, departure),
+    departure - 1,
+    before.far_line,
+    from_line,
+    part.lines.size - 1,
+  )
+  proof leaves_within_lines(
+    part,
+    landing + 1,
+    counting.rest_end(part.lines, part.repeats, landing),
+    to_line,
+    after.far_line,
+    part.lines.size - 1,
+  )
+
+  // A typed rest is taken to stay on its own line, so no turn falls in it.
   metronome = timeline.metronome
   if repeat.rest_before is some(typed) {
     before = SignRest {

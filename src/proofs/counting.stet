@@ -109,6 +109,27 @@ pub proof fn finds_line(lines: [Line], measure: Int, index: Int) {
   if index < earlier.size { finds_line(earlier, measure, index) }
 }
 
+pub proof fn measure_within_line(lines: [Line], measure: Int, index: Int) {
+  require 0 <= index < lines.size
+  require measures_before(lines, index) < measure <= measures_before(lines, index + 1)
+
+  claim is_line_before(lines, index, after_measures(lines, measure))
+  claim is_line_before(lines, index, after_measures(lines, measure - 1) + 1)
+
+  passed = measure - measures_before(lines, index)
+  bar_line_within_line(lines, index, passed)
+  bar_line_within_line(lines, index, passed - 1)
+  prove every i in 0..index { line_start(lines, i) < line_start(lines, index) } by {
+    line_starts_in_order(lines, i, index)
+  }
+
+  prove every i in index + 1..lines.size {
+    line_start(lines, index) + steps_in(lines[index]) <= line_start(lines, i)
+  } by {
+    line_starts_in_order(lines, index, i)
+  }
+}
+
 proof fn product_is_exact(lines: [Line]) {
   claim is_exact_rate(lines, product_of_tempos(lines))
 
