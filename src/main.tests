@@ -4,7 +4,7 @@ import system { FakeDisk, FakeEnv, FakeLog, FakeStdin, FakeStdout }
 import tasks
 import unix { FakeTerminal }
 import extra/tui
-import ./samples { line, page_list, part_like, part_on }
+import ./samples { line, page_list, part_like, part_on, two_pages }
 
 with Env = FakeEnv { vars: Map(), arguments: ["part.json"] },
   Fs, Disk, FileInfo, FileControl = FakeDisk.new(),
@@ -79,7 +79,7 @@ fn start_with_one_line() {
   Fs.files["part.json"] = part_file.encode(part_on([line()], [1])).into_bytes()
 }
 
-fn saved_pages() -> Text { page_list(part_file.decode(Fs.files["part.json"]).part) }
+fn saved_pages(name: Str = "part.json") -> Text { page_list(part_file.decode(Fs.files[name]).part) }
 
 test "a change is saved while the program is still running" {
   start_with_one_line()
@@ -160,6 +160,43 @@ test "a file that something else changes meanwhile is kept, and the editor's par
   expect code == 1 and Fs.files["part.json"] == theirs
   expect was_shown("Not saved: something else has changed the file")
   expect Stdout.out.ends_with(part_file.encode(part_on([line()], [3])))
+}
+
+// Slides line 2 to page 2, after something else has changed the file. That's "Not saved" by 4 s.
+fn slide_in_changed_file() -> u8 {
+  run_as_written()
+  Fs.files["part.json"] = part_file.encode(two_pages()).into_bytes()
+  Stdin.after(2s, "j" + right)
+  (code, _) = tasks.all(main, () => {
+    _ = tasks.sleep(1s)
+    io.save("part.json", "theirs")
+  })
+
+  expect was_shown("Not saved") and Fs.files["part.json"] == "theirs"
+  code
+}
+
+test "a part that's unsaved when the terminal is closed is kept beside its file" {
+  Signals.after(4s, :hup)
+  _ = slide_in_changed_file()
+  expect Fs.files.has("part.json.unsaved") and saved_pages("part.json.unsaved") == "1 2 2 2"
+  expect Signals.exit_signal == :hup
+}
+
+test "an earlier copy is left alone, and the message names the new one" {
+  Fs.files["part.json.unsaved"] = copy "earlier".bytes
+  Stdin.after(4s, "q")
+  expect slide_in_changed_file() == 1 and Fs.files["part.json.unsaved"] == "earlier"
+  expect Log.lines.any(logged => logged.contains("part.json.unsaved-2"))
+  expect saved_pages("part.json.unsaved-2") == "1 2 2 2"
+}
+
+test "the message says so if the copy can't be written either" {
+  start_with_one_line()
+  Fs.free_bytes = 0
+  Stdin.after(1s, right + "q")
+  expect main() == 1 and Fs.files.keys() == ["part.json"]
+  expect Log.lines.any(logged => logged.contains("A copy couldn't be written either"))
 }
 
 test "a save that failed is tried again, with no key being pressed" {
