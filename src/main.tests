@@ -199,6 +199,56 @@ test "the message says so if the copy can't be written either" {
   expect Log.lines.any(logged => logged.contains("A copy couldn't be written either"))
 }
 
+type WayOut = key(Text) | signal(unix.SignalKind) | no_keyboard
+type Trouble = nothing | changed | replaced_by_folder
+
+const ways_out: List<WayOut> = [
+  :key("q"),
+  :key("\x03"),
+  :signal(:hup),
+  :signal(:term),
+  :signal(:int),
+  :signal(:quit),
+  :no_keyboard,
+]
+
+test "however a session ends, its work is in one file, and no other is touched" {
+  start_with_one_line()
+  names = ["part.json.unsaved", "part.json.unsaved-2", "part.json.unsaved-3"]
+  for name in names[..2] {
+    if each(false, true) { Fs.files[name] = copy "theirs".bytes }
+  }
+
+  // The last change may come too late for any save but the one at the end.
+  Stdin.after(each(2s, 3990ms), right)
+  match each(ways_out) {
+    :key(key) => Stdin.after(4s, key)
+    :signal(signal) => Signals.after(4s, signal)
+    :no_keyboard => Stdin.stays_open = false
+  }
+
+  trouble = each(Trouble.all)
+  (_, before) = tasks.all(main, () => {
+    _ = tasks.sleep(1s)
+    match trouble {
+      :nothing => {}
+      :changed => io.save("part.json", "theirs")
+      :replaced_by_folder => {
+        io.remove("part.json")
+        io.make_folders("part.json")
+      }
+    }
+
+    copy Fs.files
+  })
+
+  free = names.first_where(name => not before.has(name)) else panic("the last name is free")
+  var expected = before
+  expected[if trouble is :nothing { "part.json" } else { free }] =
+    part_file.encode(part_on([line()], [2])).into_bytes()
+  expect Fs.files == expected
+}
+
 test "a save that failed is tried again, with no key being pressed" {
   start_with_one_line()
   Fs.free_bytes = 0
