@@ -6,7 +6,6 @@ These can hide a tight turn:
 
 These can lose work:
 - Should a `top` that's set by hand in the file be kept if it fits? A first strip that's put at 60 mm goes back to the margin, and opening the screen saves that, with no undo. The notice says that it didn't fit.
-- Should a part that can't be saved be written to a second file? It's only printed at the end, so closing the terminal while "Not saved" is showing loses the changes.
 
 ## Rules that must always hold
 1. Every line appears exactly once, and in musical order.
@@ -15,7 +14,7 @@ These can lose work:
 4. The seconds shown for a turn never include time when I'm playing.
 5. A repeat that sends me across a turn is checked too.
 6. A proposal never changes my music, and never gives me more tight turns.
-7. The positions that are saved are the ones that I saw, and my work isn't lost or overwritten.
+7. The positions that are saved are the ones that I saw, my work isn't lost, and no file that something else wrote is overwritten.
 8. Every turn is given the rest that I listed around it, at any tempo. That rest stops at a repeat's sign or landing, and is shared with the ordinary turns that are made in it.
 9. If a repeat is called safe, its rest has time for it and for every ordinary turn made in that rest.
 
@@ -36,5 +35,6 @@ These can lose work:
 - A proposal leaves a page blank if its spread's lines fit on the other page, and doesn't spread them over both to avoid that. A dearer remedy is only offered if it does better than the cheaper ones.
 - A foldout stays with its spread when pages shift, and goes when the part no longer reaches it.
 - If a file's positions are missing, or aren't where stacking puts them, they're worked out again from its page numbers. The editor is told, and the screen saves them. `--sheet` never writes. A file that's invalid, or has an unknown field, is refused and left alone.
-- A save that fails is shown and tried again. A file that something else has changed is never overwritten. A part that's still unsaved at the end is printed, and the exit code is 1.
+- A save that fails is shown and tried again. A file that something else has changed is never overwritten.
+- However a session ends, short of being killed outright, a part that's still unsaved is written beside its file, with `.unsaved` added to the name. If anything has that name, it's `.unsaved-2`, and so on. The part is also printed, and the closing message names the copy, or says that it couldn't be written either. The exit code is 1, unless a signal ended the session.
 - Lengths are whole millimeters, up to 2,000. A line has up to 9,999 measures of up to 99 beats, at a whole tempo of up to 999. Rests are in hundredths of a beat, a turn takes 0.1 to 600 seconds, and the last page is 9,999.

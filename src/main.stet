@@ -4,6 +4,7 @@
 import cli
 import io
 import screen_io { ScreenIo }
+import sockets
 import system
 import terminal
 import extra/term_ui as ui
@@ -22,8 +23,8 @@ data Options {
 
 Options is cli.Cli { file as "FILE" }
 
-// The only way that a file is written is the one that looks for somebody else's changes.
-claim never uses files except [files.read, part_file.save]
+// A file is only written by the save that looks for somebody else's changes, or under a new name.
+claim never uses files except [files.read, part_file.save, part_file.save_copy]
 
 // How long the program has to finish after a signal such as SIGTERM.
 const time_to_stop = 5s
@@ -107,14 +108,32 @@ fn run_on_screen(path: Path, edit state: State) -> ui.Ending {
   ending
 }
 
-fn save_or_print(path: Path, edit state: State) {
+// Saves the part in its file, or else beside it. Returns what to tell the editor if the file didn't
+// get it.
+fn save_or_copy(path: Path, edit state: State) -> LogLine? {
+  claim (result is none) == (state.app.saving is :saved)
+  claim state.app.saving is :saved or part_file.save_copy called
+  claim before part_file.save_copy(_, copied) { copied == old state.app.part() }
+
   if state.app.saving is not :saved { save(path, edit state) }
-  if state.app.saving is :failed(reason) {
-    Console.print(part_file.encode(state.app.part()).trim_end())
-    fail Failure {
-      message: "can't save the part, so it's printed above: {system.unquoted_line(reason)}",
-    }
+  :failed(reason) = state.app.saving else return none
+  why = system.unquoted_line(reason)
+  beside = part_file.save_copy(path, state.app.part()) catch e {
+    return "{why}. A copy couldn't be written either: {e}"
   }
+
+  "{why}. A copy is in {beside}"
+}
+
+// The files come first, since the terminal may have gone, and a second Ctrl-C mustn't cut them
+// short.
+fn save_or_print(path: Path, edit state: State) {
+  claim before Console.print(_) { save_or_copy returned _ }
+
+  problem = sockets.ignore_signals([:int, :term, :hup, :quit], () => save_or_copy(path, edit state))
+    else return
+  Console.print(part_file.encode(state.app.part()).trim_end())
+  fail Failure { message: "can't save the part, so it's printed above: {problem}" }
 }
 
 // The editor's work is kept however the session ends.

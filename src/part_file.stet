@@ -154,3 +154,18 @@ pub fn save(path: Path, edit known: KnownContents, part: Part) {
 
   known.versions = [bytes]
 }
+
+// Saves the part beside its file, under the first name that's free, and returns that name.
+pub fn save_copy(path: Path, part: Part) -> Path {
+  claim if succeeds { io.save_new returned _ }
+  claim never uses files except [io.save_new]
+
+  text = encode(part)
+  var number = 0
+  loop {
+    number += 1
+    beside: Path = if number == 1 { "{path}.unsaved" } else { "{path}.unsaved-{number}" }
+    io.save_new(beside, text, wait: 1s) catch io.Error { reason: :exists, .. } { continue }
+    return beside
+  }
+}

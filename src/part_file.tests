@@ -49,6 +49,22 @@ test "of two editors who save at once, one is told that the file has changed" {
   expect decode(Fs.files["part.json"]).part == if has_ann_saved { ann } else { bob }
 }
 
+test "two editors who leave copies at once each get a name of their own" {
+  run_as_written()
+  (ann, bob) = (part_on([line()], [1]), part_on([line()], [2]))
+  (anns, bobs) = tasks.all(() => save_copy("part.json", ann), () => save_copy("part.json", bob))
+  expect decode(io.read(anns)).part == ann and decode(io.read(bobs)).part == bob
+}
+
+test "whatever fails, a copy that's reported is whole, and an earlier one is untouched" {
+  part = part_on([line()], [2])
+  io.save("part.json.unsaved", "earlier")
+  beside = simulate(() => some(save_copy("part.json", part)) catch _ { none })
+  Disk.restart(Sim.below(9))
+  expect Fs.files["part.json.unsaved"] == "earlier"
+  if beside is some(path) { expect decode(io.read(path)).part == part }
+}
+
 fn is_saved(edit known: KnownContents, part: Part) -> Bool {
   save("part.json", edit known, part) catch _ { return false }
   true
