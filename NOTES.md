@@ -37,4 +37,5 @@ These can lose work:
 - If a file's positions are missing, or aren't where stacking puts them, they're worked out again from its page numbers. The editor is told, and the screen saves them. `--sheet` never writes. A file that's invalid, or has an unknown field, is refused and left alone.
 - A save that fails is shown and tried again. A file that something else has changed is never overwritten.
 - However a session ends, short of being killed outright, a part that's still unsaved is written beside its file, with `.unsaved` added to the name. If anything has that name, it's `.unsaved-2`, and so on. The part is also printed, and the closing message names the copy, or says that it couldn't be written either. The exit code is 1, unless a signal ended the session.
+- After a signal, the program has 30 seconds to finish, and is then killed outright. That happens, with no copy made, if its terminal stays open all that time but takes no output.
 - Lengths are whole millimeters, up to 2,000. A line has up to 9,999 measures of up to 99 beats, at a whole tempo of up to 999. Rests are in hundredths of a beat, a turn takes 0.1 to 600 seconds, and the last page is 9,999.

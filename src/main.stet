@@ -26,8 +26,9 @@ Options is cli.Cli { file as "FILE" }
 // A file is only written by the save that looks for somebody else's changes, or under a new name.
 claim never uses files except [files.read, part_file.save, part_file.save_copy]
 
-// How long the program has to finish after a signal such as SIGTERM.
-const time_to_stop = 5s
+// How long the program has to finish after a signal such as SIGTERM. A search that's under way has
+// to end before the last save can begin.
+const time_to_stop = 30s
 
 // How soon a change is saved, and how often a save that failed is tried again.
 const save_interval = 250ms
