@@ -2,7 +2,7 @@
 import ./moves { Move }
 import ./music { Line, Repeat }
 import ./samples {
-  line, moved_about, page_list, part_like, part_on, repeat_into_rest, turn_and_back,
+  line, moved_about, page_list, part_like, part_on, repeat_into_rest, turn_and_back, two_pages,
 }
 
 const up = "\x1b[A"
@@ -221,6 +221,26 @@ test "a measure of rest at a sign is in the meter of that sign's line" {
   var app = App.new(part_on([Line { ..line(), beats_per_measure: 3 }, line()], [1, 2]))
   _ = press(edit app, ["ra7\t2\t1m\t1m\r"])
   expect app.part().repeats == [Repeat { from: 7, to: 2, rest_before: 4, rest_after: 3 }]
+}
+
+test "a change that puts a repeat on other music says to check it" {
+  var app = App.new(two_pages())
+  expect press(edit app, [each("i\r", "d", "e\t5\r")]).contains("Check the repeat m.12→5,")
+  expect app.part().repeats == [Repeat { from: 12, to: 5 }]
+}
+
+test "a change that leaves both signs where they were says nothing" {
+  var app = App.new(two_pages())
+  screen = press(edit app, [each("jja\r", "jjje\t5\r", "jje\t5\r", "e\t\t\t90\r")])
+  expect not screen.contains("Check") and app.part() != two_pages()
+}
+
+test "the notice counts the other repeats, and doesn't hide that a line was deleted" {
+  repeats = [(2, 1), (6, 1), (7, 2), (12, 5)].map(((from, to)) => Repeat { from, to })
+  var app = App.new(two_pages().with_repeats(repeats))
+  screen = press(edit app, ["jd"])
+  expect screen.contains("Check the repeat m.6→1 and 2 others, which may now fall on other music.")
+  expect screen.contains("Line 2 is deleted. Press u to bring it back.")
 }
 
 test "a repeat can't be left pointing past the end" {
