@@ -243,6 +243,48 @@ test "the notice counts the other repeats, and doesn't hide that a line was dele
   expect screen.contains("Line 2 is deleted. Press u to bring it back.")
 }
 
+type FewMeasures = Int where 1 <= it <= 3
+type LineChange = add(FewMeasures) | insert(FewMeasures) | resize(FewMeasures) | delete
+
+// Returns the strip that each sign is on, which is known by its height, and its measure there.
+fn printed_at(part: Part, repeat: Repeat) -> List<(Int, Int)> {
+  measures = part.lines.flat_map(
+    printed => List.filled_by(printed.measures, at => (Int(printed.height), Int(at)))
+  )
+  [measures[repeat.from - 1], measures[repeat.to - 1]]
+}
+
+test "a notice names a repeat just when a sign is no longer where it was printed" (
+  sizes: [FewMeasures; 5],
+  signs: [(u8, u8); 3],
+  change: LineChange,
+) {
+  lines = List.filled_by(sizes.size, at => Line { ..line(at + 1), measures: sizes[at] })
+  repeats = signs.map(((from, to)) => Repeat {
+    from: Int(from) % sizes.sum() + 1,
+    to: Int(to) % sizes.sum() + 1,
+  })
+
+  part = part_on(lines, [1, 1, 2, 3, 4])
+    .with_repeats(repeats.filter(repeat => repeat.to != repeat.from + 1))
+  var app = App.new(part)
+  app.select(each(0..5))
+  keys = match change {
+    :add(measures) => "a9\t{measures}\r"
+    :insert(measures) => "i9\t{measures}\r"
+    :resize(measures) => "e\t{measures}\r"
+    :delete => "d"
+  }
+
+  screen = press(edit app, [keys])
+  moved = part.repeats.filter(repeat => printed_at(app.part(), repeat) != printed_at(part, repeat))
+  expect screen.contains("Check") == not moved.is_empty()
+  if moved.first() is some(first) {
+    others = ["", " and 1 other", " and 2 others"][moved.size - 1]
+    expect screen.contains("Check the repeat m.{first.from}→{first.to}{others},")
+  }
+}
+
 test "a repeat can't be left pointing past the end" {
   expect screen_after(["ra29\r"]).contains("From has to be a whole number from 1 to 28.")
   expect screen_after(["ra28\r", escape, "d"]).contains("A repeat needs measure 28")
