@@ -1,10 +1,12 @@
 // The state of the interface, and what the editor can do to it. It knows nothing about the screen.
 import ./forms { Form }
 import ./moves { Move }
+import ./music
 import ./part { Part }
 import ./proposals { Proposal }
 import ./review { Review }
 import ./turns { tight_count }
+import ./wording
 
 // The part as it was before a change, or after one that has been undone.
 type Version { review: Frozen<Review>, selected: Size }
@@ -26,7 +28,7 @@ pub type App {
   // The index of a line, or 0 if there are none.
   pub readonly selected: Size = 0,
   // What the editor should know about the last key, such as why it was refused.
-  pub notice: Text = "",
+  pub notices: List<Text> = [],
   past: List<Version> = [],
   undone: List<Version> = [],
 }
@@ -98,7 +100,7 @@ fn App.restore(edit self, version: Version) {
 
 pub fn App.set_saving(edit self, take saving: Saving) { @saving = saving }
 
-pub fn App.tell(edit self, notice: Str) { @notice = notice }
+pub fn App.tell(edit self, notice: Str) { @notices.push(notice) }
 
 pub fn App.move_selected(edit self, move: Move) {
   if @part().lines.is_empty() { return }
@@ -110,8 +112,23 @@ pub fn App.remove_selected(edit self) {
   if @part().lines.is_empty() { return }
   line = @selected
   shorter = @part().without_line(line) catch refusal { return @tell(refusal.message()) }
-  @change(shorter, line)
   @tell("Line {line + 1} is deleted. Press u to bring it back.")
+  @change_line(shorter, line)
+}
+
+// Takes a part in which the line at this index has been added, edited or deleted.
+fn App.change_line(edit self, take part: Part, index: Size) {
+  displaced = music.displaced(part.repeats, @part().lines, part.lines, index)
+  if displaced.first() is some(first) {
+    var names = wording.repeat_name(first)
+    if displaced.size > 1 {
+      names.add(" and {(displaced.size - 1).with_noun("other", "others")}")
+    }
+
+    @tell("Check the repeat {names}, which may now fall on other music.")
+  }
+
+  @change(part, index)
 }
 
 // A form with a mistake stays open, and says what's wrong.
@@ -122,7 +139,11 @@ pub fn App.submit_form(edit self) {
     return
   }
 
-  @change(changed, if form.subject is :new_line(index) { index } else { @selected })
+  match form.subject {
+    :new_line(index) | :line(index) => @change_line(changed, index)
+    :new_repeat | :repeat(_) | :setup => @change(changed, @selected)
+  }
+
   @close_form()
 }
 

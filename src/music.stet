@@ -63,6 +63,18 @@ pub fn line_of(lines: [Line], measure: Measure) -> Size {
 // may give the rests at the two signs.
 pub data Repeat { from: Measure, to: Measure, rest_before: Rest? = none, rest_after: Rest? = none }
 
+// A repeat keeps its measure numbers when the line at this index is added, edited or deleted.
+// Returns those that then have a sign on another line, or in another measure of its line.
+pub fn displaced(repeats: [Repeat], before: [Line], after: [Line], index: Size) -> List<Repeat> {
+  var unmoved = measure_count(before[..index])
+  if after.size == before.size {
+    if after[index].measures == before[index].measures { return [] }
+    unmoved += min(before[index].measures, after[index].measures)
+  }
+
+  repeats.filter(repeat => max(repeat.from, repeat.to) > unmoved)
+}
+
 // Each line has room for its rests, and each repeat jumps between two measures of the part.
 pub spec fn is_playable(lines: [Line], repeats: [Repeat]) -> Bool {
   every line in lines { line.has_room_for_rests() } and every repeat in repeats {

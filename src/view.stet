@@ -18,7 +18,7 @@ const key_reminders = [
 pub fn show(edit app: App) {
   // A notice lasts until the next key, which is then handled as usual.
   ui.intercept_keys(_ => {
-    app.notice.clear()
+    app.notices.clear()
     false
   })
 
@@ -51,11 +51,14 @@ pub fn show(edit app: App) {
 }
 
 fn status(app: App) {
-  if app.notice.is_empty() and app.saving is :failed(reason) {
-    return ui.label("Not saved: {reason}", style: Style { color: :red, bold: true })
+  for notice in app.notices {
+    ui.label(notice, style: Style { color: :yellow, bold: true })
   }
 
-  ui.label(app.notice, style: Style { color: :yellow, bold: true })
+  if not app.notices.is_empty() { return }
+
+  problem = if app.saving is :failed(reason) { "Not saved: {reason}" } else { "" }
+  ui.label(problem, style: Style { color: :red, bold: true })
 }
 
 fn arrange(edit app: App) {
