@@ -217,6 +217,12 @@ test "it's the selected repeat that's edited or deleted" {
     == [first, Repeat { from: 20, to: 9 }]
 }
 
+test "d deletes the repeat that was just added or edited" {
+  var app = App.new(two_pages())
+  _ = press(edit app, ["r", "a16\t13\r", each("", "e4\t1\r"), "d"])
+  expect app.part().repeats == [Repeat { from: 12, to: 5 }]
+}
+
 test "a measure of rest at a sign is in the meter of that sign's line" {
   var app = App.new(part_on([Line { ..line(), beats_per_measure: 3 }, line()], [1, 2]))
   _ = press(edit app, ["ra7\t2\t1m\t1m\r"])
