@@ -1,6 +1,6 @@
 // A Session runs the view with no terminal.
 import ./moves { Move }
-import ./music { Line, Repeat }
+import ./music { Line, Repeat, Rest }
 import ./samples {
   line, moved_about, page_list, part_like, part_on, repeat_into_rest, turn_and_back, two_pages,
 }
@@ -221,6 +221,28 @@ test "d deletes the repeat that was just added or edited" {
   var app = App.new(two_pages())
   _ = press(edit app, ["r", "a16\t13\r", each("", "e4\t1\r"), "d"])
   expect app.part().repeats == [Repeat { from: 12, to: 5 }]
+}
+
+type Choice = Int where 0 <= it <= 2
+
+// There are so few choices that repeats often have the same signs, or are the same altogether.
+data RepeatSketch { from: Choice, to: Choice, rest: Choice }
+
+fn sketched_repeat(sketch: RepeatSketch) -> Repeat {
+  Repeat { from: 8 + sketch.from, to: 1 + sketch.to, rest_before: Rest(sketch.rest) }
+}
+
+test "the highlight is on the repeat that was entered, wherever it goes in the list" (
+  listed: [RepeatSketch; 4],
+  typed: RepeatSketch,
+) {
+  // A file that's written by hand can have its repeats in any order.
+  part = two_pages()
+  var app = App.new(Part.arranged(part.book, part.lines, listed.map(sketched_repeat), part.pages()))
+  entered = sketched_repeat(typed)
+  answers = "{entered.from}\t{entered.to}\t{typed.rest}\r"
+  _ = press(edit app, ["r", down.repeat(each(0..4)), each("a", "e") + answers])
+  expect app.mode is :repeats(selected) and app.part().repeats[selected] == entered
 }
 
 test "a measure of rest at a sign is in the meter of that sign's line" {
