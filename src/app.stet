@@ -134,21 +134,33 @@ fn App.change_line(edit self, take part: Part, index: Size) {
 // A form with a mistake stays open, and says what's wrong.
 pub fn App.submit_form(edit self) {
   :form(form) = @mode else return
-  changed = form.applied_to(@part()) catch mistake {
-    @mode = :form(Form { ..form, problem: mistake.message })
-    return
+  @apply(form) catch mistake {
+    if edit @mode is :form(open) { open.problem = mistake.message }
   }
+}
 
+fn App.apply(edit self, form: Form) {
+  changed = form.applied_to(@part())
   match form.subject {
-    :new_line(index) | :line(index) => @change_line(changed, index)
-    :new_repeat | :repeat(_) | :setup => @change(changed, @selected)
+    :new_line(index) | :line(index) => {
+      @change_line(changed, index)
+      @mode = :arranging
+    }
+    :new_repeat | :repeat(_) => {
+      // The list is sorted, so the repeat can be anywhere in it.
+      entered = forms.read_repeat(changed, form.fields)
+      @mode = :repeats(changed.repeats.find(entered) else panic("the form put it there"))
+      @change(changed, @selected)
+    }
+    :setup => {
+      @change(changed, @selected)
+      @mode = :arranging
+    }
   }
-
-  @close_form()
 }
 
 // A repeat's form goes back to the list that it was opened from.
-pub fn App.close_form(edit self) {
+pub fn App.cancel_form(edit self) {
   :form(form) = @mode else return
   @mode = match form.subject {
     :new_repeat => :repeats(0)

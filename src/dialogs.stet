@@ -69,7 +69,7 @@ pub fn form(edit app: App) {
   }
 
   if is_submitted { app.submit_form() }
-  if is_canceled { app.close_form() }
+  if is_canceled { app.cancel_form() }
 }
 
 pub fn repeats(edit app: App, was_selected: Size) {

@@ -94,7 +94,7 @@ fn sign_rest_field(label: Str, rest: Rest?) -> Field {
   Field { label, hint: "beats, or {as_listed} to use the line's", current }
 }
 
-fn read_repeat(part: Part, fields: [Field]) -> Repeat {
+pub fn read_repeat(part: Part, fields: [Field]) -> Repeat {
   [from_field, to_field, before, after] = fields else panic("it's a repeat's form")
   from = from_field.whole_number(1, music.measure_count(part.lines))
   to = to_field.whole_number(1, music.measure_count(part.lines))
