@@ -4,6 +4,7 @@ import system { FakeDisk, FakeEnv, FakeLog, FakeStdin, FakeStdout }
 import tasks
 import unix { FakeTerminal }
 import extra/tui
+import ./book { Pace, Paper }
 import ./samples { line, page_list, part_like, part_on, two_pages }
 
 with Env = FakeEnv { vars: Map(), arguments: ["part.json"] },
@@ -70,6 +71,16 @@ test "a file that isn't a part is left alone" {
   Fs.files["part.json"] = copy "shopping list".bytes
   expect main() == 1 and Fs.files["part.json"] == "shopping list"
   expect Log.lines.any(logged => logged.contains("isn't a part"))
+}
+
+test "a misspelled field is named, with its strip, and the file is left alone" {
+  run_as_written()
+  text = part_file.encode(two_pages()).replace("closing_rest", "closing_rests")
+  Fs.files["part.json"] = copy text.bytes
+  expect main() == 1 and Fs.files["part.json"] == text
+  expect Log.lines == [
+    `pasteup: that file isn't a part: strip 1 (strips[0].line) has an unknown field, "closing_rests"`,
+  ]
 }
 
 const right = "\x1b[C"
@@ -142,6 +153,16 @@ test "positions that are missing from the file are added" {
   Stdin.after(1s, "q")
   expect main() == 0 and was_shown("positions were missing")
   expect not part_file.decode(Fs.files["part.json"]).is_rearranged
+}
+
+test "a top that fits but isn't stacked is moved, and isn't said not to fit" {
+  run_as_written()
+  part = part_on([line()], [1]).with_setup(Paper {}, Pace {})
+  Fs.files["part.json"] = part_file.encode(part).replace(`"top": 15`, `"top": 60`).into_bytes()
+  Stdin.after(1s, "q")
+  expect main() == 0 and Fs.files["part.json"] == part_file.encode(part)
+  expect was_shown("positions were missing or weren't where stacking puts them.")
+  expect was_shown("at 15 mm") and not was_shown("fit")
 }
 
 test "a file that something else changes meanwhile is kept, and the editor's part is printed" {
