@@ -1,4 +1,5 @@
 // These tests run the real main on a fake terminal. Time is simulated, so waiting takes no time.
+import json
 import sockets { FakeSignals }
 import system { FakeDisk, FakeEnv, FakeLog, FakeStdin, FakeStdout }
 import tasks
@@ -81,6 +82,45 @@ test "a misspelled field is named, with its strip, and the file is left alone" {
   expect Log.lines == [
     `pasteup: that file isn't a part: strip 1 (strips[0].line) has an unknown field, "closing_rests"`,
   ]
+}
+
+// Each object in a file, by a field that comes just after the place to put another, and by its
+// name.
+const objects = [
+  (`"paper"`, "it"),
+  (`"margin"`, "paper"),
+  (`"turn"`, "pace"),
+  (`"from"`, "repeat 1 (repeats[0])"),
+  (`"top": 43`, "strip 2 (strips[1])"),
+  (`"closing_rest": 4`, "strip 2 (strips[1].line)"),
+]
+
+// Returns the message for a file that has this field in one of its objects.
+fn refusal_of(name: Str, next_field: Str) -> Text {
+  run_as_written()
+  text = part_file.encode(two_pages()).replace(next_field, "{json.quote(name)}: 1, {next_field}")
+  Fs.files["part.json"] = copy text.bytes
+  expect main() == 1 and Fs.files["part.json"] == text and Log.lines.size == 1
+  Log.lines[0]
+}
+
+test "an unknown field is named wherever it is, even if its name looks like a place" {
+  (next_field, place) = each(objects)
+  name = each("title", "Tempo", "a b", "größe", "*", "", "strips[7].line", "paper.x", "foldout")
+  expect refusal_of(name, next_field)
+    .ends_with(`: ` + place + ` has an unknown field, "` + name + `"`)
+}
+
+test "a field that belongs somewhere else is named too" {
+  expect refusal_of("tempo", `"top": 43`)
+    .ends_with(`strip 2 (strips[1]) has an unknown field, "tempo"`)
+}
+
+test "no field's name can put a control character in the message" (drawn: Text) {
+  (next_field, place) = each(objects)
+  message = refusal_of("x{drawn}\x1b[2J\n\x7f\u{9b}\u{202e}", next_field)
+  expect message.contains(place + ` has an unknown field, "x`)
+  expect not message.char_list().any(shown => shown.is_unsafe_to_print())
 }
 
 const right = "\x1b[C"
