@@ -1,8 +1,7 @@
 # Notes
 
 ## Open questions
-These can lose work:
-- Should a `top` that's set by hand in the file be kept if it fits? A first strip that's put at 60 mm goes back to the margin, and opening the screen saves that, with no undo. The notice says that it didn't fit.
+None.
 
 ## Rules that must always hold
 1. Every line appears exactly once, and in musical order.
@@ -33,7 +32,7 @@ These can lose work:
 - After a repeat is added or edited, the highlight is on that repeat.
 - A proposal leaves a page blank if its spread's lines fit on the other page, and doesn't spread them over both to avoid that. A dearer remedy is only offered if it does better than the cheaper ones.
 - A foldout stays with its spread when pages shift, and goes when the part no longer reaches it.
-- If a file's positions are missing, or aren't where stacking puts them, they're worked out again from its page numbers. The editor is told, and the screen saves them. `--sheet` never writes. A file that's invalid, or has an unknown field, is refused and left alone.
+- If a file's positions are missing, or aren't where stacking puts them, they're worked out again from its page numbers. That goes for a `top` that's set by hand, even if it fits. The editor is told, and the screen saves them. `--sheet` never writes. A file that's invalid, or has an unknown field, is refused and left alone. The message names an unknown field and where it is, with any control characters escaped.
 - A save that fails is shown and tried again. A file that something else has changed is never overwritten.
 - However a session ends, short of being killed outright, a part that's still unsaved is written beside its file, with `.unsaved` added to the name. If anything has that name, it's `.unsaved-2`, and so on. The part is also printed, and the closing message names the copy, or says that it couldn't be written either. The exit code is 1, unless a signal ended the session.
 - After a signal, the program has 30 seconds to finish, and is then killed outright. That happens, with no copy made, if its terminal stays open all that time but takes no output.

@@ -33,7 +33,8 @@ const time_to_stop = 30s
 // How soon a change is saved, and how often a save that failed is tried again.
 const save_interval = 250ms
 
-const rearranged_notice = "The file's positions were missing or didn't fit, so these are new."
+const rearranged_notice =
+  "Strips restacked: positions were missing or weren't where stacking puts them."
 
 type Failure { message: LogLine }
 

@@ -105,10 +105,28 @@ pub fn encode(part: Part) -> Text {
   json.pretty(json.encode(to_saved(part))) + "\n"
 }
 
-// `is_rearranged` means that the positions in the file were missing or didn't fit its lines.
+// `is_rearranged` means that the positions in the file were missing, or weren't where stacking puts
+// them.
 pub data Decoded { part: Part, is_rearranged: Bool = false }
 
 pub data Invalid { reason: Text }
+
+// The library blames an unknown field on a newer version, and logs its name as *. In a file that's
+// written by hand, it's far more likely to be misspelled.
+fn explain(e: json.Error) -> Text {
+  if not "{e.reason}".starts_with("isn't known") { return "{e}" }
+
+  holder = e.logged_path().trim_suffix("*")
+  "{place_name(holder.trim_suffix("."))} has an unknown field, \"{e.path.trim_prefix(holder)}\""
+}
+
+// Strips and repeats are numbered from 1 for the editor, though a path counts them from 0.
+fn place_name(path: Str) -> Text {
+  if path.is_empty() { return "it" }
+  (list, some(rest)) = path.cut('[') else return path
+  index = rest.cut(']').0.to_int() else panic("a list's items are numbered")
+  "{list.trim_suffix("s")} {index + 1} ({path})"
+}
 
 pub fn decode(bytes: [u8]) -> Decoded {
   // A file that this program wrote always opens, with every strip where it was.
@@ -118,7 +136,7 @@ pub fn decode(bytes: [u8]) -> Decoded {
     }
   }
 
-  saved = json.decode_saved<Saved>(bytes) catch e { fail Invalid { reason: "{e}" } }
+  saved = json.decode_saved<Saved>(bytes) catch e { fail Invalid { reason: explain(e) } }
   part = from_saved(saved) catch refusal { fail Invalid { reason: refusal.message() } }
   Decoded { part, is_rearranged: to_saved(part).strips != saved.strips }
 }
