@@ -1,7 +1,7 @@
 # Notes
 
 ## Open questions
-None.
+- Where the repeated music is all rest, is a turn exactly at the repeat's sign charged? It's at the sign, which doesn't count, but it's also at the far end of the rest after the landing, which does. It's charged once, for that side, since the player makes it the second time through. That can only warn too much.
 
 ## Rules that must always hold
 1. Every line appears exactly once, and in musical order.

@@ -143,6 +143,16 @@ test "a turn at the far end of a repeat's rest counts, and one at its sign or la
   expect seconds(turn_and_back().with_repeats([Repeat { from: 2, to: 5 }])) == [4, 4]
 }
 
+// NOTES.md has an open question about this.
+test "a repeat of nothing but rest is charged for its turns on each side" {
+  part =
+    part_on([line(30, 16), line(30, 16), line()], [1, 2, 4]).with_repeat(Repeat { from: 8, to: 1 })
+
+  // Both sides have 32 seconds and the turn 1→2, and the second ends at the turn 2→4.
+  expect find(part).first_where(turn => turn.repeat is not none)?.timing.available
+    == Seconds(64 - 3 * 3)
+}
+
 test "a skip that lands on a line's closing rest has the silent line after it too" {
   waltz = Line { height: 20, measures: 4, beats_per_measure: 3, tempo: 208 }
   lines = [waltz, Line { ..waltz, closing_rest: 3 }, Line { ..waltz, opening_rest: 12 }, waltz]
