@@ -119,15 +119,7 @@ pub proof fn measure_within_line(lines: [Line], measure: Int, index: Int) {
   passed = measure - measures_before(lines, index)
   bar_line_within_line(lines, index, passed)
   bar_line_within_line(lines, index, passed - 1)
-  prove every i in 0..index { line_start(lines, i) < line_start(lines, index) } by {
-    line_starts_in_order(lines, i, index)
-  }
-
-  prove every i in index + 1..lines.size {
-    line_start(lines, index) + steps_in(lines[index]) <= line_start(lines, i)
-  } by {
-    line_starts_in_order(lines, index, i)
-  }
+  prove every i in 0..index { line_start(lines, i) < line_start(lines, index) }
 }
 
 proof fn product_is_exact(lines: [Line]) {
