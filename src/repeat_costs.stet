@@ -14,8 +14,9 @@ const max_counted = 16
 // The turns that a route has made in the rest of each repeat that's counted at its last break.
 pub type Counts = List<Int>
 
-// Both fields have a list for each line, of indexes into `jumps`. A repeat is counted at the breaks
-// before some lines, and charged to the spread that holds the last of them.
+// `counted` and `charged` have a list of repeats for each line: those whose turns are counted at
+// the break before it, and those whose cost is known once it has a spread. A repeat that can't be
+// tight is in neither.
 pub type RepeatCosts {
   pace: Pace,
   jumps: List<Jump>,
@@ -75,10 +76,10 @@ pub fn RepeatCosts.charge(self, counts: Counts, start: Size, end: Size) -> Cost 
 pub fn RepeatCosts.after_turn(self, counts: Counts, start: Size, end: Size) -> Counts {
   @counted[end].map(index => {
     jump = @jumps[index]
-    count = @turns_in_rest(index, counts, start, end) else return 0
-    count + [jump.first_line < end <= jump.from_line, jump.to_line < end <= jump.last_line].count(
-      is_in => is_in
-    )
+    var count = @turns_in_rest(index, counts, start, end) else return 0
+    if jump.first_line < end <= jump.from_line { count += 1 }
+    if jump.to_line < end <= jump.last_line { count += 1 }
+    count
   })
 }
 
