@@ -1,7 +1,7 @@
 # Notes
 
 ## Open questions
-- Where the repeated music is all rest, is a turn exactly at the repeat's sign charged? It's at the sign, which doesn't count, but it's also at the far end of the rest after the landing, which does. It's charged once, for that side, since the player makes it the second time through. That can only warn too much.
+- Should a skip's rest stop at its movement's edge? If a skip forward lands in a rest that runs to the movement's end, its rest goes on into the next movement's opening rest, and likewise back from its sign. The ticket says that a repeat is "otherwise timed as today", so it does: it has those written rests, has none of the pause, and is charged for a turn at that break.
 
 ## Rules that must always hold
 1. Every line appears exactly once, and in musical order.
@@ -13,6 +13,9 @@
 7. The positions that are saved are the ones that I saw, my work isn't lost, and no file that something else wrote is overwritten.
 8. Every turn is given the rest that I listed around it, at any tempo. That rest stops at a repeat's sign or landing, and is shared with the ordinary turns that are made in it.
 9. If a repeat is called safe, its rest has time for it and for every ordinary turn made in that rest.
+10. A repeat never leaves its movement.
+11. Changing a line never changes another movement's measure numbers, or the music that its repeats fall on.
+12. A turn only gets a pause that the player has at that turn.
 
 ## Other rules
 - A turn takes 3 seconds, and a repeat 4, since the player also has to find the place. The editor can change both.
@@ -21,13 +24,18 @@
 - Proposals go by the fewest tight turns, and then by the least time that's missing. After that come the fewest foldouts, blank pages and leaves.
 - Page 1 is a right page. To start on a left page, leave page 1 blank. A foldout shares its right page's number, and is written 3+.
 - Strips are stacked from the top margin, a gap apart. Those that no longer fit spill onto the next page. Room for a title is added to the first line's height.
-- A line has one tempo and one meter. Measures are numbered from 1, so a pickup counts as a measure.
+- A line has one tempo and one meter. Each movement counts from its own first measure, on the screen, on the sheet, in messages and in the file. A pickup is one of its line's measures.
+- A title's 40 characters are counted as a reader sees them, so an accent adds none. Line separators and marks that change the direction of text count as control characters. Spaces around a typed title are dropped.
+- Marking, editing or joining a movement moves no strip, and leaves every sign on the same music. A mark between a repeat's two signs is refused, and the message names the first such repeat. `M` is refused on line 1, and on a line that begins no movement.
+- A line that's added or inserted joins the selected line's movement, and goes on the page of the line before it if there's room, even as a movement's new first line. If a first line is deleted, the next takes over its title, first measure and pause.
+- Deleting a movement's only line removes the movement, and is refused while it has a repeat. If that was movement 1, the next keeps its title and first measure, and loses its pause.
+- A pause is part of the rest at its line break, and the ordinary turns in that rest share it. A sign at a movement's end comes before the pause, so an earlier turn doesn't have it. A landing at a movement's start comes after the pause, so a later turn doesn't have it. A repeat never has any of a pause.
 - A turn has the whole rest around it, through any silent lines, but not past a repeat sign or back before a repeat's landing. Its seconds are added up exactly, and then rounded down to a tenth.
 - A blank spread takes two turns. Where several ordinary turns, those at line breaks, fall in one rest, each has what the earlier ones leave, even if a landing lies between them. Nothing comes off them for a repeat.
-- A repeat has what the ordinary turns in its rest leave, and never less than 0.0. Those are the turns from the start of its counted rest to its sign, and from its landing to the end of that rest. One at either far end counts, and one exactly at the sign or the landing doesn't. Each side is counted by itself, so where the repeated music is all rest, a turn in it is charged for both times through.
+- A repeat has what the ordinary turns in its rest leave, and never less than 0.0. Those are the turns from the start of its counted rest to its sign, and from its landing to the end of that rest. One at either far end counts, and one exactly at the sign or the landing doesn't. Each side is counted by itself, so where the repeated music is all rest, a turn in it is charged for both times through, and one at the sign is charged once.
 - A rest that's typed into a repeat is taken on trust, since a pause can outlast its written beats. No turn comes off that side.
 - Every line break is checked as if it were read straight through, even one just before a second ending or a coda.
-- A repeat keeps its measure numbers when lines change. A change that would leave it past the end is refused.
+- A repeat keeps its measure numbers when lines change. A change that would leave it past its movement's end is refused.
 - When adding, editing or deleting a line puts either of a repeat's signs on another strip, or in another measure of its strip, a notice says to check that repeat. It names the first in the list, and counts any others. Undo and redo bring back a whole earlier part, and show no such notice.
 - After a repeat is added or edited, the highlight is on that repeat.
 - A proposal leaves a page blank if its spread's lines fit on the other page, and doesn't spread them over both to avoid that. A dearer remedy is only offered if it does better than the cheaper ones.

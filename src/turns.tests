@@ -143,7 +143,6 @@ test "a turn at the far end of a repeat's rest counts, and one at its sign or la
   expect seconds(turn_and_back().with_repeats([Repeat { from: 2, to: 5 }])) == [4, 4]
 }
 
-// NOTES.md has an open question about this.
 test "a repeat of nothing but rest is charged for its turns on each side" {
   part =
     part_on([line(30, 16), line(30, 16), line()], [1, 2, 4]).with_repeat(Repeat { from: 8, to: 1 })
