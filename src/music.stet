@@ -8,7 +8,7 @@ pub const max_tempo = 999
 
 pub type Height = Int where 1 <= it <= max_height  // in millimeters
 pub type MeasureCount = Int where 1 <= it <= max_measures
-pub type Measure = Size where it >= 1  // a measure's number
+pub type Measure = Size where it >= 1  // counted through the whole part
 pub type BeatsPerMeasure = Int where 1 <= it <= max_beats_per_measure
 pub type Tempo = Int where 1 <= it <= max_tempo  // in beats per minute
 
@@ -33,7 +33,7 @@ pub fn Line.has_room_for_rests(self) -> Bool {
 
 pub fn Line.is_silent(self) -> Bool { @opening_rest + @closing_rest >= @length() }
 
-// Returns the numbers of a line's first and last measures. The part begins at measure 1.
+// Returns a line's first and last measures, counted through the whole part from 1.
 pub fn measure_numbers(lines: [Line], index: Size) -> (Int, Int) {
   require index < lines.size
 

@@ -1,12 +1,18 @@
 // A player's part: the music, the book, and where each strip is pasted. Each change returns a new
 // part, or fails with a Refusal.
 import ./book { Book, Pace, Page, Paper, first_page }
+import ./counting
 import ./layout { Position, is_as_wanted, is_laid_out, is_stacked }
-import ./music { Line, Measure, Repeat }
+import ./movement { Movement }
+import ./music { Line, Repeat }
+import ./numbering { Span }
 
 pub type Part {
   pub readonly book: Book,
   pub readonly lines: List<Line>,
+  pub readonly movements: List<Movement>,
+  // The measures of each movement.
+  pub readonly spans: List<Span>,
   pub readonly repeats: List<Repeat>,
   pub readonly positions: List<Position>,
 }
@@ -14,30 +20,61 @@ pub type Part {
   claim is_laid_out(@book, @lines, @positions)
   claim is_stacked(@book.paper, @lines, @positions)
   claim music.is_playable(@lines, @repeats)
+  claim movement.divide(@movements, @lines.size)
+  claim numbering.are_spans_of(@lines, @movements, @spans)
+  // A repeat never leaves its movement.
+  claim are_within_movements(@lines, @movements, @repeats)
   claim every spread in @book.spreads_with_foldout { reaches(@positions, spread) }
 
 pub spec fn reaches(positions: [Position], spread: Int) -> Bool {
   positions.last() is some(last) and spread <= last.page.spread()
 }
 
+// The start of this line is between the repeat's two signs.
+spec fn separates(lines: [Line], line: Int, repeat: Repeat) -> Bool {
+  passed = counting.measures_before(lines, line)
+  (repeat.from <= passed) != (repeat.to <= passed)
+}
+
+pub spec fn are_within_movements(lines: [Line], movements: [Movement], repeats: [Repeat]) -> Bool {
+  every repeat in repeats {
+    every marked in movements { not separates(lines, marked.first_line, repeat) }
+  }
+}
+
+// A refusal gives a measure the number that it has in its movement.
 pub type Refusal =
   | too_tall(index: Size)
   | too_many_pages
   | rests_too_long(index: Size)
-  | no_such_measure(Measure)
-  | repeat_goes_nowhere(from: Measure)
+  | no_such_measure(number: Int)
+  | not_in_movement(index: Size, number: Int)
+  | repeat_goes_nowhere(from: Int)
+  | separates_signs(repeat_name: Text)
+  | misplaced_movement(index: Size)
+  | pause_at_start
+  | nothing_to_join(index: Size)
   | no_page_before
   | no_room_on(Page)
   | no_blank_page
 
-// Lines are numbered from 1 for the editor.
+// Lines and movements are numbered from 1 for the editor.
 pub fn Refusal.message(self) -> Text {
   match self {
     :too_tall(index) => "Line {index + 1} would be too tall for the page."
     :too_many_pages => "A part can't go past page {book.max_page_number}."
     :rests_too_long(index) => "The rests of line {index + 1} are longer than the line."
-    :no_such_measure(measure) => "A repeat needs measure {measure}, which is past the end."
+    :no_such_measure(number) => "A repeat needs measure {number}, which is past the end."
+    :not_in_movement(index, number) =>
+      "A repeat needs measure {number}, which is outside movement {index + 1}."
     :repeat_goes_nowhere(from) => "Measure {from + 1} already follows measure {from}."
+    :separates_signs(name) => "That would separate the two signs of the repeat {name}."
+    :misplaced_movement(0) => "Movement 1 has to begin at line 1."
+    :misplaced_movement(index) =>
+      "Movement {index + 1} has to begin at one of the lines after movement {index}'s first."
+    :pause_at_start => "Movement 1 can't have a pause."
+    :nothing_to_join(0) => "Line 1 always begins movement 1, so it can't be joined."
+    :nothing_to_join(index) => "Line {index + 1} doesn't begin a movement."
     :no_page_before => "There's no page before page 1."
     :no_room_on(page) => "There's no room on {page.name()}."
     :no_blank_page => "There's no blank page just before this one."
@@ -45,21 +82,58 @@ pub fn Refusal.message(self) -> Text {
 }
 
 pub fn Part.new() -> Part {
-  Part { book: Book {}, lines: [], repeats: [], positions: [] }
+  movements: List<Movement> = [Movement {}]
+  spans = numbering.spans_of([], movements)
+  Part { book: Book {}, lines: [], movements, spans, repeats: [], positions: [] }
 }
 
-fn check_music(lines: [Line], repeats: [Repeat]) {
-  claim succeeds == music.is_playable(lines, repeats)
+// Returns the measures of each movement, or fails if the lines can't be divided that way.
+pub fn checked_spans(lines: [Line], movements: [Movement]) -> List<Span> {
+  claim succeeds == movement.divide(movements, lines.size)
+  claim if succeeds { numbering.are_spans_of(lines, movements, result) }
+
+  opening = movements.first() else fail Refusal.misplaced_movement(0)
+  if opening.first_line != 0 or (lines.is_empty() and opening != Movement {}) {
+    fail Refusal.misplaced_movement(0)
+  }
+
+  if opening.pause != 0 { fail Refusal.pause_at_start }
+  for index in 1..movements.size {
+    if not (movements[index - 1].first_line < movements[index].first_line < lines.size) {
+      fail Refusal.misplaced_movement(index)
+    }
+  }
+
+  numbering.spans_of(lines, movements)
+}
+
+// The refusal of a repeat that needs a measure which the movement at this index doesn't have.
+fn missing_measure(spans: [Span], index: Size, measure: Int) -> Refusal {
+  number = spans[index].number_of(measure)
+  if spans.size == 1 and measure >= 1 {
+    :no_such_measure(number)
+  } else {
+    :not_in_movement(index, number)
+  }
+}
+
+fn check_music(lines: [Line], spans: [Span], repeats: [Repeat]) {
+  claim succeeds
+    == (music.is_playable(lines, repeats) and every repeat in repeats {
+      any span in spans { span.holds(repeat) }
+    })
 
   if lines.find_where(line => not line.has_room_for_rests()) is some(index) {
     fail Refusal.rests_too_long(index)
   }
 
-  measure_count = music.measure_count(lines)
   for repeat in repeats {
+    index = numbering.movement_with(spans, min(repeat.from, repeat.to))
     furthest = max(repeat.from, repeat.to)
-    if furthest > measure_count { fail Refusal.no_such_measure(furthest) }
-    if repeat.to == repeat.from + 1 { fail Refusal.repeat_goes_nowhere(repeat.from) }
+    if furthest > spans[index].last { fail missing_measure(spans, index, furthest) }
+    if repeat.to == repeat.from + 1 {
+      fail Refusal.repeat_goes_nowhere(spans[index].number_of(repeat.from))
+    }
   }
 }
 
@@ -67,18 +141,22 @@ fn check_music(lines: [Line], repeats: [Repeat]) {
 pub fn Part.arranged(
   take book: Book,
   take lines: List<Line>,
+  take movements: List<Movement>,
   take repeats: List<Repeat>,
   wanted: [Page],
 ) -> Part {
   require wanted.size == lines.size
 
   claim if succeeds { result.lines == old lines and result.repeats == old repeats }
+  claim if succeeds { result.movements == old movements }
   claim if succeeds {
     result.book.paper == old book.paper and result.book.pace == old book.pace
   }
 
   claim every fit: List<Position> {
     if music.is_playable(old lines, old repeats)
+        and movement.divide(old movements, (old lines).size)
+        and are_within_movements(old lines, old movements, old repeats)
         and is_as_wanted(old book, old lines, wanted, fit) {
       succeeds and result.positions == fit
     }
@@ -91,7 +169,8 @@ pub fn Part.arranged(
     }
   }
 
-  check_music(lines, repeats)
+  spans = checked_spans(lines, movements)
+  check_music(lines, spans, repeats)
   positions = layout.settle(book, lines, wanted) catch misfit {
     match misfit {
       :too_tall(index) => fail Refusal.too_tall(index)
@@ -104,11 +183,11 @@ pub fn Part.arranged(
     positions.last() is some(last) and spread <= last.page.spread()
   })
 
-  Part { book, lines, repeats, positions }
+  Part { book, lines, movements, spans, repeats, positions }
 }
 
 pub spec fn Part.has_music_of(self, other: Part) -> Bool {
-  @lines == other.lines and @repeats == other.repeats
+  @lines == other.lines and @movements == other.movements and @repeats == other.repeats
 }
 
 // Returns the page of each line.
@@ -118,6 +197,20 @@ pub fn Part.spread_of(self, line: Size) -> Int {
   require line < @positions.size
 
   @positions[line].page.spread()
+}
+
+// Returns the index of the movement that a line is in.
+pub fn Part.movement_of(self, line: Size) -> Size {
+  claim result < @movements.size
+  claim every i, marked in @movements { (marked.first_line <= line) == (i <= result) }
+
+  @movements[1..].partition_point(marked => marked.first_line <= line)
+}
+
+// Returns the index of the movement that begins at this line, if one does.
+pub fn Part.movement_at(self, line: Size) -> Size? {
+  index = @movement_of(line)
+  if @movements[index].first_line == line { index } else { none }
 }
 
 // Returns the index of the first line on this page and of the first line after it. They're equal
@@ -155,7 +248,7 @@ pub fn Part.with_line_inserted(self, index: Size, line: Line) -> Part {
   var lines = copy @lines, wanted = @pages()
   lines.insert(index, line)
   wanted.insert(index, if index == 0 { wanted.first() else first_page } else { wanted[index - 1] })
-  Part.arranged(@book, lines, @repeats, wanted)
+  Part.arranged(@book, lines, @movements, @repeats, wanted)
 }
 
 pub fn Part.with_line_replaced(self, index: Size, line: Line) -> Part {
@@ -169,7 +262,7 @@ pub fn Part.with_line_replaced(self, index: Size, line: Line) -> Part {
 
   var lines = copy @lines
   lines[index] = line
-  Part.arranged(@book, lines, @repeats, @pages())
+  Part.arranged(@book, lines, @movements, @repeats, @pages())
 }
 
 pub fn Part.without_line(self, index: Size) -> Part {
@@ -181,7 +274,7 @@ pub fn Part.without_line(self, index: Size) -> Part {
   var lines = copy @lines, wanted = @pages()
   lines.remove(index)
   wanted.remove(index)
-  Part.arranged(@book, lines, @repeats, wanted)
+  Part.arranged(@book, lines, @movements, @repeats, wanted)
 }
 
 pub fn Part.with_repeats(self, take repeats: List<Repeat>) -> Part {
@@ -192,7 +285,7 @@ pub fn Part.with_repeats(self, take repeats: List<Repeat>) -> Part {
   claim if succeeds { result.positions == @positions }
 
   repeats.sort_by(repeat => (repeat.from, repeat.to))
-  Part.arranged(@book, @lines, repeats, @pages())
+  Part.arranged(@book, @lines, @movements, repeats, @pages())
 }
 
 pub fn Part.with_repeat(self, repeat: Repeat) -> Part {
@@ -218,6 +311,53 @@ pub fn Part.without_repeat(self, index: Size) -> Part {
   @with_repeats(@repeats[..index] + @repeats[index + 1..])
 }
 
+// Every strip is where it was, and every sign is on the same music.
+pub spec fn Part.is_pasted_like(self, other: Part) -> Bool {
+  @lines == other.lines and @repeats == other.repeats and @positions == other.positions
+}
+
+// Begins a movement at its first line, in place of any that begins there.
+pub fn Part.with_movement(self, marked: Movement) -> Part {
+  require marked.first_line < @lines.size
+
+  claim if succeeds { result.is_pasted_like(self) }
+  claim if succeeds {
+    every other: Movement {
+      result.movements.has(other)
+        == (other == marked or (@movements.has(other) and other.first_line != marked.first_line))
+    }
+  }
+
+  passed = music.measure_count(@lines[..marked.first_line])
+  for repeat in @repeats {
+    if min(repeat.from, repeat.to) <= passed < max(repeat.from, repeat.to) {
+      fail Refusal.separates_signs(numbering.repeat_name(@spans, repeat))
+    }
+  }
+
+  var movements = copy @movements
+  match @movement_at(marked.first_line) {
+    some(index) => movements[index] = marked
+    none => movements.insert(@movement_of(marked.first_line) + 1, marked)
+  }
+
+  Part.arranged(@book, @lines, movements, @repeats, @pages())
+}
+
+// Joins the movement that begins at this line to the one before it.
+pub fn Part.joined_at(self, line: Size) -> Part {
+  claim if succeeds { result.is_pasted_like(self) }
+  claim if succeeds {
+    any i in 1..@movements.size {
+      @movements[i].first_line == line and result.movements == @movements.without(i)
+    }
+  }
+
+  index = @movement_at(line) else fail Refusal.nothing_to_join(line)
+  if index == 0 { fail Refusal.nothing_to_join(line) }
+  Part.arranged(@book, @lines, @movements[..index] + @movements[index + 1..], @repeats, @pages())
+}
+
 pub fn Part.with_setup(self, paper: Paper, pace: Pace) -> Part {
   claim if succeeds { result.has_music_of(self) }
 
@@ -230,5 +370,5 @@ pub fn Part.moved_to(self, book: Book, wanted: [Page]) -> Part {
 
   claim if succeeds { result.has_music_of(self) }
 
-  Part.arranged(book, @lines, @repeats, wanted)
+  Part.arranged(book, @lines, @movements, @repeats, wanted)
 }

@@ -1,4 +1,6 @@
-import ./samples { line, page_list, part_on, small_paper }
+import ./samples {
+  line, one_movement, page_list, part_on, repeat_names, small_paper, two_movements,
+}
 
 test "a new line joins the page before it, and pushes on what no longer fits" {
   var part = part_on([line(); 4], [1, 1, 1, 3])
@@ -56,4 +58,34 @@ test "repeats are kept in order, and adding one twice lists it once" {
   part = part_on([line(); 2], [1, 2]).with_repeat(late).with_repeat(early).with_repeat(late)
   expect part.repeats == [early, late]
   expect part.without_repeat(0).repeats == [late]
+}
+
+test "a mark renumbers a repeat, and leaves it on the same music" {
+  expect repeat_names(one_movement()) == ["m.16→9"]
+  expect repeat_names(two_movements()) == ["2:8→1"]
+  expect repeat_names(two_movements(first_measure: 0)) == ["2:7→0"]
+  expect repeat_names(two_movements(first_measure: 9)) == ["2:16→9"]
+  expect repeat_names(one_movement().with_movement(Movement { first_measure: 0 })) == ["m.15→8"]
+  expect two_movements().repeats == one_movement().repeats
+}
+
+test "a mark between a repeat's signs is refused, whichever way it jumps" {
+  fourth = Movement { first_line: 3 }
+  expect one_movement().with_movement(fourth) fails Refusal.separates_signs("m.16→9")
+  expect two_movements().with_movement(fourth) fails Refusal.separates_signs("2:8→1")
+
+  skipping = one_movement().with_repeats([Repeat { from: 12, to: 14 }])
+  expect skipping.with_movement(fourth) fails Refusal.separates_signs("m.12→14")
+}
+
+test "a repeat can't leave its movement, and a refusal counts as the movement does" {
+  part = two_movements(first_measure: 0)
+  expect part.with_repeat(Repeat { from: 9, to: 1 }) fails Refusal.not_in_movement(0, 9)
+  expect part.with_repeat(Repeat { from: 9, to: 17 }) fails Refusal.not_in_movement(1, 8)
+  expect part.with_repeat(Repeat { from: 9, to: 10 }) fails Refusal.repeat_goes_nowhere(0)
+}
+
+test "only a later movement's first line can be joined" {
+  expect two_movements(first_measure: 0).joined_at(2) == one_movement()
+  expect two_movements().joined_at(each(0, 1, 3)) fails Refusal.nothing_to_join(_)
 }

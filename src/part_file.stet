@@ -4,6 +4,7 @@ import io
 import json { Json }
 import ./book { Book, Pace, Page, PageNumber, Paper, Side }
 import ./layout { Position, is_as_wanted }
+import ./movement { Movement }
 import ./music { Line, Repeat }
 import ./part { Part, Refusal }
 
@@ -91,7 +92,7 @@ fn from_saved(saved: Saved) -> Part {
     prove layout.is_laid_out(book, lines, part.positions)
   }
 
-  Part.arranged(book, lines, saved.repeats, wanted)
+  Part.arranged(book, lines, [Movement {}], saved.repeats, wanted)
 }
 
 spec fn is_file_of(bytes: [u8], part: Part) -> Bool {

@@ -1,7 +1,9 @@
 // Music for the tests of every module.
 import ./book { Book, Page, PageNumber, Paper }
+import ./movement { FirstMeasure, Movement, Pause }
 import ./moves { Move }
 import ./music { Height, Line, Repeat, Rest, Tempo }
+import ./numbering
 import ./part { Part }
 import ./wording
 
@@ -14,7 +16,13 @@ pub fn line(height: Height = 30, opening_rest: Rest = 0, closing_rest: Rest = 0)
 pub const small_paper = Paper { height: 120, margin: 10, gap: 5 }
 
 pub fn part_on(lines: [Line], numbers: [PageNumber]) -> Part {
-  Part.arranged(Book { paper: small_paper }, copy lines, [], numbers.map(number => Page { number }))
+  Part.arranged(
+    Book { paper: small_paper },
+    copy lines,
+    [Movement {}],
+    [],
+    numbers.map(number => Page { number }),
+  )
 }
 
 // Returns each line's page, as in "1 1 2 3 3+", where 3+ is page 3's foldout.
@@ -29,7 +37,9 @@ pub fn part_like(pattern: Str) -> Part {
 }
 
 pub fn part_with(repeat: Repeat, lines: [Line], numbers: [PageNumber]) -> Part {
-  Part.arranged(Book {}, copy lines, [repeat], numbers.map(number => Page { number }))
+  Part.arranged(Book {}, copy lines, [Movement {}], [repeat], numbers.map(number => Page {
+    number,
+  }))
 }
 
 // Line 2 opens with 4 seconds of rest, in which the player turns to it and then goes back.
@@ -57,6 +67,20 @@ pub fn repeat_into_rest(
   played = Line { height, measures: 4, tempo }
   lines = [Line { ..played, closing_rest: 4 }, Line { ..played, opening_rest: 8 }, played]
   part_with(Repeat { from: 12, to: 4 }, lines, numbers)
+}
+
+// Two lines are on each of two pages, and the second page is repeated.
+pub fn one_movement() -> Part {
+  part_with(Repeat { from: 16, to: 9 }, [line(20); 4], [1, 1, 2, 2])
+}
+
+// The same, with a movement that begins on the second page.
+pub fn two_movements(pause: Pause = 10, first_measure: FirstMeasure = 1) -> Part {
+  one_movement().with_movement(Movement { first_line: 2, title: "Très lent", first_measure, pause })
+}
+
+pub fn repeat_names(part: Part) -> List<Text> {
+  part.repeats.map(repeat => numbering.repeat_name(part.spans, repeat))
 }
 
 // Makes these moves in a part whose lines all differ, so that a number from the wrong one shows.

@@ -238,7 +238,9 @@ test "the highlight is on the repeat that was entered, wherever it goes in the l
 ) {
   // A file that's written by hand can have its repeats in any order.
   part = two_pages()
-  var app = App.new(Part.arranged(part.book, part.lines, listed.map(sketched_repeat), part.pages()))
+  var app = App.new(
+    Part.arranged(part.book, part.lines, part.movements, listed.map(sketched_repeat), part.pages())
+  )
   entered = sketched_repeat(typed)
   answers = "{entered.from}\t{entered.to}\t{typed.rest}\r"
   _ = press(edit app, ["r", down.repeat(each(0..4)), each("a", "e") + answers])
