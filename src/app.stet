@@ -2,11 +2,11 @@
 import ./forms { Form }
 import ./moves { Move }
 import ./music
+import ./numbering
 import ./part { Part }
 import ./proposals { Proposal }
 import ./review { Review }
 import ./turns { tight_count }
-import ./wording
 
 // The part as it was before a change, or after one that has been undone.
 type Version { review: Frozen<Review>, selected: Size }
@@ -116,11 +116,14 @@ pub fn App.remove_selected(edit self) {
   @change_line(shorter, line)
 }
 
-// Takes a part in which the line at this index has been added, edited or deleted.
+// Takes a part in which the line at this index has been added, edited or deleted, in the selected
+// line's movement.
 fn App.change_line(edit self, take part: Part, index: Size) {
-  displaced = music.displaced(part.repeats, @part().lines, part.lines, index)
+  span = @part().spans[@part().movement_of(@selected)]
+  repeats = @part().repeats.filter(repeat => span.holds(repeat))
+  displaced = music.displaced(repeats, @part().lines, part.lines, index)
   if displaced.first() is some(first) {
-    var names = wording.repeat_name(first)
+    var names = numbering.repeat_name(@part().spans, first)
     if displaced.size > 1 {
       names.add(" and {(displaced.size - 1).with_noun("other", "others")}")
     }
@@ -142,7 +145,7 @@ pub fn App.submit_form(edit self) {
 fn App.apply(edit self, form: Form) {
   changed = form.applied_to(@part())
   match form.subject {
-    :new_line(index) | :line(index) => {
+    :new_line(index, _) | :line(index) => {
       @change_line(changed, index)
       @mode = :arranging
     }
@@ -165,7 +168,7 @@ pub fn App.cancel_form(edit self) {
   @mode = match form.subject {
     :new_repeat => :repeats(0)
     :repeat(index) => :repeats(index)
-    :new_line(_) | :line(_) | :setup => :arranging
+    :new_line(_, _) | :line(_) | :setup => :arranging
   }
 }
 

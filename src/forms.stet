@@ -5,7 +5,7 @@ import ./music { Line, Repeat, Rest }
 import ./part { Part, Refusal }
 
 pub type Subject =
-  | new_line(index: Size)
+  | new_line(index: Size, joined: Size)
   | line(index: Size)
   | new_repeat
   | repeat(index: Size)
@@ -15,11 +15,16 @@ pub data Form { subject: Subject, title: Text, fields: List<Field>, problem: Tex
 
 const first_line = Line { height: 20, measures: 4, tempo: 120 }
 
-// A new line starts out like the one before it, but with no rests.
-pub fn new_line(part: Part, index: Size) -> Form {
+// A new line starts out like the one before it, but with no rests. It joins the movement of the
+// selected line.
+pub fn new_line(part: Part, index: Size, selected: Size) -> Form {
   model = part.lines.get(index - 1) else part.lines.first() else first_line
   fields = line_fields(Line { ..model, opening_rest: 0, closing_rest: 0 })
-  Form { subject: :new_line(index), title: "New line {index + 1}", fields }
+  Form {
+    subject: :new_line(index, part.movement_of(selected)),
+    title: "New line {index + 1}",
+    fields,
+  }
 }
 
 pub fn line(part: Part, index: Size) -> Form {
@@ -142,15 +147,16 @@ fn with_setup(part: Part, fields: [Field]) -> Part {
 pub fn Form.applied_to(self, part: Part) -> Part {
   // A form changes only the music that it asks about.
   claim if succeeds {
-    @subject is :new_line(_) | :line(_) or result.lines == part.lines
-  }
-
-  claim if succeeds {
-    @subject is :new_repeat | :repeat(_) or result.repeats == part.repeats
+    match @subject {
+      :new_line(_, joined) => result.keeps_movements_of(part, joined)
+      :line(index) => result.keeps_movements_of(part, part.movement_of(index))
+      :new_repeat | :repeat(_) => result.lines == part.lines and result.movements == part.movements
+      :setup => result.has_music_of(part)
+    }
   }
 
   match @subject {
-    :new_line(index) => part.with_line_inserted(index, read_line(@fields))
+    :new_line(index, joined) => part.with_line_inserted(index, read_line(@fields), joined)
     :line(index) => part.with_line_replaced(index, read_line(@fields))
     :new_repeat => part.with_repeat(read_repeat(part, @fields))
     :repeat(index) => part.without_repeat(index).with_repeat(read_repeat(part, @fields))

@@ -42,3 +42,20 @@ pub spec fn divide(movements: [Movement], line_count: Int) -> Bool {
 pub fn end_of(movements: [Movement], index: Size, line_count: Size) -> Size {
   if index + 1 < movements.size { movements[index + 1].first_line } else { line_count }
 }
+
+// Returns the movements after the one at this index has gained or lost lines, so that the part has
+// `line_count` of them and not `old_count`. If it has none left, it's removed.
+pub fn resized(
+  movements: [Movement],
+  index: Size,
+  old_count: Size,
+  line_count: Size,
+) -> List<Movement> {
+  if line_count == 0 { return [Movement {}] }
+
+  var moved = copy movements
+  for edit later in moved[index + 1..] { later.first_line += line_count - old_count }
+  if moved[index].first_line == end_of(moved, index, line_count) { moved.remove(index) }
+  moved[0].pause = 0
+  moved
+}

@@ -63,8 +63,21 @@ pub fn line_of(lines: [Line], measure: Measure) -> Size {
 // may give the rests at the two signs.
 pub data Repeat { from: Measure, to: Measure, rest_before: Rest? = none, rest_after: Rest? = none }
 
-// A repeat keeps its measure numbers when the line at this index is added, edited or deleted.
-// Returns those that then have a sign on another line, or in another measure of its line.
+// Returns the repeat once this many measures have been added before it.
+pub fn Repeat.shifted(self, added: Int) -> Repeat {
+  Repeat { ..self, from: @from + added, to: @to + added }
+}
+
+pub spec fn Repeat.is_shifted(self, original: Repeat, added: Int) -> Bool {
+  @from == original.from + added
+    and @to == original.to + added
+    and @rest_before == original.rest_before
+    and @rest_after == original.rest_after
+}
+
+// These repeats keep their measure numbers when the line at this index is added, edited or deleted
+// in their movement. Returns those that then have a sign on another line, or in another measure of
+// its line.
 pub fn displaced(repeats: [Repeat], before: [Line], after: [Line], index: Size) -> List<Repeat> {
   var unmoved = measure_count(before[..index])
   if after.size == before.size {

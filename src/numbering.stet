@@ -10,7 +10,7 @@ pub data Span { first: Int, last: Int, first_number: FirstMeasure }
 
 pub fn Span.number_of(self, measure: Int) -> Int { measure - @first + @first_number }
 
-pub spec fn Span.holds(self, repeat: Repeat) -> Bool {
+pub fn Span.holds(self, repeat: Repeat) -> Bool {
   @first <= repeat.from <= @last and @first <= repeat.to <= @last
 }
 

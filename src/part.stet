@@ -238,17 +238,75 @@ pub fn Part.pages_in_use(self) -> List<Page> {
   pages
 }
 
-// The new line goes on the page of the line before it, if there's room.
-pub fn Part.with_line_inserted(self, index: Size, line: Line) -> Part {
-  require index <= @lines.size
+spec fn Part.lines_in(self, index: Int) -> [Line] {
+  marked = @movements.get(index) else return []
+  @lines[marked.first_line..(@movements.get(index + 1)?.first_line else @lines.size)]
+}
+
+// The movement at `index` is the one that was at `old_index`. It has the same title, first measure
+// and pause, though a first movement has none, and its repeats have the same numbers.
+spec fn Part.has_movement_of(self, before: Part, index: Int, old_index: Int) -> Bool {
+  @movements.get(index) is some(now)
+    and before.movements.get(old_index) is some(was)
+    and now.title == was.title
+    and now.first_measure == was.first_measure
+    and (index == 0 or now.pause == was.pause)
+    and @repeats.size == before.repeats.size
+    and every i, repeat in before.repeats {
+      if before.spans[old_index].holds(repeat) {
+        @spans[index].holds(@repeats[i])
+          and @repeats[i].is_shifted(repeat, @spans[index].first - before.spans[old_index].first)
+      }
+    }
+}
+
+// A line has changed in the movement at this index. Every other movement has the same lines, so
+// its repeats fall on the same music. The changed one is only removed if it has no repeats.
+pub spec fn Part.keeps_movements_of(self, before: Part, changed: Int) -> Bool {
+  removed = if before.lines_in(changed).size == 1 and @lines.size < before.lines.size {
+    1
+  } else {
+    0
+  }
+
+  @movements.size == max(before.movements.size - removed, 1) and every i, span in before.spans {
+    index = if i > changed { i - removed } else { i }
+    if i == changed and removed == 1 {
+      every repeat in before.repeats { not span.holds(repeat) }
+    } else {
+      @has_movement_of(before, index, i)
+        and (i == changed or @lines_in(index) == before.lines_in(i))
+    }
+  }
+}
+
+// Takes lines that differ from the part's by one line, in the movement at the index `changed`.
+fn Part.with_lines(self, take lines: List<Line>, wanted: [Page], changed: Size) -> Part {
+  last = @spans[changed].last
+  added = music.measure_count(lines) - music.measure_count(@lines)
+  for repeat in @repeats {
+    furthest = max(repeat.from, repeat.to)
+    if last + added < furthest <= last { fail missing_measure(@spans, changed, furthest) }
+  }
+
+  repeats = @repeats.map(repeat => if repeat.from > last { repeat.shifted(added) } else { repeat })
+  movements = movement.resized(@movements, changed, @lines.size, lines.size)
+  Part.arranged(@book, lines, movements, repeats, wanted)
+}
+
+// The new line joins the movement at the index `joined`, which has to reach that place. It goes on
+// the page of the line before it, if there's room.
+pub fn Part.with_line_inserted(self, index: Size, line: Line, joined: Size) -> Part {
+  require joined < @movements.size
+  require @movements[joined].first_line <= index <= movement.end_of(@movements, joined, @lines.size)
 
   claim if succeeds { result.lines == @lines[..index] + [line] + @lines[index..] }
-  claim if succeeds { result.repeats == @repeats }
+  claim if succeeds { result.keeps_movements_of(self, joined) }
 
   var lines = copy @lines, wanted = @pages()
   lines.insert(index, line)
   wanted.insert(index, if index == 0 { wanted.first() else first_page } else { wanted[index - 1] })
-  Part.arranged(@book, lines, @movements, @repeats, wanted)
+  @with_lines(lines, wanted, joined)
 }
 
 pub fn Part.with_line_replaced(self, index: Size, line: Line) -> Part {
@@ -258,23 +316,23 @@ pub fn Part.with_line_replaced(self, index: Size, line: Line) -> Part {
     result.lines == @lines[..index] + [line] + @lines[index + 1..]
   }
 
-  claim if succeeds { result.repeats == @repeats }
+  claim if succeeds { result.keeps_movements_of(self, @movement_of(index)) }
 
   var lines = copy @lines
   lines[index] = line
-  Part.arranged(@book, lines, @movements, @repeats, @pages())
+  @with_lines(lines, @pages(), @movement_of(index))
 }
 
 pub fn Part.without_line(self, index: Size) -> Part {
   require index < @lines.size
 
   claim if succeeds { result.lines == @lines[..index] + @lines[index + 1..] }
-  claim if succeeds { result.repeats == @repeats }
+  claim if succeeds { result.keeps_movements_of(self, @movement_of(index)) }
 
   var lines = copy @lines, wanted = @pages()
   lines.remove(index)
   wanted.remove(index)
-  Part.arranged(@book, lines, @movements, @repeats, wanted)
+  @with_lines(lines, wanted, @movement_of(index))
 }
 
 pub fn Part.with_repeats(self, take repeats: List<Repeat>) -> Part {
@@ -282,14 +340,16 @@ pub fn Part.with_repeats(self, take repeats: List<Repeat>) -> Part {
     result.lines == @lines and is_permutation(result.repeats, old repeats)
   }
 
-  claim if succeeds { result.positions == @positions }
+  claim if succeeds {
+    result.positions == @positions and result.movements == @movements
+  }
 
   repeats.sort_by(repeat => (repeat.from, repeat.to))
   Part.arranged(@book, @lines, @movements, repeats, @pages())
 }
 
 pub fn Part.with_repeat(self, repeat: Repeat) -> Part {
-  claim if succeeds { result.lines == @lines }
+  claim if succeeds { result.lines == @lines and result.movements == @movements }
   claim if succeeds {
     is_permutation(
       result.repeats,
@@ -305,7 +365,7 @@ pub fn Part.with_repeat(self, repeat: Repeat) -> Part {
 pub fn Part.without_repeat(self, index: Size) -> Part {
   require index < @repeats.size
 
-  claim if succeeds { result.lines == @lines }
+  claim if succeeds { result.lines == @lines and result.movements == @movements }
   claim if succeeds { is_permutation(result.repeats, @repeats.without(index)) }
 
   @with_repeats(@repeats[..index] + @repeats[index + 1..])

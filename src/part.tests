@@ -4,15 +4,15 @@ import ./samples {
 
 test "a new line joins the page before it, and pushes on what no longer fits" {
   var part = part_on([line(); 4], [1, 1, 1, 3])
-  part = part.with_line_inserted(1, line(20))
+  part = part.with_line_inserted(1, line(20), joined: 0)
   expect page_list(part) == "1 1 1 2 3"
-  part = part.with_line_inserted(5, line())
+  part = part.with_line_inserted(5, line(), joined: 0)
   expect page_list(part) == "1 1 1 2 3 3"
 }
 
 test "a new first line leaves a blank first page blank" {
   var part = part_on([line()], [2])
-  part = part.with_line_inserted(0, line())
+  part = part.with_line_inserted(0, line(), joined: 0)
   expect page_list(part) == "2 2"
 }
 
@@ -34,7 +34,7 @@ test "taller lines and shorter paper push strips on" {
 test "a line that doesn't fit its page or its rests is refused" {
   part = part_on([line(); 2], [1, 2])
   expect part.with_line_replaced(1, line(101)) fails Refusal.too_tall(1)
-  expect part.with_line_inserted(2, line(30, 9, 9)) fails Refusal.rests_too_long(2)
+  expect part.with_line_inserted(2, line(30, 9, 9), joined: 0) fails Refusal.rests_too_long(2)
   expect part.with_setup(Paper { ..small_paper, margin: 70 }, Pace {}) fails Refusal.too_tall(0)
 }
 

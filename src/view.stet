@@ -175,10 +175,14 @@ fn selection_keys(edit app: App) {
 fn editing_keys(edit app: App) {
   has_lines = not app.part().lines.is_empty()
   if ui.is_pressed(:char('a')) {
-    app.mode = :form(forms.new_line(app.part(), if has_lines { app.selected + 1 } else { 0 }))
+    index = if has_lines { app.selected + 1 } else { 0 }
+    app.mode = :form(forms.new_line(app.part(), index, app.selected))
   }
 
-  if ui.is_pressed(:char('i')) { app.mode = :form(forms.new_line(app.part(), app.selected)) }
+  if ui.is_pressed(:char('i')) {
+    app.mode = :form(forms.new_line(app.part(), app.selected, app.selected))
+  }
+
   if has_lines and ui.is_pressed(:char('e')) {
     app.mode = :form(forms.line(app.part(), app.selected))
   }

@@ -1,8 +1,10 @@
 // A Session runs the view with no terminal.
+import ./movement { Movement }
 import ./moves { Move }
 import ./music { Line, Repeat, Rest }
 import ./samples {
-  line, moved_about, page_list, part_like, part_on, repeat_into_rest, turn_and_back, two_pages,
+  line, moved_about, page_list, part_like, part_on, repeat_into_rest, repeat_names, turn_and_back,
+  two_movements, two_pages,
 }
 
 const up = "\x1b[A"
@@ -318,6 +320,53 @@ test "a notice names a repeat just when a sign is no longer where it was printed
 test "a repeat can't be left pointing past the end" {
   expect screen_after(["ra29\r"]).contains("From has to be a whole number from 1 to 28.")
   expect screen_after(["ra28\r", escape, "d"]).contains("A repeat needs measure 28")
+}
+
+test "changing a line leaves another movement's repeat on its strips, with no notice" {
+  var app = App.new(two_movements())
+  screen = press(edit app, [each("i\r", "d", "ja\r", "e\t5\r")])
+  part = app.part()
+  expect not screen.contains("Check") and part != two_movements()
+  expect repeat_names(part) == ["2:8→1"] and part.movements[1].first_line == part.lines.size - 2
+  expect music.line_of(part.lines, part.repeats[0].from) == part.lines.size - 1
+  expect music.line_of(part.lines, part.repeats[0].to) == part.lines.size - 2
+}
+
+test "i on a movement's first line makes a new first line, and says to check its repeat" {
+  var app = App.new(two_movements())
+  expect press(edit app, ["jji\r"]).contains("Check the repeat 2:8→1,")
+  expect app.part().movements == two_movements().movements and app.part().lines.size == 5
+}
+
+test "a change that would leave a repeat past its movement's end is refused" {
+  part = two_movements().with_repeat(Repeat { from: 8, to: 1 })
+  var app = App.new(part)
+  (keys, number) = each(("jjjd", 2), ("jje\t3\r", 2), ("d", 1), ("e\t3\r", 1))
+  expect press(edit app, [keys]).contains("needs measure 8, which is outside movement {number}.")
+  expect app.part() == part
+}
+
+test "so is one that would carry a whole repeat into the next movement" {
+  part = two_movements().with_repeats([Repeat { from: 8, to: 5 }])
+  var app = App.new(part)
+  expect press(edit app, ["jd"]).contains("outside movement 1") and app.part() == part
+}
+
+test "the next line takes over from a deleted first line, and a movement goes with its last" {
+  var app = App.new(two_movements().without_repeat(0))
+  _ = press(edit app, ["jjd"])
+  expect app.part().movements == two_movements().movements and app.part().lines.size == 3
+  _ = press(edit app, ["d"])
+  expect app.part().movements == [Movement {}]
+}
+
+test "a movement that becomes the first loses its pause, and an empty part has no title" {
+  var app = App.new(two_movements(first_measure: 0))
+  _ = press(edit app, ["dd"])
+  expect app.part().movements == [Movement { title: "Très lent", first_measure: 0 }]
+  expect repeat_names(app.part()) == ["m.7→0"]
+  _ = press(edit app, ["rd", escape, "dd"])
+  expect app.part() == Part.new()
 }
 
 test "a proposal is shown on the pages, and changes nothing until it's accepted" {

@@ -1,6 +1,7 @@
 // The phrases that the screen and the paste-up sheet share.
 import ./book { Page }
-import ./music { Repeat }
+import ./music
+import ./numbering
 import ./part { Part }
 import ./turns { Turn }
 
@@ -18,10 +19,8 @@ pub fn turn_pages(part: Part, turn: Turn) -> Text {
 
 // Says which repeat a turn is for, or nothing if the player is just reading on.
 pub fn turn_repeat(part: Part, turn: Turn) -> Text {
-  repeat_name(part.repeats[turn.repeat else return ""])
+  numbering.repeat_name(part.spans, part.repeats[turn.repeat else return ""])
 }
-
-pub fn repeat_name(repeat: Repeat) -> Text { "m.{repeat.from}→{repeat.to}" }
 
 pub fn verdict(turns: [Turn]) -> Text {
   tight = turns.count(turn => turn.timing.is_tight())
