@@ -6,6 +6,7 @@
 // n + 1.
 part proofs/counting
 
+import ./movement { Movement }
 import ./music { Line, Repeat }
 
 pub spec fn steps_in(line: Line) -> Int {
@@ -73,6 +74,7 @@ pub spec fn is_played(lines: [Line], step: Int) -> Bool {
 pub spec fn rest_start(lines: [Line], repeats: [Repeat], place: Int) -> Int {
   claim min(place, 0) <= result <= place
   claim every step in result..place { not is_played(lines, step) }
+  claim every inner in result + 1..place { not is_landing(lines, repeats, inner) }
   claim result <= 0
     or is_played(lines, result - 1)
     or (result < place and is_landing(lines, repeats, result))
@@ -86,6 +88,7 @@ pub spec fn rest_start(lines: [Line], repeats: [Repeat], place: Int) -> Int {
 pub spec fn rest_end(lines: [Line], repeats: [Repeat], place: Int) -> Int {
   claim place <= result <= max(place, line_start(lines, lines.size))
   claim every step in place..result { not is_played(lines, step) }
+  claim every inner in place + 1..result { not is_departure(lines, repeats, inner) }
   claim result >= line_start(lines, lines.size)
     or is_played(lines, result)
     or (place < result and is_departure(lines, repeats, result))
@@ -153,7 +156,7 @@ spec fn product_of_tempos(lines: [Line]) -> Int {
   product_of_tempos(lines[..lines.size - 1]) * last.tempo
 }
 
-// The rest around the start of a line, in tenths of a second, rounded down.
+// The written rest around the start of a line, in tenths of a second, rounded down.
 pub spec fn tenths_at_break(lines: [Line], repeats: [Repeat], index: Int) -> Int {
   opaque
 
@@ -167,6 +170,28 @@ pub spec fn tenths_at_repeat(lines: [Line], repeats: [Repeat], repeat: Repeat) -
 
   rate = product_of_tempos(lines)
   ticks_at_repeat(lines, repeats, rate, repeat).floor_div(rate)
+}
+
+// A player who turns at `place` is sure of the pause at `pause_place`. A landing there comes after
+// the pause, and a repeat's sign there comes before it.
+pub spec fn has_pause(lines: [Line], repeats: [Repeat], place: Int, pause_place: Int) -> Bool {
+  rest_start(lines, repeats, place) <= pause_place <= rest_end(lines, repeats, place)
+    and not (pause_place < place and is_landing(lines, repeats, pause_place))
+    and not (pause_place > place and is_departure(lines, repeats, pause_place))
+}
+
+// The pauses in the rest around the start of a line, in tenths of a second.
+pub spec fn pauses_at_break(
+  lines: [Line],
+  repeats: [Repeat],
+  movements: [Movement],
+  index: Int,
+) -> Int {
+  movements.sum(marked => {
+    is_had =
+      has_pause(lines, repeats, line_start(lines, index), line_start(lines, marked.first_line))
+    if is_had { marked.pause.units } else { 0 }
+  })
 }
 
 // The rest of this file checks the counting itself, against what a player would expect of it.
@@ -202,4 +227,18 @@ pub proof fn no_time_between_notes(lines: [Line], repeats: [Repeat], index: Int)
 
   place = line_start(lines, index)
   played_within_line(lines, index - 1, place - 1)
+}
+
+// A turn always has the pause at its own break. It has another only if the player can't miss it:
+// between the two there's no note, no way in after the pause, and no way out before it.
+pub proof fn pauses_are_certain(lines: [Line], repeats: [Repeat], place: Int, pause_place: Int) {
+  claim has_pause(lines, repeats, place, place)
+  claim if has_pause(lines, repeats, place, pause_place) {
+    every step in pause_place..place {
+      not is_played(lines, step) and not is_landing(lines, repeats, step)
+    }
+      and every step in place..pause_place {
+        not is_played(lines, step) and not is_departure(lines, repeats, step + 1)
+      }
+  }
 }

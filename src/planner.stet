@@ -61,7 +61,7 @@ type Search {
 }
 
 fn Search.new(part: Part, remedy: Remedy) -> Search {
-  timeline = Timeline.new(part.lines, part.repeats)
+  timeline = Timeline.new(part.lines, part.repeats, part.movements)
   var routes = List.filled(part.lines.size + 1, List<Route>())
   routes[0].push(Route { bound_pages: 1 })
   if remedy.allows_blank_pages {

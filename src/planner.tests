@@ -1,3 +1,4 @@
+import ./movement { Movement, Pause }
 import ./music { Repeat, Rest }
 import ./samples { page_list, part_like, part_on, small_paper }
 
@@ -113,4 +114,18 @@ test "nor does one where turns fall in the rests of repeats" (
   })
 
   expect_cheapest_plans(with_signs(lines, signs))
+}
+
+test "nor does one where turns share pauses" (
+  sketches: Sketches,
+  signs: List<(u8, u8)>,
+  pauses: [Few?; 7],
+) {
+  var part = sketched(sketches, signs)
+  for first_line in 1..part.lines.size {
+    pause = Pause(pauses[first_line] else continue)
+    part = part.with_movement(Movement { first_line, pause }) catch _ { continue }
+  }
+
+  expect_cheapest_plans(part)
 }

@@ -1,3 +1,5 @@
+import ./book { Book, Page, PageNumber }
+import ./movement { Movement }
 import ./music { Repeat }
 import ./samples { line, page_list, part_like, part_with, repeat_into_rest }
 
@@ -28,6 +30,24 @@ test "a proposal mends a repeat that a turn leaves too little" {
   [proposal] = propose(part) else panic("there's one proposal")
   expect page_list(proposal.review.part) == "1 2 2" and proposal.cost.foldouts == 0
   expect proposal.review.turns.map(turn => turn.timing.available) == [3]
+}
+
+test "a proposal turns in a pause, and leaves the movements as they were" {
+  numbers: List<PageNumber> = [1, 1, 2, 2, 3]
+  movements: List<Movement> = [Movement {}, Movement { first_line: 1, pause: 10 }]
+  part = Part.arranged(
+    Book {},
+    List.filled(5, line(100)),
+    movements,
+    [],
+    numbers.map(number => Page { number }),
+  )
+  expect turns.find(part).map(turn => turn.timing.available) == [0]
+
+  [proposal] = propose(part) else panic("there's one proposal")
+  expect page_list(proposal.review.part) == "1 2 2 3 3" and proposal.cost == Cost { leaves: 1 }
+  expect proposal.review.turns.map(turn => turn.timing.available) == [10]
+  expect proposal.review.part.movements == movements
 }
 
 test "a proposal never has more tight turns, and the last leaves nothing to propose" (

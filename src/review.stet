@@ -11,7 +11,11 @@ pub type Review { pub readonly part: Part, pub readonly turns: List<Turn>, timel
 pub fn Review.new(take part: Part) -> Review {
   claim result.part == old part
 
-  Review { turns: turns.find(part), timeline: Timeline.new(part.lines, part.repeats), part }
+  Review {
+    turns: turns.find(part),
+    timeline: Timeline.new(part.lines, part.repeats, part.movements),
+    part,
+  }
 }
 
 // Times the turn after a line, or the one that there would be if a spread ended there. The last

@@ -3,20 +3,26 @@
 import ./book { Seconds }
 import ./counting { after_measures, is_played, line_start }
 import ./metronome { Metronome, Ticks }
+import ./movement { Movement }
 import ./music { Beats, Line, Measure, Repeat }
 
 // Everything in a line from its first note to its last. A rest in the middle isn't known.
 pub data Passage { start: Beats, end: Beats }
 
+// The silence before a movement takes no beats, so it's all at one place.
+data PlacedPause { place: Beats, length: Seconds }
+
 pub type Timeline {
   pub readonly lines: ProofOnly<List<Line>>,
   pub readonly repeats: ProofOnly<List<Repeat>>,
+  pub readonly movements: ProofOnly<List<Movement>>,
   // One for each line, and then the end of the part.
   pub readonly line_starts: List<Beats>,
   pub readonly passages: List<Passage>,
   // Where each repeat leaves from, and where it lands.
   departures: List<Beats>,
   landings: List<Beats>,
+  pauses: List<PlacedPause>,
   pub readonly metronome: Metronome,
 }
   claim @metronome.lines == @lines
@@ -33,6 +39,10 @@ pub type Timeline {
       @departures[i].units == after_measures(@lines, repeat.from)
         and @landings[i].units == after_measures(@lines, repeat.to - 1)
     }
+  claim @pauses.size == @movements.size and every i, marked in @movements {
+    @pauses[i].place.units == line_start(@lines, marked.first_line)
+      and @pauses[i].length == marked.pause
+  }
 
 spec fn Passage.is_of_line(self, lines: [Line], index: Int) -> Bool {
   0 <= index < lines.size
@@ -64,8 +74,8 @@ fn passage(line: Line, start: Beats) -> Passage {
   Passage { start: start + line.opening_rest, end: start + line.length() - line.closing_rest }
 }
 
-pub fn Timeline.new(lines: [Line], repeats: [Repeat] = []) -> Timeline {
-  claim result.lines == lines and result.repeats == repeats
+pub fn Timeline.new(lines: [Line], repeats: [Repeat] = [], movements: [Movement] = []) -> Timeline {
+  claim result.lines == lines and result.repeats == repeats and result.movements == movements
 
   var line_starts: List<Beats> = [0], passages = List<Passage>()
   for index, line in lines {
@@ -79,13 +89,20 @@ pub fn Timeline.new(lines: [Line], repeats: [Repeat] = []) -> Timeline {
 
   departures = repeats.map(repeat => bar_line(lines, line_starts, repeat.from, :end))
   landings = repeats.map(repeat => bar_line(lines, line_starts, repeat.to, :start))
+  pauses = movements.map(marked => PlacedPause {
+    place: line_starts[marked.first_line],
+    length: marked.pause,
+  })
+
   Timeline {
     lines: proof_only(lines),
     repeats: proof_only(repeats),
+    movements: proof_only(movements),
     line_starts,
     passages,
     departures,
     landings,
+    pauses,
     metronome: Metronome.new(lines),
   }
 }
@@ -187,15 +204,41 @@ fn Timeline.rest_after(self, place: Beats) -> Beats {
   end - place
 }
 
-// Returns the length of the unbroken rest around the start of a line.
+// Adds up the pauses in the rest around the start of a line, which runs from `start` to `end`. A
+// landing comes after a pause at the same place, and a repeat's sign comes before it.
+fn Timeline.pauses_at_line(self, index: Size, start: Beats, end: Beats) -> Seconds {
+  require index < @line_starts.size
+  proved require start.units == counting.rest_start(@lines, @repeats, line_start(@lines, index))
+  proved require end.units == counting.rest_end(@lines, @repeats, line_start(@lines, index))
+
+  claim result.units == counting.pauses_at_break(@lines, @repeats, @movements, index)
+
+  place = @line_starts[index]
+  var total = Seconds(0)
+  for at, pause in @pauses {
+    invariant total.units == counting.pauses_at_break(@lines, @repeats, @movements[..at], index)
+
+    if pause.place < start or pause.place > end { continue }
+    if start == pause.place and start < place and @landings.has(start) { continue }
+    if end == pause.place and end > place and @departures.has(end) { continue }
+    total += pause.length
+  }
+
+  total
+}
+
+// Returns the length of the unbroken rest around the start of a line, with any pauses in it.
 pub fn Timeline.rest_at_line(self, index: Size) -> Seconds {
   require index < @line_starts.size
 
-  claim result.units == counting.tenths_at_break(@lines, @repeats, index)
+  claim result.units
+    == counting.tenths_at_break(@lines, @repeats, index)
+      + counting.pauses_at_break(@lines, @repeats, @movements, index)
 
   proof counting.break_at_any_rate(@lines, @repeats, @metronome.rate(), index)
-  start = @line_starts[index]
-  @metronome.seconds(@metronome.between(start - @rest_before(start), start + @rest_after(start)))
+  place = @line_starts[index]
+  (start, end) = (place - @rest_before(place), place + @rest_after(place))
+  @metronome.seconds(@metronome.between(start, end)) + @pauses_at_line(index, start, end)
 }
 
 // Returns the last line that starts before this place, or else the first line.

@@ -33,7 +33,9 @@ pub fn time_turn(rest: Seconds, pace: Pace, leaves: Int, earlier: Int) -> Timing
 }
 
 pub spec fn is_timeline_of(part: Part, timeline: Timeline) -> Bool {
-  timeline.lines == part.lines and timeline.repeats == part.repeats
+  timeline.lines == part.lines
+    and timeline.repeats == part.repeats
+    and timeline.movements == part.movements
 }
 
 // How many leaves are turned at the breaks from one place to another, including any at those
@@ -210,9 +212,15 @@ spec fn leaves_since_notes(part: Part, line: Int) -> Int {
   leaves_since_notes(part, line - 1) + leaves_onto(part, line)
 }
 
+// The written rest around the start of a line, and the pauses in it.
+spec fn tenths_with_pauses(part: Part, line: Int) -> Int {
+  counting.tenths_at_break(part.lines, part.repeats, line)
+    + counting.pauses_at_break(part.lines, part.repeats, part.movements, line)
+}
+
 // A turn after this line has the rest that's counted there, less what earlier turns in it need.
 pub spec fn tenths_left_after(part: Part, line: Int) -> Int {
-  rest = counting.tenths_at_break(part.lines, part.repeats, line + 1)
+  rest = tenths_with_pauses(part, line + 1)
   max(rest - part.book.pace.turn.units * leaves_since_notes(part, line), 0)
 }
 
@@ -330,12 +338,11 @@ pub fn find(part: Part) -> List<Turn> {
       some(index) => counting.tenths_at_repeat(part.lines, part.repeats, part.repeats[index])
         >= part.book.pace.repeat.units
           + part.book.pace.turn.units * leaves_at_repeat(part, part.repeats[index])
-      none => counting.tenths_at_break(part.lines, part.repeats, turn.to_line)
-        >= part.book.pace.turn.units
+      none => tenths_with_pauses(part, turn.to_line) >= part.book.pace.turn.units
     }
   }
 
-  timeline = Timeline.new(part.lines, part.repeats)
+  timeline = Timeline.new(part.lines, part.repeats, part.movements)
   (turns_at_repeats(part, timeline) + turns_at_breaks(part, timeline)).sorted_by(
     turn => turn.from_line
   )

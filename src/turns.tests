@@ -1,7 +1,11 @@
 import ./moves
 import ./book { PageNumber }
+import ./movement { Movement, Pause }
 import ./music { Line, Rest, Tempo }
-import ./samples { line, part_on, repeat_into_rest, turn_and_back, two_pages }
+import ./review { Review }
+import ./samples {
+  line, one_movement, part_on, repeat_into_rest, turn_and_back, two_movements, two_pages,
+}
 import ./wording
 
 fn timings(part: Part) -> List<Timing> { find(part).map(turn => turn.timing) }
@@ -159,6 +163,53 @@ test "a skip that lands on a line's closing rest has the silent line after it to
   expect skip.available == 4.3 and not skip.is_tight()
 }
 
+test "a turn between two movements has the closing rest, the pause and the opening rest" {
+  expect seconds(one_movement()) == [0] and seconds(two_movements(pause: 0)) == [0]
+  expect timings(two_movements()) == [Timing { available: 10, needed: 3 }]
+  expect timings(two_movements(pause: 2.9)) == [Timing { available: 2.9, needed: 3 }]
+
+  rested = two_movements(pause: 1.5)
+    .with_line_replaced(1, line(20, 0, 1))
+    .with_line_replaced(2, line(20, 0.5))
+  expect timings(rested) == [Timing { available: 3, needed: 3 }]
+
+  far = part_on([line(); 4], [1, 1, 4, 4]).with_movement(Movement { first_line: 2, pause: 10 })
+  expect timings(far) == [Timing { available: 10, needed: 6 }]
+}
+
+// Line 2 is 4 seconds of rest, with a turn on either side.
+fn around_silent_line(marked: Movement) -> Part {
+  part_on([line(), Line { ..line(30, 16), tempo: 240 }, line()], [1, 2, 4]).with_movement(marked)
+}
+
+test "a later turn shares a pause, unless a repeat lands after the pause" {
+  part = around_silent_line(Movement { first_line: 1, pause: 2 })
+  expect seconds(part) == [6, 3]
+  expect seconds(part.with_repeat(Repeat { from: 12, to: 5 })) == [6, 1, 1]
+}
+
+test "an earlier turn shares a pause, unless a repeat leaves before the pause" {
+  part = around_silent_line(Movement { first_line: 2, pause: 2 })
+  expect seconds(part) == [6, 3]
+  expect seconds(part.with_repeat(Repeat { from: 8, to: 1 })) == [4, 1, 3]
+}
+
+test "a repeat at a movement's end has none of the pause" {
+  part = part_on([line(); 3], [1, 2, 2])
+    .with_movement(Movement { first_line: 2, pause: 10 })
+    .with_repeat(Repeat { from: 8, to: 1 })
+  expect timings(part)[1] == Timing { available: 0, needed: 4 }
+  expect Review.new(part).timing_after(1)?.available == Seconds(10)
+}
+
+// NOTES.md has an open question about this.
+test "a skip's rest runs on into the next movement, without the pause" {
+  part =
+    part_on([line(), line(30, 0, 4), line(30, 2)], [1, 2, 4]).with_repeat(Repeat { from: 2, to: 8 })
+  expect seconds(part) == [3, 0, 6]
+  expect seconds(part.with_movement(Movement { first_line: 2, pause: 10 })) == [3, 0, 16]
+}
+
 // The rest of this file compares the times with counting each hundredth of a beat.
 
 type Few = Int where 0 <= it <= 3
@@ -300,6 +351,68 @@ test "each turn has the rest that a player would count" (
     passed = music.measure_count(lines[..turn.to_line])
     rest = counted_rest(steps, part, passed, passed).rest
     expect turn.timing.available == max(rest - Seconds(3 * sharing), 0)
+  }
+}
+
+// Adds up the pauses that a player meets in the rest on either side of a place, and at that place.
+fn counted_pauses(steps: [Step], part: Part, place: Int) -> Seconds {
+  pauses = Map.of(
+    part.movements,
+    marked => (
+      steps_per_measure * music.measure_count(part.lines[..marked.first_line]),
+      Seconds(marked.pause),
+    ),
+  )
+  var total = pauses.get(place) else 0
+  for at in reverse 0..place {
+    if not steps[at].is_rest { break }
+    if part.repeats.any(repeat => steps_per_measure * (repeat.to - 1) == at) { break }
+    total += pauses.get(at) else 0
+  }
+
+  for at in place..steps.size {
+    if not steps[at].is_rest { break }
+    if part.repeats.any(repeat => steps_per_measure * repeat.from == at + 1) { break }
+    total += pauses.get(at + 1) else 0
+  }
+
+  total
+}
+
+test "marks give each turn the pauses that a player would count, and give repeats nothing" (
+  sketches: [(Sketch, Bool, Pause?); 5],
+  signs: [(u8, u8); 8],
+) {
+  // Half of the lines are silent, so that rests often hold several pauses.
+  lines = sketches.map(((sketch, is_silent, _)) => {
+    printed = sketched_line(sketch)
+    if is_silent { Line { ..printed, opening_rest: printed.length() } } else { printed }
+  })
+
+  unmarked = part_on(lines, [1, 2, 4, 6, 8])
+  var part = copy unmarked
+  for first_line in 1..lines.size {
+    part = part.with_movement(Movement { first_line, pause: sketches[first_line].2 else continue })
+  }
+
+  total = music.measure_count(lines)
+  for (from, to) in signs {
+    repeat = Repeat { from: Int(from) % total + 1, to: Int(to) % total + 1 }
+    part = part.with_repeat(repeat) catch _ { continue }
+  }
+
+  expect find(part).filter(turn => turn.repeat is not none)
+    == find(unmarked.with_repeats(part.repeats)).filter(turn => turn.repeat is not none)
+
+  steps = lines.flat_map(printed => steps_of(printed))
+  var spent = Seconds(0)
+  for turn in find(part).filter(found => found.repeat is none) {
+    if steps_of(lines[turn.from_line]).any(step => not step.is_rest) { spent = 0 }
+    passed = music.measure_count(lines[..turn.to_line])
+    rest = counted_rest(steps, part, passed, passed).rest
+    paused = counted_pauses(steps, part, steps_per_measure * passed)
+    expect turn.timing.available == max(rest + paused - spent, 0)
+    spent += 3
   }
 }
 
