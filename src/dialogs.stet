@@ -3,6 +3,7 @@ import extra/term_ui as ui
 import extra/tui { Style }
 import ./app { App }
 import ./forms
+import ./numbering
 import ./review { Review }
 import ./spread_view { timing_mark, timing_style }
 import ./wording
@@ -98,9 +99,9 @@ pub fn repeats(edit app: App, was_selected: Size) {
 
 fn repeat_row(review: Review, index: Size) {
   repeat = review.part.repeats[index]
-  route = "m.{repeat.from} {if repeat.to <= repeat.from { "back" } else { "on" }} to m.{repeat.to}".pad_end(
-    24
-  )
+  from = numbering.measure_name(review.part.spans, repeat.from)
+  to = numbering.measure_name(review.part.spans, repeat.to)
+  route = "{from} {if repeat.to <= repeat.from { "back" } else { "on" }} to {to} ".pad_end(24)
   turn =
     review.turns.first_where(found => found.repeat == index) else return ui.label("{route}no turn")
   timing = turn.timing

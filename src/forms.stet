@@ -1,7 +1,8 @@
 // The questions that the editor answers to describe a line, a repeat or the paper.
 import ./book { Pace, Paper }
 import ./field { Field, Mistake, rest_text }
-import ./music { Line, Repeat, Rest }
+import ./music { Line, Measure, Repeat, Rest }
+import ./numbering { Span }
 import ./part { Part, Refusal }
 
 pub type Subject =
@@ -66,31 +67,40 @@ fn read_line(fields: [Field]) -> Line {
   Line { ..unrested, opening_rest: opening.rest(unrested), closing_rest: closing.rest(unrested) }
 }
 
-// A new repeat starts out going from the end of this line to the top.
+// A new repeat starts out going from the end of this line to the top of its movement.
 pub fn new_repeat(part: Part, line_index: Size) -> Form {
   (_, last) = music.measure_numbers(part.lines, line_index)
+  top = part.spans[part.movement_of(line_index)].first
   Form {
     subject: :new_repeat,
     title: "New repeat",
-    fields: repeat_fields(Repeat { from: last, to: 1 }),
+    fields: repeat_fields(part, Repeat { from: last, to: top }),
   }
 }
 
 pub fn repeat(part: Part, index: Size) -> Form {
   require index < part.repeats.size
 
-  Form { subject: :repeat(index), title: "Repeat", fields: repeat_fields(part.repeats[index]) }
+  Form {
+    subject: :repeat(index),
+    title: "Repeat",
+    fields: repeat_fields(part, part.repeats[index]),
+  }
 }
 
 // The answer that takes a repeat's rest from its line's opening and closing rests.
 const as_listed = "auto"
 
-fn repeat_fields(described: Repeat) -> List<Field> {
+fn repeat_fields(part: Part, described: Repeat) -> List<Field> {
+  index = numbering.movement_with(part.spans, described.from)
+  span = part.spans[index]
+  (from, to) = (span.number_of(described.from), span.number_of(described.to))
   [
-    Field { label: "From", hint: "the end of this measure", current: "{described.from}" },
-    Field { label: "To", hint: "the start of this measure", current: "{described.to}" },
+    Field { label: "From", hint: "the end of this measure", current: "{from}" },
+    Field { label: "To", hint: "the start of this measure", current: "{to}" },
     sign_rest_field("Rest before", described.rest_before),
     sign_rest_field("Rest after", described.rest_after),
+    Field { label: "Movement", hint: "that both signs are in", current: "{index + 1}" },
   ]
 }
 
@@ -100,15 +110,19 @@ fn sign_rest_field(label: Str, rest: Rest?) -> Field {
 }
 
 pub fn read_repeat(part: Part, fields: [Field]) -> Repeat {
-  [from_field, to_field, before, after] = fields else panic("it's a repeat's form")
-  from = from_field.whole_number(1, music.measure_count(part.lines))
-  to = to_field.whole_number(1, music.measure_count(part.lines))
+  [from_field, to_field, before, after, movement_field] = fields else panic("it's a repeat's form")
+  span = part.spans[movement_field.whole_number(1, part.spans.size) - 1]
+  (from, to) = (read_measure(from_field, span), read_measure(to_field, span))
   Repeat {
     from,
     to,
     rest_before: read_sign_rest(before, part.lines[music.line_of(part.lines, from)]),
     rest_after: read_sign_rest(after, part.lines[music.line_of(part.lines, to)]),
   }
+}
+
+fn read_measure(field: Field, span: Span) -> Measure {
+  span.measure_numbered(field.whole_number(span.first_number, span.number_of(span.last)))
 }
 
 fn read_sign_rest(field: Field, on_line: Line) -> Rest? {

@@ -10,6 +10,8 @@ pub data Span { first: Int, last: Int, first_number: FirstMeasure }
 
 pub fn Span.number_of(self, measure: Int) -> Int { measure - @first + @first_number }
 
+pub fn Span.measure_numbered(self, number: Int) -> Int { number - @first_number + @first }
+
 pub fn Span.holds(self, repeat: Repeat) -> Bool {
   @first <= repeat.from <= @last and @first <= repeat.to <= @last
 }

@@ -322,6 +322,49 @@ test "a repeat can't be left pointing past the end" {
   expect screen_after(["ra28\r", escape, "d"]).contains("A repeat needs measure 28")
 }
 
+test "each movement counts from its first measure, for its lines and its repeats" {
+  (first, third, fourth, repeat) = each(
+    (1, "1-4", "5-8", "2:8 back to 2:1"),
+    (0, "0-3", "4-7", "2:7 back to 2:0"),
+    (9, "9-12", "13-16", "2:16 back to 2:9"),
+  )
+  var app = App.new(two_movements(first_measure: first))
+  expect press(edit app, ["j"]).contains("Line 2: m.5-8 ")
+  expect press(edit app, ["j"]).contains("Line 3: m.{third} ")
+  expect press(edit app, ["j"]).contains("Line 4: m.{fourth} ")
+  expect press(edit app, ["r"]).contains(repeat)
+}
+
+test "the list of turns names a repeat's movement" {
+  var app = App.new(two_movements())
+  expect press(edit app, [end, right, right]).contains("✗ 4→2    0.0/4.0 2:8→1")
+}
+
+fn repeats_after(keys: Str) -> List<Text> {
+  var app = App.new(two_movements(first_measure: 0))
+  _ = press(edit app, [keys])
+  repeat_names(app.part())
+}
+
+test "a repeat's form starts at the selected line's movement or its own, and takes another" {
+  expect repeats_after("jra\r") == ["1:8→1", "2:7→0"]
+  expect repeats_after("jjra\r") == ["2:3→0", "2:7→0"]
+  expect repeats_after("ra5\t0\t\t\t2\r") == ["2:5→0", "2:7→0"]
+  expect repeats_after("re6\r") == ["2:6→0"]
+  expect repeats_after("re\t2\t\t\t1\r") == ["1:7→2"]
+}
+
+test "a repeat's form refuses a measure or a movement that isn't there" {
+  (answers, message) = each(
+    ("9\t1", "From has to be a whole number from 1 to 8."),
+    ("16\t8\t\t\t2", "To has to be a whole number from 9 to 16."),
+    ("\t\t\t\t3", "Movement has to be a whole number from 1 to 2."),
+    ("9\t10\t\t\t2", "Measure 10 already follows measure 9."),
+  )
+  var app = App.new(two_movements(first_measure: 9))
+  expect press(edit app, ["ra", answers, "\r"]).contains(message) and app.saving is :saved
+}
+
 test "changing a line leaves another movement's repeat on its strips, with no notice" {
   var app = App.new(two_movements())
   screen = press(edit app, [each("i\r", "d", "ja\r", "e\t5\r")])

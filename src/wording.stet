@@ -10,7 +10,9 @@ pub fn short_name(page: Page) -> Text { "{page.number}{if page.is_foldout { "+" 
 
 pub fn measures(part: Part, line: Size) -> Text {
   (first, last) = music.measure_numbers(part.lines, line)
-  if first == last { "{first}" } else { "{first}-{last}" }
+  span = part.spans[part.movement_of(line)]
+  if first == last { return "{span.number_of(first)}" }
+  "{span.number_of(first)}-{span.number_of(last)}"
 }
 
 pub fn turn_pages(part: Part, turn: Turn) -> Text {
