@@ -6,7 +6,7 @@ import tasks
 import unix { FakeTerminal }
 import extra/tui
 import ./book { Pace, Paper }
-import ./samples { line, page_list, part_like, part_on, two_pages }
+import ./samples { line, page_list, part_like, part_on, two_movements, two_pages }
 
 with Env = FakeEnv { vars: Map(), arguments: ["part.json"] },
   Fs, Disk, FileInfo, FileControl = FakeDisk.new(),
@@ -72,6 +72,16 @@ test "a file that isn't a part is left alone" {
   Fs.files["part.json"] = copy "shopping list".bytes
   expect main() == 1 and Fs.files["part.json"] == "shopping list"
   expect Log.lines.any(logged => logged.contains("isn't a part"))
+}
+
+test "a file whose repeat leaves its movement is left alone" {
+  run_as_written()
+  text = part_file.encode(two_movements())
+    .replace(`"movement": 2`, `"movement": 1`)
+    .replace(`"from": 8`, `"from": 9`)
+  Fs.files["part.json"] = copy text.bytes
+  expect main() == 1 and Fs.files["part.json"] == text
+  expect Log.lines.any(logged => logged.contains("measure 9, which is outside movement 1"))
 }
 
 test "a misspelled field is named, with its strip, and the file is left alone" {

@@ -51,6 +51,7 @@ pub type Refusal =
   | not_in_movement(index: Size, number: Int)
   | repeat_goes_nowhere(from: Int)
   | separates_signs(repeat_name: Text)
+  | no_such_movement(index: Size)
   | misplaced_movement(index: Size)
   | pause_at_start
   | nothing_to_join(index: Size)
@@ -69,6 +70,7 @@ pub fn Refusal.message(self) -> Text {
       "A repeat needs measure {number}, which is outside movement {index + 1}."
     :repeat_goes_nowhere(from) => "Measure {from + 1} already follows measure {from}."
     :separates_signs(name) => "That would separate the two signs of the repeat {name}."
+    :no_such_movement(index) => "A repeat needs movement {index + 1}, which is past the end."
     :misplaced_movement(0) => "Movement 1 has to begin at line 1."
     :misplaced_movement(index) =>
       "Movement {index + 1} has to begin at one of the lines after movement {index}'s first."
@@ -108,7 +110,7 @@ pub fn checked_spans(lines: [Line], movements: [Movement]) -> List<Span> {
 }
 
 // The refusal of a repeat that needs a measure which the movement at this index doesn't have.
-fn missing_measure(spans: [Span], index: Size, measure: Int) -> Refusal {
+pub fn missing_measure(spans: [Span], index: Size, measure: Int) -> Refusal {
   number = spans[index].number_of(measure)
   if spans.size == 1 and measure >= 1 {
     :no_such_measure(number)

@@ -4,20 +4,42 @@ import io
 import json { Json }
 import ./book { Book, Pace, Page, PageNumber, Paper, Side }
 import ./layout { Position, is_as_wanted }
-import ./movement { Movement }
-import ./music { Line, Repeat }
-import ./part { Part, Refusal }
+import ./movement { FirstMeasure, Movement, Pause, Title }
+import ./music { Line, Measure, Repeat, Rest }
+import ./numbering { Span }
+import ./part { Part, Refusal, checked_spans, missing_measure }
 
 type RightPage = PageNumber where it % 2 == 1, "a foldout hangs from an odd page"
 
 // A file that's written by hand may leave the position out.
 data Strip { line: Line, page: PageNumber = 1, side: Side? = none, top: Int? = none }
 
+// The file numbers lines, movements and measures as the screen does.
+type Ordinal = Size where it >= 1
+
+// Movement 1 has no pause, and any other has the usual one if it's left out.
+data SavedMovement {
+  first_line: Ordinal,
+  title: Title = "",
+  first_measure: FirstMeasure = 1,
+  pause: Pause? = none,
+}
+
+data SavedRepeat {
+  movement: Ordinal = 1,
+  from: Size,
+  to: Size,
+  rest_before: Rest? = none,
+  rest_after: Rest? = none,
+}
+
+// A file that lists no movements has one, which is untitled and counts from 1.
 data Saved {
   paper: Paper = Paper {},
   pace: Pace = Pace {},
   foldouts: List<RightPage> = [],
-  repeats: List<Repeat> = [],
+  movements: List<SavedMovement> = [],
+  repeats: List<SavedRepeat> = [],
   strips: List<Strip> = [],
 }
 
@@ -27,7 +49,10 @@ Saved is Json { is_saved = true }
 spec fn Saved.describes(self, part: Part) -> Bool {
   @paper == part.book.paper
     and @pace == part.book.pace
-    and @repeats == part.repeats
+    and @movements.size == part.movements.size
+    and every i, listed in @movements { listed.describes(part.movements[i]) }
+    and @repeats.size == part.repeats.size
+    and every i, listed in @repeats { listed.describes(part.spans, part.repeats[i]) }
     and @foldouts.map(number => number / 2) == part.book.spreads_with_foldout
     and @strips.size == part.lines.size
     and every i, strip in @strips {
@@ -35,8 +60,44 @@ spec fn Saved.describes(self, part: Part) -> Bool {
     }
 }
 
+spec fn SavedMovement.describes(self, marked: Movement) -> Bool {
+  @first_line == marked.first_line + 1
+    and @title == marked.title
+    and @first_measure == marked.first_measure
+    and if marked.first_line == 0 { @pause is none } else { @pause == marked.pause }
+}
+
+spec fn SavedRepeat.describes(self, spans: [Span], repeat: Repeat) -> Bool {
+  spans.get(@movement - 1) is some(span)
+    and span.holds(repeat)
+    and @from - span.first_number == repeat.from - span.first
+    and @to - span.first_number == repeat.to - span.first
+    and @rest_before == repeat.rest_before
+    and @rest_after == repeat.rest_after
+}
+
 spec fn Strip.is_at(self, position: Position) -> Bool {
   @page == position.page.number and @side == position.page.side() and @top == position.top
+}
+
+fn saved_movement(marked: Movement) -> SavedMovement {
+  SavedMovement {
+    first_line: marked.first_line + 1,
+    title: marked.title,
+    first_measure: marked.first_measure,
+    pause: if marked.first_line == 0 { none } else { marked.pause },
+  }
+}
+
+fn saved_repeat(spans: [Span], repeat: Repeat) -> SavedRepeat {
+  index = numbering.movement_with(spans, repeat.from)
+  SavedRepeat {
+    movement: index + 1,
+    from: spans[index].number_of(repeat.from),
+    to: spans[index].number_of(repeat.to),
+    rest_before: repeat.rest_before,
+    rest_after: repeat.rest_after,
+  }
 }
 
 fn to_saved(part: Part) -> Saved {
@@ -53,7 +114,9 @@ fn to_saved(part: Part) -> Saved {
   })
 
   foldouts = part.book.spreads_with_foldout.map(spread => RightPage(2 * spread + 1))
-  Saved { paper: part.book.paper, pace: part.book.pace, foldouts, repeats: part.repeats, strips }
+  movements = part.movements.map(saved_movement)
+  repeats = part.repeats.map(repeat => saved_repeat(part.spans, repeat))
+  Saved { paper: part.book.paper, pace: part.book.pace, foldouts, movements, repeats, strips }
 }
 
 spec fn is_same_part(a: Part, b: Part) -> Bool {
@@ -64,6 +127,34 @@ spec fn is_same_part(a: Part, b: Part) -> Bool {
     and every spread: Int {
       a.book.spreads_with_foldout.has(spread) == b.book.spreads_with_foldout.has(spread)
     }
+}
+
+fn read_movements(listed: [SavedMovement]) -> List<Movement> {
+  opening = listed.first() else return [Movement {}]
+  if opening.first_line == 1 and opening.pause is not none { fail Refusal.pause_at_start }
+
+  listed.map(saved => Movement {
+    first_line: saved.first_line - 1,
+    title: saved.title,
+    first_measure: saved.first_measure,
+    pause: saved.pause else if saved.first_line == 1 { 0 } else { movement.usual_pause },
+  })
+}
+
+fn read_measure(spans: [Span], index: Size, number: Size) -> Measure {
+  span = spans.get(index) else fail Refusal.no_such_movement(index)
+  measure = span.measure_numbered(number)
+  if measure < span.first or measure > span.last { fail missing_measure(spans, index, measure) }
+  measure
+}
+
+fn read_repeat(spans: [Span], saved: SavedRepeat) -> Repeat {
+  Repeat {
+    from: read_measure(spans, saved.movement - 1, saved.from),
+    to: read_measure(spans, saved.movement - 1, saved.to),
+    rest_before: saved.rest_before,
+    rest_after: saved.rest_after,
+  }
 }
 
 fn from_saved(saved: Saved) -> Part {
@@ -92,7 +183,10 @@ fn from_saved(saved: Saved) -> Part {
     prove layout.is_laid_out(book, lines, part.positions)
   }
 
-  Part.arranged(book, lines, [Movement {}], saved.repeats, wanted)
+  movements = read_movements(saved.movements)
+  spans = checked_spans(lines, movements)
+  repeats = saved.repeats.map(listed => read_repeat(spans, listed))
+  Part.arranged(book, lines, movements, repeats, wanted)
 }
 
 spec fn is_file_of(bytes: [u8], part: Part) -> Bool {
