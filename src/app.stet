@@ -116,6 +116,12 @@ pub fn App.remove_selected(edit self) {
   @change_line(shorter, line)
 }
 
+pub fn App.join_selected(edit self) {
+  if @part().lines.is_empty() { return }
+  joined = @part().joined_at(@selected) catch refusal { return @tell(refusal.message()) }
+  @change(joined, @selected)
+}
+
 // Takes a part in which the line at this index has been added, edited or deleted, in the selected
 // line's movement.
 fn App.change_line(edit self, take part: Part, index: Size) {
@@ -155,7 +161,7 @@ fn App.apply(edit self, form: Form) {
       @mode = :repeats(changed.repeats.find(entered) else panic("the form put it there"))
       @change(changed, @selected)
     }
-    :setup => {
+    :movement(_) | :setup => {
       @change(changed, @selected)
       @mode = :arranging
     }
@@ -168,7 +174,7 @@ pub fn App.cancel_form(edit self) {
   @mode = match form.subject {
     :new_repeat => :repeats(0)
     :repeat(index) => :repeats(index)
-    :new_line(_, _) | :line(_) | :setup => :arranging
+    :new_line(_, _) | :line(_) | :movement(_) | :setup => :arranging
   }
 }
 

@@ -1,9 +1,10 @@
 // One answer in a form, and the ways to read it.
 import ./book { Seconds, TurnTime }
+import ./movement { Pause, Title, max_title_length }
 import ./music { Beats, Line, Rest }
 
 // A field starts empty, so that it can be typed over at once. Left empty, it means `current`.
-pub data Field { label: Text, hint: Text, current: Text, typed: Text = "" }
+pub data Field { label: Text, hint: Text, current: Text, typed: Text = "", columns: Size = 10 }
 
 pub data Mistake { message: Text }
 
@@ -25,6 +26,18 @@ pub fn Field.whole_number(self, low: Int, high: Int) -> Int {
 pub fn Field.turn_time(self) -> TurnTime {
   if Seconds.read(@answer()) is some(seconds) and TurnTime.of(seconds) is some(time) { return time }
   fail @mistake("from 0.1 to 600 seconds, in tenths")
+}
+
+pub fn Field.pause(self) -> Pause {
+  if Seconds.read(@answer()) is some(seconds) and Pause.of(seconds) is some(time) { return time }
+  fail @mistake("from 0 to 600 seconds, in tenths")
+}
+
+// A title may be empty, so typing only a space clears it.
+pub fn Field.title(self) -> Title {
+  text = if @typed.is_empty() { @current } else { @typed.trim() }
+  Title.of(text)
+    else fail @mistake("up to {max_title_length} characters, with no control characters")
 }
 
 // Reads a rest on this line: beats as in 1.5, measures as in 2m or 2m+1.5, or all of the line.

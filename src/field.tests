@@ -32,3 +32,8 @@ test "a turn takes some time" {
   expect typed("2.5").turn_time() == 2.5
   expect typed(each("0", "601", "2.55", "soon")).turn_time() fails Mistake { .. }
 }
+
+test "a title has no control characters" {
+  control = each("\t", "\n", "\x1b", "\x7f", "\u{9b}", "\u{202e}")
+  expect typed("a{control}b").title() fails Mistake { .. }
+}

@@ -1,6 +1,7 @@
-// The questions that the editor answers to describe a line, a repeat or the paper.
+// The questions that the editor answers to describe a line, a movement, a repeat or the paper.
 import ./book { Pace, Paper }
 import ./field { Field, Mistake, rest_text }
+import ./movement { Movement }
 import ./music { Line, Measure, Repeat, Rest }
 import ./numbering { Span }
 import ./part { Part, Refusal }
@@ -8,18 +9,19 @@ import ./part { Part, Refusal }
 pub type Subject =
   | new_line(index: Size, joined: Size)
   | line(index: Size)
+  | movement(first_line: Size)
   | new_repeat
   | repeat(index: Size)
   | setup
 
 pub data Form { subject: Subject, title: Text, fields: List<Field>, problem: Text = "" }
 
-const first_line = Line { height: 20, measures: 4, tempo: 120 }
+const usual_line = Line { height: 20, measures: 4, tempo: 120 }
 
 // A new line starts out like the one before it, but with no rests. It joins the movement of the
 // selected line.
 pub fn new_line(part: Part, index: Size, selected: Size) -> Form {
-  model = part.lines.get(index - 1) else part.lines.first() else first_line
+  model = part.lines.get(index - 1) else part.lines.first() else usual_line
   fields = line_fields(Line { ..model, opening_rest: 0, closing_rest: 0 })
   Form {
     subject: :new_line(index, part.movement_of(selected)),
@@ -65,6 +67,40 @@ fn read_line(fields: [Field]) -> Line {
   }
 
   Line { ..unrested, opening_rest: opening.rest(unrested), closing_rest: closing.rest(unrested) }
+}
+
+// Asks about the movement that begins at this line, or about a new one. Movement 1 has no pause.
+pub fn movement_at(part: Part, first_line: Size) -> Form {
+  (title, described) = match part.movement_at(first_line) {
+    some(index) => ("Movement {index + 1}", part.movements[index])
+    none =>
+      ("New movement {part.movement_of(first_line) + 2}", Movement { pause: movement.usual_pause })
+  }
+
+  var fields: List<Field> = [
+    Field { label: "Title", hint: "Space for none", current: described.title, columns: 26 },
+    Field { label: "First measure", hint: "0 for a pickup", current: "{described.first_measure}" },
+  ]
+
+  if first_line > 0 {
+    fields.push(Field {
+      label: "Pause",
+      hint: "seconds, or 0 for attacca",
+      current: "{described.pause}",
+    })
+  }
+
+  Form { subject: :movement(first_line), title, fields }
+}
+
+fn read_movement(first_line: Size, fields: [Field]) -> Movement {
+  [title, first_measure, ..] = fields else panic("it's a movement's form")
+  Movement {
+    first_line,
+    title: title.title(),
+    first_measure: first_measure.whole_number(0, movement.max_first_measure),
+    pause: if fields is [_, _, pause] { pause.pause() } else { 0 },
+  }
 }
 
 // A new repeat starts out going from the end of this line to the top of its movement.
@@ -165,6 +201,7 @@ pub fn Form.applied_to(self, part: Part) -> Part {
       :new_line(_, joined) => result.keeps_movements_of(part, joined)
       :line(index) => result.keeps_movements_of(part, part.movement_of(index))
       :new_repeat | :repeat(_) => result.lines == part.lines and result.movements == part.movements
+      :movement(_) => result.is_pasted_like(part)
       :setup => result.has_music_of(part)
     }
   }
@@ -172,6 +209,7 @@ pub fn Form.applied_to(self, part: Part) -> Part {
   match @subject {
     :new_line(index, joined) => part.with_line_inserted(index, read_line(@fields), joined)
     :line(index) => part.with_line_replaced(index, read_line(@fields))
+    :movement(first_line) => part.with_movement(read_movement(first_line, @fields))
     :new_repeat => part.with_repeat(read_repeat(part, @fields))
     :repeat(index) => part.without_repeat(index).with_repeat(read_repeat(part, @fields))
     :setup => with_setup(part, @fields)

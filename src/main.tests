@@ -6,7 +6,7 @@ import tasks
 import unix { FakeTerminal }
 import extra/tui
 import ./book { Pace, Paper }
-import ./samples { line, page_list, part_like, part_on, two_movements, two_pages }
+import ./samples { line, one_movement, page_list, part_like, part_on, two_movements, two_pages }
 
 with Env = FakeEnv { vars: Map(), arguments: ["part.json"] },
   Fs, Disk, FileInfo, FileControl = FakeDisk.new(),
@@ -152,6 +152,13 @@ test "a change is saved while the program is still running" {
   })
 
   expect code == 0 and pages == "2"
+}
+
+test "a movement that's marked is there when the part is opened again" {
+  run_as_written()
+  Fs.files["part.json"] = part_file.encode(one_movement()).into_bytes()
+  Stdin.after(1s, "jjmTrès lent\rq")
+  expect main() == 0 and open("part.json").app.part() == two_movements()
 }
 
 test "the last change is saved at a quit or Ctrl-C, even if it's an undo" {

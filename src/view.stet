@@ -12,7 +12,7 @@ import ./wording
 
 const key_reminders = [
   "↑↓ select  ←→ slide  b/B blank page  f foldout  n next tight turn  p propose",
-  "a add  e edit  d delete  r repeats  s setup  u undo  ? help  q quit",
+  "a add  e edit  d delete  m movement  r repeats  s setup  u undo  ? help  q quit",
 ]
 
 pub fn show(edit app: App) {
@@ -188,6 +188,11 @@ fn editing_keys(edit app: App) {
   }
 
   if ui.is_pressed(:char('d')) { app.remove_selected() }
+  if has_lines and ui.is_pressed(:char('m')) {
+    app.mode = :form(forms.movement_at(app.part(), app.selected))
+  }
+
+  if ui.is_pressed(:char('M')) { app.join_selected() }
   if has_lines and ui.is_pressed(:char('r')) { app.mode = :repeats(0) }
   if ui.is_pressed(:char('s')) { app.mode = :form(forms.setup(app.part())) }
 }

@@ -3,8 +3,8 @@ import ./movement { Movement }
 import ./moves { Move }
 import ./music { Line, Repeat, Rest }
 import ./samples {
-  line, moved_about, page_list, part_like, part_on, repeat_into_rest, repeat_names, turn_and_back,
-  two_movements, two_pages,
+  line, moved_about, one_movement, page_list, part_like, part_on, repeat_into_rest, repeat_names,
+  turn_and_back, two_movements, two_pages,
 }
 
 const up = "\x1b[A"
@@ -156,7 +156,7 @@ test "the help takes the keys until it's closed" {
 
 test "a part is typed in line by line, each like the one before" {
   var app = App.new(Part.new())
-  expect press(edit app, ["edbfnu", right]).contains("Press a to add the first.")
+  expect press(edit app, ["edbfnumM", right]).contains("Press a to add the first.")
   _ = press(edit app, ["a25\t6\t3\t90\t\t1m+1\r", "a", down, "5\r"])
   first = Line { height: 25, measures: 6, beats_per_measure: 3, tempo: 90, closing_rest: 4 }
   expect app.part().lines == [first, Line { ..first, measures: 5, closing_rest: 0 }]
@@ -322,6 +322,53 @@ test "a repeat can't be left pointing past the end" {
   expect screen_after(["ra28\r", escape, "d"]).contains("A repeat needs measure 28")
 }
 
+test "m begins a movement, and M or undo takes it away" {
+  var app = App.new(one_movement())
+  expect press(edit app, ["jjmTrès lent\r"]).contains("Every turn has time")
+  expect app.part() == two_movements() and app.saving is :pending
+  expect selected_strip(press(edit app, ["k"])) == ("Page 1", "10.0s")
+  _ = press(edit app, ["j", each("M", "u")])
+  expect app.part() == one_movement()
+}
+
+test "m edits the movement that begins at the line, and line 1's has no pause" {
+  var app = App.new(two_movements(2.9, 9))
+  _ = press(edit app, ["m\r", "jjm\r"])
+  expect app.mode is :arranging and app.saving is :saved
+  _ = press(edit app, ["m\t0\t0\r"])
+  expect app.part() == two_movements(0, 0)
+  expect not press(edit app, ["kkm"]).contains("Pause")
+  _ = press(edit app, [escape, "mVif\t9999\r"])
+  expect app.part().movements[0] == Movement { title: "Vif", first_measure: 9999 }
+}
+
+test "a title has up to 40 characters of any size, and a space clears it" {
+  typed = each(" ", "è".repeat(40), "e\u{300}".repeat(40), "楽".repeat(40))
+  var app = App.new(two_movements())
+  _ = press(edit app, ["jjm", typed, "\r"])
+  expect app.part().movements[1].title == typed.trim()
+}
+
+test "a mark or a join that's refused says why, and changes nothing" {
+  (keys, message) = each(
+    ("jjjm\r", "the repeat 2:8→1."),
+    ("M", "Line 1 always begins movement 1"),
+    ("jM", "Line 2 doesn't begin a movement."),
+    ("jjm12345678901234567890123456789012345678901\r", "Title has to be up to 40 characters"),
+    ("jjm\t10000\r", "First measure has to be a whole number from 0 to 9999."),
+    ("jjm\t\t600.1\r", "Pause has to be from 0 to 600 seconds, in tenths."),
+    ("jjm\t\t1.25\r", "Pause has to be"),
+    ("jjm\t\t-1\r", "Pause has to be"),
+  )
+  var app = App.new(two_movements())
+  expect press(edit app, [keys]).contains(message) and app.part() == two_movements()
+}
+
+test "the help lists both keys for movements" {
+  expect screen_after(["?"])
+    .contains("m M        begin or edit a movement here, or join it to the one before")
+}
+
 test "each movement counts from its first measure, for its lines and its repeats" {
   (first, third, fourth, repeat) = each(
     (1, "1-4", "5-8", "2:8 back to 2:1"),
@@ -475,6 +522,7 @@ const every_key = [
   "1",
   "9",
   "m",
+  "M",
 ]
 
 test "whatever is typed, undo leads back to the start" (choices: List<u8>) {
@@ -545,6 +593,6 @@ test "a form that's submitted as it was opened changes nothing" {
 test "a screen of any size can be drawn" (columns: u8, rows: u8, selected: u8) {
   var app = sample(), session = ui.Session.new((Int(columns), Int(rows)))
   app.select(selected)
-  session.send_keys(each("", "f", "?", "e", "r", "p"))
+  session.send_keys(each("", "f", "?", "e", "r", "p", "m", "mI\r"))
   _ = render(edit session, edit app)
 }
