@@ -31,7 +31,7 @@ pub fn help(edit app: App) {
     for (keys, action) in key_guide { ui.label(keys.pad_end(11) + action) }
     ui.label("")
     ui.text(
-      "A strip shows notes as ━ and rests as ·, and then the seconds that a turn after it would have. Green is enough."
+      "A strip shows notes as ━ and rests as ·, and then the seconds that a turn after it would have. Green is enough. § begins a movement."
     )
     if ui.is_pressed(:escape, help: "close")
         or ui.is_pressed(:char('?'))

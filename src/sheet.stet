@@ -17,11 +17,13 @@ pub fn text(part: Part) -> Text {
 
 fn strip_table(part: Part) -> Text {
   var rows: List<List<Text>> = [["Page", "Side", "Line", "Measures", "Top", "Height"]]
+  var headings_by_row = Map<Int, Text>()
   for page in pages_to_print(part) {
     place: List<Text> = [wording.short_name(page), page.side().name]
     (first, end) = part.lines_on(page)
     if first == end { rows.push(place + ["", "blank"]) }
     for line in first..end {
+      if wording.heading_at(part, line) is some(heading) { headings_by_row[rows.size] = heading }
       top = part.positions[line].top
       rows.push(
         place + ["{line + 1}", wording.measures(part, line), "{top}", "{part.lines[line].height}"]
@@ -29,7 +31,15 @@ fn strip_table(part: Part) -> Text {
     }
   }
 
-  unicode.format_table(rows, [:left, :left, :right, :left, :right, :right])
+  // Headings go in afterward, so that a long title doesn't widen a column.
+  aligned = unicode.format_table(rows, [:left, :left, :right, :left, :right, :right])
+  var headed = ""
+  for index, row in aligned.lines() {
+    if headings_by_row.get(index) is some(heading) { headed.add("\n{heading}\n") }
+    headed.add("{row}\n")
+  }
+
+  headed
 }
 
 // The last spread is printed whole, so that an empty foldout there isn't a surprise.

@@ -1,6 +1,9 @@
+import ./movement { Movement }
 import ./moves { Move }
 import ./music { Repeat }
-import ./samples { line, moved_about, part_on, repeat_into_rest, turn_and_back }
+import ./samples {
+  line, moved_about, one_movement, part_on, repeat_into_rest, turn_and_back, two_movements,
+}
 
 test "the sheet lists every strip, blank page and turn" {
   lines = [line(), line(45, 0, 3.5), line(), line(), line()]
@@ -26,6 +29,42 @@ test "the sheet lists every strip, blank page and turn" {
     3+→4              0.0    3.0  too tight
 
     """
+}
+
+test "each movement has a heading before its first strip, and its own numbers" {
+  part = moves.apply(moves.apply(two_movements(), :insert_blank, 2), :slide_forward, 3)
+  expect text(part) == """
+    Pages are 297 mm high. Tops are in mm from the top edge.
+
+    Page  Side   Line  Measures  Top  Height
+
+    Movement 1
+    1     right     1  1-4        15      20
+    1     right     2  5-8        43      20
+    2     left         blank
+
+    Movement 2: Très lent
+    3     right     3  1-4        15      20
+    4     left      4  5-8        15      20
+    5     right        blank
+
+    2 of 3 turns too tight.
+
+    Turn  Repeat  Seconds  Needs
+    1→3              10.0    3.0
+    3→4               0.0    3.0  too tight
+    4→3   2:8→1       0.0    4.0  too tight
+
+    """
+}
+
+test "a part's only movement has a heading just if it has a title, which is printed whole" {
+  pickup = text(one_movement().with_movement(Movement { first_measure: 0 }))
+  expect pickup.contains(" 0-3 ") and not pickup.contains("Movement")
+
+  title = "楽".repeat(40)
+  expect text(one_movement().with_movement(Movement { title }))
+    .contains("\nMovement 1: {title}\n1 ")
 }
 
 test "a part on one spread has no turns to list" {

@@ -78,12 +78,13 @@ fn draw_page(edit frame: Frame, review: Review, page: Page, selected: Size) {
   }
 }
 
-// A strip has its line's number, its measures if the page is wide, its staff, and the seconds that
-// a turn after it would have.
+// A strip has its line's number, a § if it begins a movement, its measures if the page is wide, its
+// staff, and the seconds that a turn after it would have.
 fn draw_strip(edit frame: Frame, row: Int, review: Review, line: Size, is_selected: Bool) {
   part = review.part
   number = "{line + 1}".pad_start("{part.lines.size}".size)
-  var heading = "{if is_selected { "▸" } else { " " }}{number} "
+  mark = if wording.heading_at(part, line) is none { " " } else { "§" }
+  var heading = "{if is_selected { "▸" } else { " " }}{number}{mark}"
   if frame.columns >= 34 { heading.add("m.{wording.measures(part, line)} ".pad_end(10)) }
 
   timing = review.timing_after(line)

@@ -37,6 +37,7 @@ pub fn show(edit app: App) {
       })
     }))
 
+    if movement_details(app.shown().part, app.selected) is some(details) { ui.label(details) }
     ui.label(line_details(app.shown().part, app.selected))
   }
 
@@ -148,6 +149,12 @@ fn draw_turns(edit frame: Frame, review: Review, selected: Size) {
       underline: is_here,
     })
   }
+}
+
+fn movement_details(part: Part, line: Size) -> Text? {
+  index = part.movement_of(line)
+  heading = try wording.heading(part, index)
+  if index == 0 { heading } else { "{heading} · {part.movements[index].pause} s pause before" }
 }
 
 fn line_details(part: Part, index: Size) -> Text {

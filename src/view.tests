@@ -364,6 +364,32 @@ test "a mark or a join that's refused says why, and changes nothing" {
   expect press(edit app, [keys]).contains(message) and app.part() == two_movements()
 }
 
+test "a strip that begins a movement is marked, and the selected line's movement is named" {
+  var app = App.new(two_movements())
+  first = press(edit app, [])
+  expect first.contains("▸1§━") and first.contains(" 2 ━") and first.contains("\nMovement 1\n")
+
+  last = press(edit app, [end])
+  expect last.contains(" 3§━") and last.contains("▸4 ━")
+  expect last.contains("\nMovement 2: Très lent · 10.0 s pause before\nLine 4: m.5-8 ")
+}
+
+test "the widest title hides neither the mark nor the measures, even beside a foldout" {
+  var app = App.new(two_movements())
+  screen = press(edit app, ["jjfm", "楽".repeat(40), "\t9999\t600\r"])
+  expect screen.contains("▸3§") and screen.contains("Movement 2: 楽")
+  expect screen.contains("Line 3: m.9999-10002 ")
+}
+
+test "a part's only movement is marked just if it has a title" {
+  var app = App.new(one_movement())
+  untitled = press(edit app, ["m\t0\r"])
+  expect not untitled.contains("§") and not untitled.contains("Movement")
+
+  titled = press(edit app, ["mVif\r"])
+  expect titled.contains("▸1§") and titled.contains("\nMovement 1: Vif\n")
+}
+
 test "the help lists both keys for movements" {
   expect screen_after(["?"])
     .contains("m M        begin or edit a movement here, or join it to the one before")

@@ -15,6 +15,16 @@ pub fn measures(part: Part, line: Size) -> Text {
   "{span.number_of(first)}-{span.number_of(last)}"
 }
 
+// Names the movement at this index. A part with one untitled movement has no heading.
+pub fn heading(part: Part, index: Size) -> Text? {
+  title = part.movements[index].title
+  if not title.is_empty() { return "Movement {index + 1}: {title}" }
+  if part.movements.size > 1 { "Movement {index + 1}" } else { none }
+}
+
+// Returns the heading of the movement that begins at this line, if there is one.
+pub fn heading_at(part: Part, line: Size) -> Text? { heading(part, try part.movement_at(line)) }
+
 pub fn turn_pages(part: Part, turn: Turn) -> Text {
   "{short_name(part.positions[turn.from_line].page)}→{short_name(part.positions[turn.to_line].page)}"
 }
