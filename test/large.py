@@ -30,11 +30,12 @@ def type_into_program(keys):
     assert program.wait() == 0
 
 
-def arrange(name, lines, repeats=(), paper_height=297):
+def arrange(name, lines, repeats=(), paper_height=297, movements=()):
     """Accepts the last proposal, and checks what's saved."""
     with open("part.json", "w") as file:
         strips = [{"line": line} for line in lines]
-        json.dump({"paper": {"height": paper_height}, "repeats": repeats, "strips": strips}, file)
+        paper = {"height": paper_height}
+        json.dump({"paper": paper, "movements": movements, "repeats": repeats, "strips": strips}, file)
 
     started = time.monotonic()
     type_into_program(b"pjj\rq")
@@ -86,4 +87,19 @@ arrange(
         {**line(20, 900_000), "measures": 9_999, "beats_per_measure": 99, "tempo": index % 999 + 1}
         for index in range(10_000)
     ],
+)
+# Only the pauses give any time.
+arrange(
+    "10,000 movements, each with a repeat",
+    [line(20, 0)] * 10_000,
+    [{"movement": number, "from": 10_002, "to": 9_999} for number in range(1, 10_001)],
+    movements=[
+        {"first_line": number, "title": "è" * 40, "first_measure": 9_999}
+        for number in range(1, 10_001)
+    ],
+)
+arrange(
+    "10,000 silent movements, whose pauses are all in one rest",
+    [line(20, 16)] * 10_000,
+    movements=[{"first_line": 1}] + [{"first_line": n, "pause": 600} for n in range(2, 10_001)],
 )
