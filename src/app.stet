@@ -125,8 +125,9 @@ pub fn App.join_selected(edit self) {
 // Takes a part in which the line at this index has been added, edited or deleted, in the selected
 // line's movement.
 fn App.change_line(edit self, take part: Part, index: Size) {
-  span = @part().spans[@part().movement_of(@selected)]
-  repeats = @part().repeats.filter(repeat => span.holds(repeat))
+  changed = @part().movement_of(@selected)
+  repeats =
+    @part().repeats.filter(repeat => numbering.movement_with(@part().spans, repeat.from) == changed)
   displaced = music.displaced(repeats, @part().lines, part.lines, index)
   if displaced.first() is some(first) {
     var names = numbering.repeat_name(@part().spans, first)

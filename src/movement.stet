@@ -43,6 +43,27 @@ pub fn end_of(movements: [Movement], index: Size, line_count: Size) -> Size {
   if index + 1 < movements.size { movements[index + 1].first_line } else { line_count }
 }
 
+pub spec fn are_resized(
+  after: [Movement],
+  before: [Movement],
+  index: Size,
+  old_count: Size,
+  line_count: Size,
+) -> Bool {
+  if line_count == 0 { return after == [Movement {}] }
+  changed = before.get(index) else return false
+  added = line_count - old_count
+  removed = if changed.first_line == end_of(before, index, old_count) + added { 1 } else { 0 }
+  after.size == before.size - removed and every i, now in after {
+    old_index = if i >= index { i + removed } else { i }
+    was = before[old_index]
+    now.first_line == was.first_line + (if old_index > index { added } else { 0 })
+      and now.title == was.title
+      and now.first_measure == was.first_measure
+      and (i == 0 or now.pause == was.pause)
+  }
+}
+
 // Returns the movements after the one at this index has gained or lost lines, so that the part has
 // `line_count` of them and not `old_count`. If it has none left, it's removed.
 pub fn resized(
@@ -51,6 +72,12 @@ pub fn resized(
   old_count: Size,
   line_count: Size,
 ) -> List<Movement> {
+  proved require divide(movements, old_count) and index < movements.size
+  proved require movements[index].first_line
+    <= end_of(movements, index, old_count) + line_count - old_count
+
+  claim are_resized(result, movements, index, old_count, line_count)
+
   if line_count == 0 { return [Movement {}] }
 
   var moved = copy movements

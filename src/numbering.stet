@@ -12,7 +12,7 @@ pub fn Span.number_of(self, measure: Int) -> Int { measure - @first + @first_num
 
 pub fn Span.measure_numbered(self, number: Int) -> Int { number - @first_number + @first }
 
-pub fn Span.holds(self, repeat: Repeat) -> Bool {
+pub spec fn Span.holds(self, repeat: Repeat) -> Bool {
   @first <= repeat.from <= @last and @first <= repeat.to <= @last
 }
 
@@ -35,6 +35,9 @@ pub fn spans_of(lines: [Line], movements: [Movement]) -> List<Span> {
 
   var spans = List<Span>(), last = 0
   for index, marked in movements {
+    invariant last == measures_before(lines, movements.get(index)?.first_line else lines.size)
+    invariant spans.size == index and every i, span in spans { span.is_of(lines, movements, i) }
+
     first = last + 1
     last += music.measure_count(
       lines[marked.first_line..movement.end_of(movements, index, lines.size)]

@@ -1,5 +1,7 @@
 // A player's part: the music, the book, and where each strip is pasted. Each change returns a new
 // part, or fails with a Refusal.
+part proofs/part
+
 import ./book { Book, Pace, Page, Paper, first_page }
 import ./counting
 import ./layout { Position, is_as_wanted, is_laid_out, is_stacked }
@@ -109,32 +111,28 @@ pub fn checked_spans(lines: [Line], movements: [Movement]) -> List<Span> {
   numbering.spans_of(lines, movements)
 }
 
-// The refusal of a repeat that needs a measure which the movement at this index doesn't have.
-pub fn missing_measure(spans: [Span], index: Size, measure: Int) -> Refusal {
-  number = spans[index].number_of(measure)
-  if spans.size == 1 and measure >= 1 {
-    :no_such_measure(number)
-  } else {
-    :not_in_movement(index, number)
-  }
+// The refusal of a repeat that needs a measure past the end of the movement at this index.
+pub fn past_the_end(spans: [Span], index: Size, number: Int) -> Refusal {
+  if spans.size == 1 { :no_such_measure(number) } else { :not_in_movement(index, number) }
 }
 
-fn check_music(lines: [Line], spans: [Span], repeats: [Repeat]) {
+fn check_music(lines: [Line], movements: [Movement], repeats: [Repeat]) {
   claim succeeds
-    == (music.is_playable(lines, repeats) and every repeat in repeats {
-      any span in spans { span.holds(repeat) }
-    })
+    == (music.is_playable(lines, repeats)
+      and movement.divide(movements, lines.size)
+      and are_within_movements(lines, movements, repeats))
 
   if lines.find_where(line => not line.has_room_for_rests()) is some(index) {
     fail Refusal.rests_too_long(index)
   }
 
+  spans = checked_spans(lines, movements)
   for repeat in repeats {
     index = numbering.movement_with(spans, min(repeat.from, repeat.to))
-    furthest = max(repeat.from, repeat.to)
-    if furthest > spans[index].last { fail missing_measure(spans, index, furthest) }
+    (span, furthest) = (spans[index], max(repeat.from, repeat.to))
+    if furthest > span.last { fail past_the_end(spans, index, span.number_of(furthest)) }
     if repeat.to == repeat.from + 1 {
-      fail Refusal.repeat_goes_nowhere(spans[index].number_of(repeat.from))
+      fail Refusal.repeat_goes_nowhere(span.number_of(repeat.from))
     }
   }
 }
@@ -171,8 +169,8 @@ pub fn Part.arranged(
     }
   }
 
-  spans = checked_spans(lines, movements)
-  check_music(lines, spans, repeats)
+  check_music(lines, movements, repeats)
+  spans = numbering.spans_of(lines, movements)
   positions = layout.settle(book, lines, wanted) catch misfit {
     match misfit {
       :too_tall(index) => fail Refusal.too_tall(index)
@@ -265,6 +263,8 @@ spec fn Part.has_movement_of(self, before: Part, index: Int, old_index: Int) -> 
 // A line has changed in the movement at this index. Every other movement has the same lines, so
 // its repeats fall on the same music. The changed one is only removed if it has no repeats.
 pub spec fn Part.keeps_movements_of(self, before: Part, changed: Int) -> Bool {
+  opaque
+
   removed = if before.lines_in(changed).size == 1 and @lines.size < before.lines.size {
     1
   } else {
@@ -284,16 +284,26 @@ pub spec fn Part.keeps_movements_of(self, before: Part, changed: Int) -> Bool {
 
 // Takes lines that differ from the part's by one line, in the movement at the index `changed`.
 fn Part.with_lines(self, take lines: List<Line>, wanted: [Page], changed: Size) -> Part {
+  proved require @differs_only_in(changed, lines)
+
+  claim if succeeds {
+    result.lines == old lines and result.keeps_movements_of(self, changed)
+  }
+
   last = @spans[changed].last
   added = music.measure_count(lines) - music.measure_count(@lines)
   for repeat in @repeats {
     furthest = max(repeat.from, repeat.to)
-    if last + added < furthest <= last { fail missing_measure(@spans, changed, furthest) }
+    if last + added < furthest <= last {
+      fail past_the_end(@spans, changed, @spans[changed].number_of(furthest))
+    }
   }
 
   repeats = @repeats.map(repeat => if repeat.from > last { repeat.shifted(added) } else { repeat })
   movements = movement.resized(@movements, changed, @lines.size, lines.size)
-  Part.arranged(@book, lines, movements, repeats, wanted)
+  after = Part.arranged(@book, lines, movements, repeats, wanted)
+  proof movements_are_kept(self, after, changed)
+  after
 }
 
 // The new line joins the movement at the index `joined`, which has to reach that place. It goes on

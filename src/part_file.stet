@@ -7,7 +7,7 @@ import ./layout { Position, is_as_wanted }
 import ./movement { FirstMeasure, Movement, Pause, Title }
 import ./music { Line, Measure, Repeat, Rest }
 import ./numbering { Span }
-import ./part { Part, Refusal, checked_spans, missing_measure }
+import ./part { Part, Refusal, checked_spans, past_the_end }
 
 type RightPage = PageNumber where it % 2 == 1, "a foldout hangs from an odd page"
 
@@ -27,8 +27,8 @@ data SavedMovement {
 
 data SavedRepeat {
   movement: Ordinal = 1,
-  from: Size,
-  to: Size,
+  from: Int,
+  to: Int,
   rest_before: Rest? = none,
   rest_after: Rest? = none,
 }
@@ -80,7 +80,12 @@ spec fn Strip.is_at(self, position: Position) -> Bool {
   @page == position.page.number and @side == position.page.side() and @top == position.top
 }
 
-fn saved_movement(marked: Movement) -> SavedMovement {
+fn saved_movement(part: Part, index: Size) -> SavedMovement {
+  require index < part.movements.size
+
+  claim result.describes(part.movements[index])
+
+  marked = part.movements[index]
   SavedMovement {
     first_line: marked.first_line + 1,
     title: marked.title,
@@ -89,12 +94,17 @@ fn saved_movement(marked: Movement) -> SavedMovement {
   }
 }
 
-fn saved_repeat(spans: [Span], repeat: Repeat) -> SavedRepeat {
-  index = numbering.movement_with(spans, repeat.from)
+fn saved_repeat(part: Part, index: Size) -> SavedRepeat {
+  require index < part.repeats.size
+
+  claim result.describes(part.spans, part.repeats[index])
+
+  repeat = part.repeats[index]
+  within = numbering.movement_with(part.spans, repeat.from)
   SavedRepeat {
-    movement: index + 1,
-    from: spans[index].number_of(repeat.from),
-    to: spans[index].number_of(repeat.to),
+    movement: within + 1,
+    from: part.spans[within].number_of(repeat.from),
+    to: part.spans[within].number_of(repeat.to),
     rest_before: repeat.rest_before,
     rest_after: repeat.rest_after,
   }
@@ -114,8 +124,8 @@ fn to_saved(part: Part) -> Saved {
   })
 
   foldouts = part.book.spreads_with_foldout.map(spread => RightPage(2 * spread + 1))
-  movements = part.movements.map(saved_movement)
-  repeats = part.repeats.map(repeat => saved_repeat(part.spans, repeat))
+  movements = List.filled_by(part.movements.size, index => saved_movement(part, index))
+  repeats = List.filled_by(part.repeats.size, index => saved_repeat(part, index))
   Saved { paper: part.book.paper, pace: part.book.pace, foldouts, movements, repeats, strips }
 }
 
@@ -141,11 +151,11 @@ fn read_movements(listed: [SavedMovement]) -> List<Movement> {
   })
 }
 
-fn read_measure(spans: [Span], index: Size, number: Size) -> Measure {
+fn read_measure(spans: [Span], index: Size, number: Int) -> Measure {
   span = spans.get(index) else fail Refusal.no_such_movement(index)
-  measure = span.measure_numbered(number)
-  if measure < span.first or measure > span.last { fail missing_measure(spans, index, measure) }
-  measure
+  if number < span.first_number { fail Refusal.not_in_movement(index, number) }
+  if number > span.number_of(span.last) { fail past_the_end(spans, index, number) }
+  span.measure_numbered(number)
 }
 
 fn read_repeat(spans: [Span], saved: SavedRepeat) -> Repeat {

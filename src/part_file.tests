@@ -78,6 +78,11 @@ test "a file's repeat has to stay in its movement" {
     (`{"from": 12, "to": 9}`, "measure 12, which is outside movement 1."),
     (`{"from": 4, "to": 0}`, "measure 0, which is outside movement 1."),
     (`{"movement": 2, "from": 1, "to": 8}`, "measure 8, which is outside movement 2."),
+    (`{"from": -1, "to": 1}`, "measure -1, which is outside movement 1."),
+    (
+      `{"movement": 2, "from": 9223372036854775807, "to": 1}`,
+      "measure 9223372036854775807, which is outside movement 2.",
+    ),
     (`{"movement": 3, "from": 4, "to": 1}`, "movement 3, which is past the end."),
   )
   expect reason_for(by_hand(two_marks, repeat)) == "A repeat needs {reason}"
