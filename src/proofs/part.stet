@@ -34,8 +34,6 @@ proof fn measures_in_same_start(a: [Line], b: [Line], end: Int, line: Int) {
   require 0 <= line <= end <= min(a.size, b.size) and a[..end] == b[..end]
 
   claim counting.measures_before(b, line) == counting.measures_before(a, line)
-
-  prove a[..line] == b[..line]
 }
 
 proof fn measures_in_same_end(a: [Line], b: [Line], start: Int, line: Int) {
@@ -44,8 +42,6 @@ proof fn measures_in_same_end(a: [Line], b: [Line], start: Int, line: Int) {
 
   claim counting.measures_before(b, line + b.size - a.size)
     == counting.measures_before(a, line) + measures_added(a, b)
-
-  prove a[line..] == b[line + b.size - a.size..]
 }
 
 proof fn measures_in_order(lines: [Line], earlier: Int, later: Int) {
@@ -63,15 +59,11 @@ proof fn earlier_movement_is_kept(before: Part, after: Part, changed: Size, inde
   start = before.movements[changed].first_line
   (first, end) = (before.movements[index].first_line, before.movements[index + 1].first_line)
   measures_in_same_start(before.lines, after.lines, start, first)
-  measures_in_same_start(before.lines, after.lines, start, end)
   measures_in_order(
     before.lines,
     end,
     movement.end_of(before.movements, changed, before.lines.size),
   )
-  prove after.movements[index].first_line == first
-  prove movement.end_of(after.movements, index, after.lines.size) == end
-  prove after.spans[index] == before.spans[index]
 }
 
 proof fn later_movement_is_kept(before: Part, after: Part, changed: Size, old_index: Size) {
@@ -87,12 +79,6 @@ proof fn later_movement_is_kept(before: Part, after: Part, changed: Size, old_in
   measures_in_same_end(before.lines, after.lines, start, first)
   measures_in_same_end(before.lines, after.lines, start, end)
   measures_in_order(before.lines, start, first)
-  prove after.movements[index].first_line == first + after.lines.size - before.lines.size
-  prove movement.end_of(after.movements, index, after.lines.size)
-    == end + after.lines.size - before.lines.size
-  added = measures_added(before.lines, after.lines)
-  prove after.spans[index].first == before.spans[old_index].first + added
-  prove after.spans[index].last == before.spans[old_index].last + added
 }
 
 proof fn changed_movement_is_kept(before: Part, after: Part, changed: Size) {
@@ -106,11 +92,8 @@ proof fn changed_movement_is_kept(before: Part, after: Part, changed: Size) {
       and after.has_movement_of(before, changed, changed)
   }
 
-  first = before.movements[changed].first_line
   end = movement.end_of(before.movements, changed, before.lines.size)
-  measures_in_same_start(before.lines, after.lines, first, first)
   measures_in_same_end(before.lines, after.lines, end, end)
-  prove before.lines_in(changed).size == end - first
 }
 
 proof fn movements_are_kept(before: Part, after: Part, changed: Size) {
