@@ -140,6 +140,13 @@ spec fn is_same_part(a: Part, b: Part) -> Bool {
 }
 
 fn read_movements(listed: [SavedMovement]) -> List<Movement> {
+  claim every part: Part {
+    if listed.size == part.movements.size
+        and every i, saved in listed { saved.describes(part.movements[i]) } {
+      succeeds and result == part.movements
+    }
+  }
+
   opening = listed.first() else return [Movement {}]
   if opening.first_line == 1 and opening.pause is not none { fail Refusal.pause_at_start }
 
@@ -159,6 +166,10 @@ fn read_measure(spans: [Span], index: Size, number: Int) -> Measure {
 }
 
 fn read_repeat(spans: [Span], saved: SavedRepeat) -> Repeat {
+  claim every repeat: Repeat {
+    if saved.describes(spans, repeat) { succeeds and result == repeat }
+  }
+
   Repeat {
     from: read_measure(spans, saved.movement - 1, saved.from),
     to: read_measure(spans, saved.movement - 1, saved.to),
@@ -195,6 +206,10 @@ fn from_saved(saved: Saved) -> Part {
 
   movements = read_movements(saved.movements)
   spans = checked_spans(lines, movements)
+  prove every part: Part {
+    if saved.describes(part) { spans == part.spans }
+  }
+
   repeats = saved.repeats.map(listed => read_repeat(spans, listed))
   Part.arranged(book, lines, movements, repeats, wanted)
 }
