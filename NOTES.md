@@ -1,7 +1,7 @@
 # Notes
 
 ## Open questions
-- Should a skip's rest stop at its movement's edge? If a skip forward lands in a rest that runs to the movement's end, its rest goes on into the next movement's opening rest, and likewise back from its sign. The ticket says that a repeat is "otherwise timed as today", so it does: it has those written rests, has none of the pause, and is charged for a turn at that break.
+- Should a cut accept a typed rest that's shorter than the one the line already lists there? Say that a line opens with 10 beats of rest and is cut after 8, so that 2 are left for the second half, and Rest after is typed as 1. The ticket says that the opening rest stays, and also that what's typed becomes the half's rest. For now what's typed wins, as a correction, since that can only give a turn less time.
 
 ## Rules that must always hold
 1. Every line appears exactly once, and in musical order.
@@ -16,6 +16,8 @@
 10. A repeat never leaves its movement.
 11. Changing a line never changes another movement's measure numbers, or the music that its repeats fall on.
 12. A turn only gets a pause that the player has at that turn.
+13. A cut changes no measure's number, and leaves every repeat's signs on the same music.
+14. A cut that's refused or canceled changes nothing.
 
 ## Other rules
 - A turn takes 3 seconds, and a repeat 4, since the player also has to find the place. The editor can change both.
@@ -29,7 +31,10 @@
 - Marking, editing or joining a movement moves no strip, and leaves every sign on the same music. A mark between a repeat's two signs is refused, and the message names the first such repeat. `M` is refused on line 1, and on a line that begins no movement.
 - A line that's added or inserted joins the selected line's movement, and goes on the page of the line before it if there's room, even as a movement's new first line. If a first line is deleted, the next takes over its title, first measure and pause.
 - Deleting a movement's only line removes the movement, and is refused while it has a repeat. If that was movement 1, the next keeps its title and first measure, and loses its pause.
+- A cut loses none of a line's rests. An opening rest that's longer than the first half fills it, and what's left opens the second. A closing rest runs back into the first half in the same way, so a silent line gives two silent halves. A rest that's typed at the cut takes the place of what ran over on that side.
+- A rest that's typed at a cut has to fit its half as it would in a line's form, beside that half's other rest. `all` is the whole half.
 - A pause is part of the rest at its line break, and the ordinary turns in that rest share it. A sign at a movement's end comes before the pause, so an earlier turn doesn't have it. A landing at a movement's start comes after the pause, so a later turn doesn't have it. A repeat never has any of a pause.
+- A skip's rest runs over its movement's edge into the neighbor's written rests, with none of the pause, and is charged for a turn at that break.
 - A turn has the whole rest around it, through any silent lines, but not past a repeat sign or back before a repeat's landing. Its seconds are added up exactly, and then rounded down to a tenth.
 - A blank spread takes two turns. Where several ordinary turns, those at line breaks, fall in one rest, each has what the earlier ones leave, even if a landing lies between them. Nothing comes off them for a repeat.
 - A repeat has what the ordinary turns in its rest leave, and never less than 0.0. Those are the turns from the start of its counted rest to its sign, and from its landing to the end of that rest. One at either far end counts, and one exactly at the sign or the landing doesn't. Each side is counted by itself, so where the repeated music is all rest, a turn in it is charged for both times through, and one at the sign is charged once.
