@@ -33,6 +33,19 @@ pub fn Line.has_room_for_rests(self) -> Bool {
 
 pub fn Line.is_silent(self) -> Bool { @opening_rest + @closing_rest >= @length() }
 
+// Returns the line's first few measures, and the others. A rest that runs over the barline between
+// them goes on in the other half.
+pub fn Line.halves(self, measures: MeasureCount) -> (Line, Line) {
+  require measures < @measures
+
+  var first = Line { ..self, measures }, second = Line { ..self, measures: @measures - measures }
+  first.opening_rest = min(@opening_rest, first.length())
+  second.opening_rest = @opening_rest - first.opening_rest
+  second.closing_rest = min(@closing_rest, second.length())
+  first.closing_rest = @closing_rest - second.closing_rest
+  (first, second)
+}
+
 // Returns a line's first and last measures, counted through the whole part from 1.
 pub fn measure_numbers(lines: [Line], index: Size) -> (Int, Int) {
   require index < lines.size

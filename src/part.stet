@@ -6,7 +6,7 @@ import ./book { Book, Pace, Page, Paper, first_page }
 import ./counting
 import ./layout { Position, is_as_wanted, is_laid_out, is_stacked }
 import ./movement { Movement }
-import ./music { Line, Repeat }
+import ./music { Line, MeasureCount, Repeat, Rest }
 import ./numbering { Span }
 
 pub type Part {
@@ -57,6 +57,8 @@ pub type Refusal =
   | misplaced_movement(index: Size)
   | pause_at_start
   | nothing_to_join(index: Size)
+  | overfills_first_half(half: Line)
+  | overfills_second_half(half: Line)
   | no_page_before
   | no_room_on(Page)
   | no_blank_page
@@ -79,10 +81,19 @@ pub fn Refusal.message(self) -> Text {
     :pause_at_start => "Movement 1 can't have a pause."
     :nothing_to_join(0) => "Line 1 always begins movement 1, so it can't be joined."
     :nothing_to_join(index) => "Line {index + 1} doesn't begin a movement."
+    :overfills_first_half(half) => "The rest before the cut doesn't fit the first half, which is {length_beside(half, half.opening_rest)}."
+    :overfills_second_half(half) => "The rest after the cut doesn't fit the second half, which is {length_beside(half, half.closing_rest)}."
     :no_page_before => "There's no page before page 1."
     :no_room_on(page) => "There's no room on {page.name()}."
     :no_blank_page => "There's no blank page just before this one."
   }
+}
+
+// Says how long a half is, and how much of that its other rest takes.
+fn length_beside(half: Line, other_rest: Rest) -> Text {
+  length = "{(half.measures * half.beats_per_measure).with_noun("beat", "beats")} long"
+  if other_rest == 0 { return length }
+  "{length} and already rests for {other_rest.text().without_trailing_zeros()}"
 }
 
 pub fn Part.new() -> Part {
@@ -345,6 +356,30 @@ pub fn Part.without_line(self, index: Size) -> Part {
   lines.remove(index)
   wanted.remove(index)
   @with_lines(lines, wanted, @movement_of(index))
+}
+
+// Cuts the line at this index in two, after this many of its measures. A rest that's given for a
+// side of the cut takes the place of any that the line has there.
+pub fn Part.with_line_cut(
+  self,
+  index: Size,
+  measures: MeasureCount,
+  rest_before: Rest? = none,
+  rest_after: Rest? = none,
+) -> Part {
+  require index < @lines.size and measures < @lines[index].measures
+
+  var (first, second) = @lines[index].halves(measures)
+  if rest_before is some(rest) { first.closing_rest = rest }
+  if rest_after is some(rest) { second.opening_rest = rest }
+  if not first.has_room_for_rests() { fail Refusal.overfills_first_half(first) }
+  if not second.has_room_for_rests() { fail Refusal.overfills_second_half(second) }
+
+  lines = @lines[..index] + [first, second] + @lines[index + 1..]
+  movements = movement.resized(@movements, @movement_of(index), @lines.size, lines.size)
+  var wanted = @pages()
+  wanted.insert(index + 1, wanted[index])
+  Part.arranged(@book, lines, movements, @repeats, wanted)
 }
 
 pub fn Part.with_repeats(self, take repeats: List<Repeat>) -> Part {

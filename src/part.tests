@@ -38,6 +38,40 @@ test "a line that doesn't fit its page or its rests is refused" {
   expect part.with_setup(Paper { ..small_paper, margin: 70 }, Pace {}) fails Refusal.too_tall(0)
 }
 
+test "a cut's halves stay on the line's page, and push on what no longer fits" {
+  part = part_on([line(); 5], [1, 1, 1, 3, 4])
+  expect page_list(part.with_line_cut(each(0, 2), 2)) == "1 1 1 2 3 4"
+  expect page_list(part.with_line_cut(3, 2)) == "1 1 1 3 3 4"
+  expect page_list(part.with_line_cut(4, 2)) == "1 1 1 3 4 4"
+}
+
+test "a cut that would spill past the last page is refused" {
+  expect part_on([line(100)], [9999]).with_line_cut(0, 2) fails Refusal.too_many_pages
+}
+
+test "both halves are in the line's movement, and no measure or sign is renumbered" {
+  (index, first_line) = each((0, 3), (1, 3), (2, 2), (3, 2))
+  part = two_movements(first_measure: 0)
+  cut = part.with_line_cut(index, each(1, 2, 3))
+  expect cut.movements == [part.movements[0], Movement { ..part.movements[1], first_line }]
+  expect cut.spans == part.spans and cut.repeats == part.repeats
+}
+
+test "a rest that's given for a cut takes the place of what ran over it" {
+  part = part_on([line(30, 10, 1)], [1])
+  expect part.with_line_cut(0, 2).lines[1].opening_rest == 2
+  expect part.with_line_cut(0, 2, rest_after: 1).lines[1].opening_rest == 1
+  expect part.with_line_cut(0, 2, rest_before: 3).lines
+    == [Line { ..line(30, 8, 3), measures: 2 }, Line { ..line(30, 2, 1), measures: 2 }]
+}
+
+test "a rest that's given for a cut has to fit beside its half's other rest" {
+  part = part_on([line(30, 1, 2)], [1])
+  expect part.with_line_cut(0, 2, 7, 6).lines.all(half => half.is_silent())
+  expect part.with_line_cut(0, 2, rest_before: 7.01) fails Refusal.overfills_first_half(_)
+  expect part.with_line_cut(0, 2, rest_after: 6.01) fails Refusal.overfills_second_half(_)
+}
+
 test "a blank page has no lines on it" {
   part = part_on([line(); 3], [1, 1, 3])
   expect part.lines_on(first_page) == (0, 2)
