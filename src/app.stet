@@ -116,6 +116,15 @@ pub fn App.remove_selected(edit self) {
   @change_line(shorter, line)
 }
 
+pub fn App.open_cut_form(edit self) {
+  line = @part().lines.get(@selected) else return
+  if line.measures == 1 {
+    return @tell("Line {@selected + 1} has only one measure, so it can't be cut.")
+  }
+
+  @mode = :form(forms.cut(@part(), @selected))
+}
+
 pub fn App.join_selected(edit self) {
   if @part().lines.is_empty() { return }
   joined = @part().joined_at(@selected) catch refusal { return @tell(refusal.message()) }
@@ -156,6 +165,10 @@ fn App.apply(edit self, form: Form) {
       @change_line(changed, index)
       @mode = :arranging
     }
+    :cut(index) => {
+      @change(changed, index + 1)
+      @mode = :arranging
+    }
     :new_repeat | :repeat(_) => {
       // The list is sorted, so the repeat can be anywhere in it.
       entered = forms.read_repeat(changed, form.fields)
@@ -175,7 +188,7 @@ pub fn App.cancel_form(edit self) {
   @mode = match form.subject {
     :new_repeat => :repeats(0)
     :repeat(index) => :repeats(index)
-    :new_line(_, _) | :line(_) | :movement(_) | :setup => :arranging
+    :new_line(_, _) | :line(_) | :cut(_) | :movement(_) | :setup => :arranging
   }
 }
 

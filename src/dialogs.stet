@@ -19,6 +19,7 @@ const key_guide = [
   ("p", "propose better breaks, blank pages or foldouts"),
   ("a i", "add a line after this one, or insert one before it"),
   ("e d", "edit or delete this line"),
+  ("x", "cut this line in two at a barline"),
   ("m M", "begin or edit a movement here, or join it to the one before"),
   ("r", "list repeats, and skips to a second ending or a coda"),
   ("s", "set up the paper, and the time that a turn takes"),

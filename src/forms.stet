@@ -1,4 +1,5 @@
-// The questions that the editor answers to describe a line, a movement, a repeat or the paper.
+// The questions that the editor answers to describe a line, a cut, a movement, a repeat or the
+// paper.
 import ./book { Pace, Paper }
 import ./field { Field, Mistake, rest_text }
 import ./movement { Movement }
@@ -9,6 +10,7 @@ import ./part { Part, Refusal }
 pub type Subject =
   | new_line(index: Size, joined: Size)
   | line(index: Size)
+  | cut(index: Size)
   | movement(first_line: Size)
   | new_repeat
   | repeat(index: Size)
@@ -69,6 +71,50 @@ fn read_line(fields: [Field]) -> Line {
   Line { ..unrested, opening_rest: opening.rest(unrested), closing_rest: closing.rest(unrested) }
 }
 
+// The answer that takes the rest at a cut or a sign from its line's opening and closing rests.
+const as_listed = "auto"
+
+fn read_rest_unless_listed(field: Field, on_line: Line) -> Rest? {
+  if field.answer() == as_listed { none } else { field.rest(on_line) }
+}
+
+// Returns the number that a line's first measure has in its movement.
+fn first_number_on(part: Part, index: Size) -> Int {
+  (first, _) = music.measure_numbers(part.lines, index)
+  part.spans[part.movement_of(index)].number_of(first)
+}
+
+// A cut starts out at the middle of the line, with an odd measure going to the second half.
+pub fn cut(part: Part, index: Size) -> Form {
+  require index < part.lines.size and part.lines[index].measures > 1
+
+  middle = first_number_on(part, index) + part.lines[index].measures / 2 - 1
+  fields: List<Field> = [
+    Field { label: "After measure", hint: "the first half's last", current: "{middle}" },
+    Field { label: "Rest before", hint: rest_hint, current: as_listed },
+    Field { label: "Rest after", hint: rest_hint, current: as_listed },
+  ]
+
+  Form { subject: :cut(index), title: "Cut line {index + 1}", fields }
+}
+
+fn with_cut(part: Part, index: Size, fields: [Field]) -> Part {
+  [last_measure, before, after] = fields else panic("it's a cut's form")
+  (whole, first_number) = (part.lines[index], first_number_on(part, index))
+  number = last_measure.whole_number(first_number, first_number + whole.measures - 2) catch wrong {
+    fail Mistake { message: "{wrong.message} Each half needs at least one measure." }
+  }
+
+  measures = number - first_number + 1
+  (first, second) = whole.halves(measures)
+  part.with_line_cut(
+    index,
+    measures,
+    read_rest_unless_listed(before, first),
+    read_rest_unless_listed(after, second),
+  )
+}
+
 // Asks about the movement that begins at this line, or about a new one. Movement 1 has no pause.
 pub fn movement_at(part: Part, first_line: Size) -> Form {
   (title, described) = match part.movement_at(first_line) {
@@ -124,9 +170,6 @@ pub fn repeat(part: Part, index: Size) -> Form {
   }
 }
 
-// The answer that takes a repeat's rest from its line's opening and closing rests.
-const as_listed = "auto"
-
 fn repeat_fields(part: Part, described: Repeat) -> List<Field> {
   index = numbering.movement_with(part.spans, described.from)
   span = part.spans[index]
@@ -152,17 +195,13 @@ pub fn read_repeat(part: Part, fields: [Field]) -> Repeat {
   Repeat {
     from,
     to,
-    rest_before: read_sign_rest(before, part.lines[music.line_of(part.lines, from)]),
-    rest_after: read_sign_rest(after, part.lines[music.line_of(part.lines, to)]),
+    rest_before: read_rest_unless_listed(before, part.lines[music.line_of(part.lines, from)]),
+    rest_after: read_rest_unless_listed(after, part.lines[music.line_of(part.lines, to)]),
   }
 }
 
 fn read_measure(field: Field, span: Span) -> Measure {
   span.measure_numbered(field.whole_number(span.first_number, span.number_of(span.last)))
-}
-
-fn read_sign_rest(field: Field, on_line: Line) -> Rest? {
-  if field.answer() == as_listed { none } else { field.rest(on_line) }
 }
 
 pub fn setup(part: Part) -> Form {
@@ -200,6 +239,7 @@ pub fn Form.applied_to(self, part: Part) -> Part {
     match @subject {
       :new_line(_, joined) => result.keeps_movements_of(part, joined)
       :line(index) => result.keeps_movements_of(part, part.movement_of(index))
+      :cut(_) => result.spans == part.spans and result.repeats == part.repeats
       :new_repeat | :repeat(_) => result.lines == part.lines and result.movements == part.movements
       :movement(_) => result.is_pasted_like(part)
       :setup => result.has_music_of(part)
@@ -209,6 +249,7 @@ pub fn Form.applied_to(self, part: Part) -> Part {
   match @subject {
     :new_line(index, joined) => part.with_line_inserted(index, read_line(@fields), joined)
     :line(index) => part.with_line_replaced(index, read_line(@fields))
+    :cut(index) => with_cut(part, index, @fields)
     :movement(first_line) => part.with_movement(read_movement(first_line, @fields))
     :new_repeat => part.with_repeat(read_repeat(part, @fields))
     :repeat(index) => part.without_repeat(index).with_repeat(read_repeat(part, @fields))

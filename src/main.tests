@@ -6,7 +6,9 @@ import tasks
 import unix { FakeTerminal }
 import extra/tui
 import ./book { Pace, Paper }
-import ./samples { line, one_movement, page_list, part_like, part_on, two_movements, two_pages }
+import ./samples {
+  before_cut, line, one_movement, page_list, part_like, part_on, two_movements, two_pages,
+}
 
 with Env = FakeEnv { vars: Map(), arguments: ["part.json"] },
   Fs, Disk, FileInfo, FileControl = FakeDisk.new(),
@@ -159,6 +161,13 @@ test "a movement that's marked is there when the part is opened again" {
   Fs.files["part.json"] = part_file.encode(one_movement()).into_bytes()
   Stdin.after(1s, "jjmTrès lent\rq")
   expect main() == 0 and open("part.json").app.part() == two_movements()
+}
+
+test "a cut is there when the part is opened again" {
+  run_as_written()
+  Fs.files["part.json"] = part_file.encode(before_cut()).into_bytes()
+  Stdin.after(1s, "jx\rq")
+  expect main() == 0 and open("part.json").app.part() == before_cut().with_line_cut(1, 2)
 }
 
 test "the last change is saved at a quit or Ctrl-C, even if it's an undo" {

@@ -79,6 +79,11 @@ pub fn two_movements(pause: Pause = 10, first_measure: FirstMeasure = 1) -> Part
   one_movement().with_movement(Movement { first_line: 2, title: "Très lent", first_measure, pause })
 }
 
+// Line 2 has a rest at each end, and a repeat goes back to it from page 2.
+pub fn before_cut() -> Part {
+  part_with(Repeat { from: 12, to: 5 }, [line(20), line(20, 1, 2), line(20)], [1, 1, 2])
+}
+
 pub fn repeat_names(part: Part) -> List<Text> {
   part.repeats.map(repeat => numbering.repeat_name(part.spans, repeat))
 }

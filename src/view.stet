@@ -195,6 +195,7 @@ fn editing_keys(edit app: App) {
   }
 
   if ui.is_pressed(:char('d')) { app.remove_selected() }
+  if ui.is_pressed(:char('x')) { app.open_cut_form() }
   if has_lines and ui.is_pressed(:char('m')) {
     app.mode = :form(forms.movement_at(app.part(), app.selected))
   }

@@ -1,10 +1,11 @@
 // A Session runs the view with no terminal.
+import ./book { Book, Page }
 import ./movement { Movement }
 import ./moves { Move }
 import ./music { Line, Repeat, Rest }
 import ./samples {
-  line, moved_about, one_movement, page_list, part_like, part_on, repeat_into_rest, repeat_names,
-  turn_and_back, two_movements, two_pages,
+  before_cut, line, moved_about, one_movement, page_list, part_like, part_on, part_with,
+  repeat_into_rest, repeat_names, turn_and_back, two_movements, two_pages,
 }
 
 const up = "\x1b[A"
@@ -156,7 +157,7 @@ test "the help takes the keys until it's closed" {
 
 test "a part is typed in line by line, each like the one before" {
   var app = App.new(Part.new())
-  expect press(edit app, ["edbfnumM", right]).contains("Press a to add the first.")
+  expect press(edit app, ["edbfnumMx", right]).contains("Press a to add the first.")
   _ = press(edit app, ["a25\t6\t3\t90\t\t1m+1\r", "a", down, "5\r"])
   first = Line { height: 25, measures: 6, beats_per_measure: 3, tempo: 90, closing_rest: 4 }
   expect app.part().lines == [first, Line { ..first, measures: 5, closing_rest: 0 }]
@@ -485,6 +486,142 @@ test "a movement that becomes the first loses its pause, and an empty part has n
   expect app.part() == Part.new()
 }
 
+fn measure_list(part: Part) -> Text {
+  List.filled_by(part.lines.size, index => wording.measures(part, index)).join(" ")
+}
+
+// Opens the form for a cut, and returns the measure that it shows.
+fn offered_measure(edit app: App) -> Text {
+  (_, some(after)) = press(edit app, ["x"]).cut_text("After measure") else panic("the form is open")
+  after.words().first() else panic("it offers a measure")
+}
+
+test "x cuts a line at its middle, and leaves the turn and the repeat as they were" {
+  var app = App.new(before_cut())
+  turns = ["✗ 1→2    2.0/3.0", "✗ 2→1    1.0/4.0 m.12→5"]
+  uncut = press(edit app, ["j"])
+  expect turns.all(turn => uncut.contains(turn)) and offered_measure(edit app) == "6"
+
+  screen = press(edit app, ["\r"])
+  expect measure_list(app.part()) == "1-4 5-6 7-8 9-12" and page_list(app.part()) == "1 1 1 2"
+  expect app.part().positions.map(position => position.top) == [15, 43, 71, 15]
+  expect turns.all(turn => screen.contains(turn)) and app.notices.is_empty()
+  expect screen.contains("Line 3: m.7-8 · 20 mm at 71 mm · 4 beats at 60 · rests 0 and 2 beats")
+  expect press(edit app, ["k"])
+    .contains("Line 2: m.5-6 · 20 mm at 43 mm · 4 beats at 60 · rests 1 and 0 beats")
+}
+
+test "one u undoes a cut, and U brings it back" {
+  var app = App.new(before_cut())
+  _ = press(edit app, ["jx\ru"])
+  expect app.part() == before_cut() and app.selected == 1
+  _ = press(edit app, ["U"])
+  expect app.part() == before_cut().with_line_cut(1, 2) and app.selected == 2
+}
+
+test "the rests that are typed at a cut give time to a turn that's slid there" {
+  var app = App.new(before_cut())
+  _ = press(edit app, ["jx7\t3\t0.5\r"])
+  expect app.part().lines[1..3]
+    == [Line { ..line(20, 1, 3), measures: 3 }, Line { ..line(20, 0.5, 2), measures: 1 }]
+  expect selected_strip(press(edit app, ["k"])) == ("Page 1", "3.5s")
+  expect press(edit app, ["j", right]).contains("✓ 1→2    3.5/3.0")
+  expect page_list(app.part()) == "1 1 2 2"
+}
+
+test "a proposal can turn at a cut" {
+  pages = [1, 1, 2, 2].map(number => Page { number })
+  var app = App.new(Part.arranged(Book {}, [line(100); 4], [Movement {}], [], pages))
+  expect press(edit app, ["x2\t1m\r"]).contains("✗ 1→2    0.0/3.0")
+  expect page_list(app.part()) == "1 1 2 2 3" and app.shown().turns.size == 1
+
+  expect press(edit app, ["p"]).contains("✓ 1→2    4.0/3.0")
+  expect page_list(app.shown().part) == "1 2 2 3 3" and app.shown().turns.size == 1
+  expect app.shown().part.book.spreads_with_foldout.is_empty()
+}
+
+test "a cut counts as its movement does, and its first half begins that movement" {
+  vif = Movement { first_line: 1, title: "Vif", first_measure: 0, pause: 10 }
+  last = Movement { first_line: 2, pause: 10 }
+  part = part_with(Repeat { from: 8, to: 5 }, [line(20); 3], [1; 3])
+    .with_repeat(Repeat { from: 12, to: 9 })
+  var app = App.new(part.with_movement(vif).with_movement(last))
+  app.select(1)
+  expect offered_measure(edit app) == "1"
+
+  _ = press(edit app, ["\r"])
+  expect measure_list(app.part()) == "1-4 0-1 2-3 1-4" and app.notices.is_empty()
+  expect app.part().movements == [Movement {}, vif, Movement { ..last, first_line: 3 }]
+  expect repeat_names(app.part()) == ["2:3→0", "3:4→1"]
+  for index, seconds in ["10.0s", "0.0s", "10.0s"] {
+    app.select(index)
+    expect selected_strip(press(edit app, [])) == ("Page 1", seconds)
+  }
+}
+
+test "an odd measure goes to the second half" {
+  (measures, offered) = each((2, "1"), (3, "1"), (5, "2"))
+  var app = App.new(part_on([Line { ..line(), measures }], [1]))
+  expect offered_measure(edit app) == offered
+}
+
+test "all of a cut's side is the whole of that half" {
+  var app = App.new(before_cut())
+  _ = press(edit app, ["jx5\tall\tall\r"])
+  expect app.part().lines[1..3]
+    == [Line { ..line(20, 1, 4), measures: 1 }, Line { ..line(20, 12, 2), measures: 3 }]
+}
+
+test "a cut through a long rest, with its rests left alone, costs the turns no time" {
+  (opening, closing) = each((13, 1), (1, 13), (16, 0), (0, 16), (16, 16), (6, 10))
+  lines = [line(), line(30, Rest(opening), Rest(closing)), line()]
+  part = part_with(Repeat { from: 12, to: 5 }, lines, [1, 2, 4])
+  var app = App.new(part)
+  _ = press(edit app, ["jx{each(5, 6, 7)}\r"])
+  expect app.part().lines.size == 4
+  expect app.shown().turns.map(turn => turn.timing)
+    == Review.new(part).turns.map(turn => turn.timing)
+}
+
+test "a cut that's refused says why, and changes nothing" {
+  no_measure = "from 5 to 7. Each half needs at least one measure."
+  (answers, message) = each(
+    ("4", no_measure),
+    ("8", no_measure),
+    ("6\t9", "first half, which is 8 beats long and already rests for 1."),
+    ("7\t\t3", "second half, which is 4 beats long and already rests for 2."),
+    ("6\tsoon", "Rest before has to be like 1.5 (beats)"),
+  )
+  var app = App.new(before_cut())
+  _ = press(edit app, ["jx", answers, "\r"])
+  expect app.mode is :form(form) and form.problem.contains(message)
+  expect app.part() == before_cut() and app.saving is :saved and app.selected == 1
+}
+
+test "Esc drops a cut" {
+  var app = App.new(before_cut())
+  _ = press(edit app, ["jx7\t1", escape])
+  expect app.mode is :arranging and app.part() == before_cut() and app.saving is :saved
+}
+
+test "a line of one measure can't be cut" {
+  var app = App.new(part_on([Line { ..line(), measures: 1 }], [1]))
+  expect press(edit app, ["x"]).contains("Line 1 has only one measure, so it can't be cut.")
+  expect app.mode is :arranging and app.saving is :saved
+}
+
+test "x does nothing in a part with no lines" {
+  var app = App.new(Part.new())
+  _ = press(edit app, ["x"])
+  expect app.mode is :arranging and app.part() == Part.new() and app.saving is :saved
+}
+
+test "the help lists the key for a cut, and still fits the screen" {
+  screen = screen_after(["?"])
+  expect screen.contains("x          cut this line in two at a barline")
+  expect screen.contains("select a line") and screen.contains("close")
+}
+
 test "a proposal is shown on the pages, and changes nothing until it's accepted" {
   part = part_like("..R.......R.")
   var app = App.new(part)
@@ -549,6 +686,7 @@ const every_key = [
   "9",
   "m",
   "M",
+  "x",
 ]
 
 test "whatever is typed, undo leads back to the start" (choices: List<u8>) {
@@ -619,6 +757,6 @@ test "a form that's submitted as it was opened changes nothing" {
 test "a screen of any size can be drawn" (columns: u8, rows: u8, selected: u8) {
   var app = sample(), session = ui.Session.new((Int(columns), Int(rows)))
   app.select(selected)
-  session.send_keys(each("", "f", "?", "e", "r", "p", "m", "mI\r"))
+  session.send_keys(each("", "f", "?", "e", "r", "p", "m", "mI\r", "x"))
   _ = render(edit session, edit app)
 }
