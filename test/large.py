@@ -1,5 +1,5 @@
 #!/usr/bin/env python3
-"""Has the built program, $PROGRAM, arrange parts that are far longer than any real one."""
+"""Has the built program, $PROGRAM, arrange and cut parts that are far longer than any real one."""
 import fcntl
 import json
 import os
@@ -103,3 +103,30 @@ arrange(
     [line(20, 16)] * 10_000,
     movements=[{"first_line": 1}] + [{"first_line": n, "pause": 600} for n in range(2, 10_001)],
 )
+
+
+def cut_ends(count):
+    """Cuts the first and last of many movements, each of them one line of the greatest length."""
+    longest = {**line(20, 900_000), "measures": 9_999, "beats_per_measure": 99}
+    numbers = range(1, count + 1)
+    repeats = [{"movement": number, "from": 19_997, "to": 9_999} for number in numbers]
+    movements = [{"first_line": number, "first_measure": 9_999} for number in numbers]
+    with open("part.json", "w") as file:
+        strips = [{"line": longest}] * count
+        json.dump({"movements": movements, "repeats": repeats, "strips": strips}, file)
+
+    started = time.monotonic()
+    type_into_program(b"x\r\x1b[Fx19996\rq")
+    print(f"Two cuts in {count:,} movements: {time.monotonic() - started:.1f} s")
+
+    with open("part.json") as file:
+        saved = json.load(file)
+    lines = [(strip["line"]["measures"], strip["line"]["closing_rest"]) for strip in saved["strips"]]
+    assert lines[:2] == [(4_999, 405_000), (5_000, 495_000)]
+    assert lines[2:-2] == [(9_999, 900_000)] * (count - 2)
+    assert lines[-2:] == [(9_998, 899_901), (1, 99)]
+    assert [marked["first_line"] for marked in saved["movements"]] == [1, *range(3, count + 2)]
+    assert all(old.items() <= new.items() for old, new in zip(repeats, saved["repeats"], strict=True))
+
+
+cut_ends(10_000)
