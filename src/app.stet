@@ -47,6 +47,15 @@ pub fn App.shown(self) -> read Review {
 
 pub fn App.part(self) -> read Part { @review.part }
 
+// Nothing differs but the open dialog and the notices.
+spec fn App.has_work_of(self, other: App) -> Bool {
+  identical(@review, other.review)
+    and @selected == other.selected
+    and @saving == other.saving
+    and identical(@past, other.past)
+    and identical(@undone, other.undone)
+}
+
 // Stops at the first line or the last.
 pub fn App.select(edit self, line: Int) { @selected = max(min(line, @part().lines.size - 1), 0) }
 
@@ -117,6 +126,8 @@ pub fn App.remove_selected(edit self) {
 }
 
 pub fn App.open_cut_form(edit self) {
+  claim @has_work_of(old self)
+
   line = @part().lines.get(@selected) else return
   if line.measures == 1 {
     return @tell("Line {@selected + 1} has only one measure, so it can't be cut.")
@@ -152,6 +163,8 @@ fn App.change_line(edit self, take part: Part, index: Size) {
 
 // A form with a mistake stays open, and says what's wrong.
 pub fn App.submit_form(edit self) {
+  claim if @mode is :form(_) { @has_work_of(old self) }
+
   :form(form) = @mode else return
   @apply(form) catch mistake {
     if edit @mode is :form(open) { open.problem = mistake.message }
@@ -184,6 +197,8 @@ fn App.apply(edit self, form: Form) {
 
 // A repeat's form goes back to the list that it was opened from.
 pub fn App.cancel_form(edit self) {
+  claim @has_work_of(old self)
+
   :form(form) = @mode else return
   @mode = match form.subject {
     :new_repeat => :repeats(0)

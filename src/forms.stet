@@ -239,7 +239,7 @@ pub fn Form.applied_to(self, part: Part) -> Part {
     match @subject {
       :new_line(_, joined) => result.keeps_movements_of(part, joined)
       :line(index) => result.keeps_movements_of(part, part.movement_of(index))
-      :cut(_) => result.spans == part.spans and result.repeats == part.repeats
+      :cut(index) => result.is_cut_from(part, index)
       :new_repeat | :repeat(_) => result.lines == part.lines and result.movements == part.movements
       :movement(_) => result.is_pasted_like(part)
       :setup => result.has_music_of(part)

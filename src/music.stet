@@ -1,4 +1,5 @@
 // The printed lines of a player's part, wherever they may be pasted.
+import ./counting
 
 // These limits are far above what any printed music needs. They catch slips of the finger.
 pub const max_height = 2000
@@ -33,10 +34,31 @@ pub fn Line.has_room_for_rests(self) -> Bool {
 
 pub fn Line.is_silent(self) -> Bool { @opening_rest + @closing_rest >= @length() }
 
+// The two lines share this one's measures, and have its height, beats and tempo.
+pub spec fn Line.splits_into(self, first: Line, second: Line) -> Bool {
+  first.measures + second.measures == @measures and every half in [first, second] {
+    half.height == @height and half.beats_per_measure == @beats_per_measure and half.tempo == @tempo
+  }
+}
+
+// The two lines have notes just where this one has.
+pub spec fn Line.sounds_like(self, first: Line, second: Line) -> Bool {
+  every step: Int {
+    counting.is_played([first, second], step) == counting.is_played([self], step)
+  }
+}
+
 // Returns the line's first few measures, and the others. A rest that runs over the barline between
 // them goes on in the other half.
 pub fn Line.halves(self, measures: MeasureCount) -> (Line, Line) {
   require measures < @measures
+
+  claim result.0.measures == measures and @splits_into(result.0, result.1)
+  claim if @has_room_for_rests() {
+    result.0.has_room_for_rests()
+      and result.1.has_room_for_rests()
+      and @sounds_like(result.0, result.1)
+  }
 
   var first = Line { ..self, measures }, second = Line { ..self, measures: @measures - measures }
   first.opening_rest = min(@opening_rest, first.length())

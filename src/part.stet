@@ -358,6 +358,30 @@ pub fn Part.without_line(self, index: Size) -> Part {
   @with_lines(lines, wanted, @movement_of(index))
 }
 
+// The line at this index has become two, and the others are as they were.
+spec fn is_cut_at(before: [Line], after: [Line], index: Int) -> Bool {
+  0 <= index < before.size
+    and after.size == before.size + 1
+    and after[..index] == before[..index]
+    and after[index + 2..] == before[index + 1..]
+    and before[index].splits_into(after[index], after[index + 1])
+}
+
+// Both halves of the line at this index are in its movement. Every measure has the number that it
+// had, and every sign is on the same measure.
+pub spec fn Part.is_cut_from(self, before: Part, index: Size) -> Bool {
+  is_cut_at(before.lines, @lines, index)
+    and @spans == before.spans
+    and @repeats == before.repeats
+    and @movements.size == before.movements.size
+    and every i, was in before.movements {
+      @movements[i].first_line == was.first_line + (if was.first_line > index { 1 } else { 0 })
+        and @movements[i].title == was.title
+        and @movements[i].first_measure == was.first_measure
+        and @movements[i].pause == was.pause
+    }
+}
+
 // Cuts the line at this index in two, after this many of its measures. A rest that's given for a
 // side of the cut takes the place of any that the line has there.
 pub fn Part.with_line_cut(
@@ -369,6 +393,34 @@ pub fn Part.with_line_cut(
 ) -> Part {
   require index < @lines.size and measures < @lines[index].measures
 
+  claim if succeeds {
+    result.is_cut_from(self, index) and result.lines[index].measures == measures
+  }
+
+  // No barline, and so no sign, comes any earlier or later in the music.
+  claim if succeeds {
+    every count: Int {
+      counting.after_measures(result.lines, count) == counting.after_measures(@lines, count)
+    }
+  } by {
+    cut_keeps_barline(@lines, result.lines, index, count)
+  }
+
+  // The halves have the rests that are given. If none is, no rest is lost and none is made up.
+  claim if succeeds {
+    (first, second) = (result.lines[index], result.lines[index + 1])
+    (rest_before is none or rest_before == first.closing_rest)
+      and (rest_after is none or rest_after == second.opening_rest)
+      and if rest_before is none and rest_after is none { @lines[index].sounds_like(first, second) }
+  }
+
+  // The line's own rests stay at its ends, as far as the halves reach.
+  claim if succeeds {
+    (whole, first, second) = (@lines[index], result.lines[index], result.lines[index + 1])
+    first.opening_rest.units == min(whole.opening_rest.units, counting.steps_in(first))
+      and second.closing_rest.units == min(whole.closing_rest.units, counting.steps_in(second))
+  }
+
   var (first, second) = @lines[index].halves(measures)
   if rest_before is some(rest) { first.closing_rest = rest }
   if rest_after is some(rest) { second.opening_rest = rest }
@@ -379,7 +431,9 @@ pub fn Part.with_line_cut(
   movements = movement.resized(@movements, @movement_of(index), @lines.size, lines.size)
   var wanted = @pages()
   wanted.insert(index + 1, wanted[index])
-  Part.arranged(@book, lines, movements, @repeats, wanted)
+  after = Part.arranged(@book, lines, movements, @repeats, wanted)
+  proof cut_keeps_spans(self, after, index)
+  after
 }
 
 pub fn Part.with_repeats(self, take repeats: List<Repeat>) -> Part {

@@ -1,4 +1,4 @@
-// Why a change to a line leaves the other movements alone.
+// Why a change to a line leaves the other movements alone, and why a cut moves no measure.
 part of part
 
 // These lines are the part's, with one added, edited or deleted in the movement at this index.
@@ -114,5 +114,67 @@ proof fn movements_are_kept(before: Part, after: Part, changed: Size) {
       and after.lines_in(i - removed) == before.lines_in(i)
   } by {
     later_movement_is_kept(before, after, changed, i)
+  }
+}
+
+proof fn measures_around_cut(before: [Line], after: [Line], index: Int, line: Int) {
+  require is_cut_at(before, after, index) and 0 <= line <= before.size
+
+  claim counting.measures_before(after, if line > index { line + 1 } else { line })
+    == counting.measures_before(before, line)
+
+  measures_in_same_start(before, after, index, min(line, index))
+  if line > index {
+    measures_in_same_end(before, after, index + 1, index + 1)
+    measures_in_same_end(before, after, index + 1, line)
+  }
+}
+
+proof fn cut_keeps_spans(before: Part, after: Part, index: Size) {
+  require is_cut_at(before.lines, after.lines, index)
+  require movement.are_resized(
+    after.movements,
+    before.movements,
+    before.movement_of(index),
+    before.lines.size,
+    after.lines.size,
+  )
+
+  claim after.spans == before.spans
+
+  prove every i in 0..before.spans.size { after.spans[i] == before.spans[i] } by {
+    measures_around_cut(before.lines, after.lines, index, before.movements[i].first_line)
+    measures_around_cut(
+      before.lines,
+      after.lines,
+      index,
+      movement.end_of(before.movements, i, before.lines.size),
+    )
+  }
+}
+
+proof fn cut_keeps_barline(before: [Line], after: [Line], index: Int, count: Int) {
+  require is_cut_at(before, after, index)
+
+  claim counting.after_measures(after, count) == counting.after_measures(before, count)
+
+  measures_around_cut(before, after, index, before.size - 1)
+  if index < before.size - 1 {
+    cut_keeps_barline(before[..before.size - 1], after[..after.size - 1], index, count)
+  } else {
+    passed = count - counting.measures_before(before, index)
+    (whole, first, second) = (before[index], after[index], after[index + 1])
+    (in_first, in_second) =
+      (passed.clamp(0, first.measures), (passed - first.measures).clamp(0, second.measures))
+    earlier = counting.after_measures(before[..index], count)
+    prove after[..index + 1][..index] == before[..index]
+    prove counting.after_measures(after[..index + 1], count)
+      == earlier + 100 * in_first * whole.beats_per_measure
+    prove counting.after_measures(after, count)
+      == counting.after_measures(after[..index + 1], count)
+        + 100 * in_second * whole.beats_per_measure
+    prove passed.clamp(0, whole.measures) == in_first + in_second
+    prove counting.after_measures(before, count)
+      == earlier + 100 * (in_first + in_second) * whole.beats_per_measure
   }
 }
