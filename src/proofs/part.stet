@@ -59,11 +59,6 @@ proof fn earlier_movement_is_kept(before: Part, after: Part, changed: Size, inde
   start = before.movements[changed].first_line
   (first, end) = (before.movements[index].first_line, before.movements[index + 1].first_line)
   measures_in_same_start(before.lines, after.lines, start, first)
-  measures_in_order(
-    before.lines,
-    end,
-    movement.end_of(before.movements, changed, before.lines.size),
-  )
 }
 
 proof fn later_movement_is_kept(before: Part, after: Part, changed: Size, old_index: Size) {
@@ -143,6 +138,7 @@ proof fn cut_keeps_spans(before: Part, after: Part, index: Size) {
   claim after.spans == before.spans
 
   prove every i in 0..before.spans.size { after.spans[i] == before.spans[i] } by {
+    // As many measures as before lie ahead of the movement's start, and ahead of its end.
     measures_around_cut(before.lines, after.lines, index, before.movements[i].first_line)
     measures_around_cut(
       before.lines,
