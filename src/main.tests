@@ -6,8 +6,10 @@ import tasks
 import unix { FakeTerminal }
 import extra/tui
 import ./book { Pace, Paper }
+import ./movement { Movement }
 import ./samples {
-  before_cut, line, one_movement, page_list, part_like, part_on, two_movements, two_pages,
+  before_cut, line, one_movement, page_list, part_like, part_on, three_lines, two_movements,
+  two_pages,
 }
 
 with Env = FakeEnv { vars: Map(), arguments: ["part.json"] },
@@ -137,10 +139,12 @@ test "no field's name can put a control character in the message" (drawn: Text) 
 
 const right = "\x1b[C"
 
-fn start_with_one_line() {
+fn start_with(part: Part) {
   run_as_written()
-  Fs.files["part.json"] = part_file.encode(part_on([line()], [1])).into_bytes()
+  Fs.files["part.json"] = part_file.encode(part).into_bytes()
 }
+
+fn start_with_one_line() { start_with(part_on([line()], [1])) }
 
 fn saved_pages(name: Str = "part.json") -> Text { page_list(part_file.decode(Fs.files[name]).part) }
 
@@ -359,4 +363,20 @@ test "a proposal is saved if it's accepted, and not if it's only looked at" {
   Stdin.after(3s, keys)
   _ = main()
   expect saved_pages() == pages
+}
+
+test "Alt-Backspace leaves a form open, with what was typed" {
+  start_with(three_lines())
+  Stdin.after(1s, "mAllegro\x1b\x7fAndante")
+  Stdin.after(2s, "\r\x03")
+  _ = main()
+  expect open("part.json").app.part()
+    == three_lines().with_movement(Movement { title: "AllegroAndante" })
+}
+
+test "Esc alone cancels a form, and a key that comes later is a command" {
+  start_with(three_lines())
+  Stdin.after(1s, "m\x1b")
+  Stdin.after(2s, "dq")
+  expect main() == 0 and open("part.json").app.part() == three_lines().without_line(0)
 }

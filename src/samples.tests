@@ -84,6 +84,12 @@ pub fn before_cut() -> Part {
   part_with(Repeat { from: 12, to: 5 }, [line(20), line(20, 1, 2), line(20)], [1, 1, 2])
 }
 
+// Two lines are on page 1 and one is on page 2, with no rests.
+pub fn three_lines(repeats: [Repeat] = []) -> Part {
+  pages = [1, 1, 2].map(number => Page { number })
+  Part.arranged(Book {}, [line(20); 3], [Movement {}], copy repeats, pages)
+}
+
 pub fn repeat_names(part: Part) -> List<Text> {
   part.repeats.map(repeat => numbering.repeat_name(part.spans, repeat))
 }
