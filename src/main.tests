@@ -7,6 +7,7 @@ import unix { FakeTerminal }
 import extra/tui
 import ./book { Pace, Paper }
 import ./movement { Movement }
+import ./music { Repeat }
 import ./samples {
   before_cut, line, one_movement, page_list, part_like, part_on, three_lines, two_movements,
   two_pages,
@@ -379,4 +380,39 @@ test "Esc alone cancels a form, and a key that comes later is a command" {
   Stdin.after(1s, "m\x1b")
   Stdin.after(2s, "dq")
   expect main() == 0 and open("part.json").app.part() == three_lines().without_line(0)
+}
+
+// The keys that lead to each thing that can be on the screen. A form's cursor is left between two
+// words, where an input's own Alt keys would move it or delete.
+const places: List<Text> = ["", "h", "?", "p", "r"]
+  + ["a", "i", "e", "x", "m", "s", "ra", "re"].map(opening => opening + "1 2 3\x02\x02")
+
+// Alt is sent as an Esc before any other key, or as a number in a longer key's sequence.
+const alt_keys: List<Text> = List.filled_by(128, byte => "\x1b{Char(u8(byte))}")
+  + ["é", "\x1b[B", "\x1b[C", "\x1bOC", "\x1b[3~", "\x1b[Z"].map(key => "\x1b" + key)
+  + ["1;3B", "1;3C", "1;4D", "1;7D", "3;3~", "6;3~"].map(rest => "\x1b[" + rest)
+
+// Returns the text and styles that are on the screen, and where the cursor is.
+fn screen_now() -> (List<List<tui.Run>>, (Int, Int)?) {
+  var screen = tui.Pane.new(80, 24, 0)
+  _ = screen.push(Stdout.out)
+  frame = screen.frame(0)
+  (frame.runs(), frame.cursor)
+}
+
+test "no Alt key does anything, wherever it's pressed" {
+  part = three_lines([Repeat { from: 4, to: 1 }, Repeat { from: 12, to: 5 }])
+  start_with(part)
+  Stdin.after(1s, each(places))
+  for index, key in alt_keys + ["\x03"] { Stdin.after(3s + 2s * index, key) }
+  _ = tasks.all(main, () => {
+    _ = tasks.sleep(2s)
+    before = screen_now()
+    for key in alt_keys {
+      _ = tasks.sleep(2s)
+      expect (key, screen_now()) == (key, before)
+    }
+  })
+
+  expect Fs.files["part.json"] == part_file.encode(part)
 }
