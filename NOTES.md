@@ -18,6 +18,7 @@
 12. A turn only gets a pause that the player has at that turn.
 13. A cut changes no measure's number, and leaves every repeat's signs on the same music.
 14. A cut that's refused or canceled changes nothing.
+15. Nothing that I type in a form runs as a command.
 
 ## Other rules
 - A turn takes 3 seconds, and a repeat 4, since the player also has to find the place. The editor can change both.

@@ -8,6 +8,7 @@ import sockets
 import system
 import terminal
 import extra/term_ui as ui
+import ./alt_escape
 import ./app { App }
 import ./part { Part }
 import ./part_file { Decoded, KnownContents }
@@ -93,15 +94,18 @@ fn save(path: Path, edit state: State) {
 
 // Takes over the terminal, runs the view until it ends, and then puts the terminal back.
 fn run_on_screen(path: Path, edit state: State) -> ui.Ending {
-  options = ui.Options { uses_mouse: false, uses_alt: false }
-  (ending, received) = terminal.full_screen(time_to_stop, screen => with ScreenIo = screen.io() {
-    ui.run(edit state, options, (edit draft, edit provider) => with ui.View = edit provider {
-      view.show(edit draft.app)
-      if draft.app.saving is not :saved and ui.every("save", save_interval) {
-        save(path, edit draft)
-      }
-    })
-  }) catch e {
+  options = ui.Options { uses_mouse: false }
+  (ending, received) = terminal.full_screen(
+    time_to_stop,
+    screen => with ScreenIo = screen.io(), ScreenIo = alt_escape.Filter {} {
+      ui.run(edit state, options, (edit draft, edit provider) => with ui.View = edit provider {
+        view.show(edit draft.app)
+        if draft.app.saving is not :saved and ui.every("save", save_interval) {
+          save(path, edit draft)
+        }
+      })
+    },
+  ) catch e {
     fail Failure { message: "can't use the terminal: {e}" }
   }
 

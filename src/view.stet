@@ -16,6 +16,9 @@ const key_reminders = [
 ]
 
 pub fn show(edit app: App) {
+  // Alt with a key does nothing, even in an input, which has Alt keys of its own.
+  ui.intercept_keys(event => event is :key(_, mods) and mods.has_alt)
+
   // A notice lasts until the next key, which is then handled as usual.
   ui.intercept_keys(_ => {
     app.notices.clear()

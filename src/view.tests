@@ -697,6 +697,15 @@ test "whatever is typed, undo leads back to the start" (choices: List<u8>) {
   expect app.part() == sample().part()
 }
 
+test "no key but Enter or Esc leaves a form, and nor does a paste" (choices: List<u8>) {
+  typing = every_key.filter(key => key != "\r" and key != escape)
+    + ["q", "\x04", "\x1bd", "\x1b\r", "\x1b[200~d\rd\x1b\x1b[201~"]
+  var app = sample()
+  keys = choices.first_items(20).map(choice => typing[Int(choice) % typing.size])
+  _ = press(edit app, [each("a", "i", "e", "x", "m", "s", "ra", "re")] + keys)
+  expect app.mode is :form(_) and app.selected == 0 and app.saving is :saved
+}
+
 test "while a proposal is shown, only Enter changes the part, and to the one that's shown" (
   choices: List<u8>,
 ) {
