@@ -1,6 +1,6 @@
 import ./book { Book, Page, PageNumber }
 import ./movement { Movement }
-import ./music { Repeat }
+import ./music { Repeat, Rest }
 import ./samples { line, page_list, part_like, part_with, repeat_into_rest }
 
 fn remedies(pattern: Str) -> List<Remedy> {
@@ -22,9 +22,10 @@ test "no foldout is proposed for a repeat that lands on enough rest for it and t
   expect propose(repeat_into_rest(tempo: 100, height: 260, numbers: [1, 2, 3])).is_empty()
 }
 
-test "a proposal mends a repeat that a turn leaves too little" {
+test "a proposal mends a repeat that a turn leaves too little, even if its rest is typed" {
   lines = [line(100, 0, 3), line(100), line(100, 4)]
-  part = part_with(Repeat { from: 9, to: 5 }, lines, [1, 1, 2])
+  part =
+    part_with(Repeat { from: 9, to: 5, rest_before: each(none, some(Rest(4))) }, lines, [1, 1, 2])
   expect turns.find(part).map(turn => turn.timing.available) == [4, 1]
 
   [proposal] = propose(part) else panic("there's one proposal")

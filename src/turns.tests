@@ -135,9 +135,11 @@ test "a repeat has what a turn after its landing leaves of their rest" {
 
 test "a repeat has no less than nothing" { expect seconds(turn_and_back(page: 4)) == [4, 0] }
 
-test "nothing comes off a rest that's typed" {
-  expect seconds(turn_and_back(rest_before: 4)) == [4, 4]
-  expect seconds(two_pages(Repeat { from: 16, to: 8, rest_after: 4 })) == [4, 4]
+test "the same turns come off a rest that's typed" {
+  expect seconds(turn_and_back(rest_before: 4)) == [4, 1]
+  expect seconds(two_pages(Repeat { from: 16, to: 8, rest_after: 4 })) == [4, 1]
+  expect seconds(two_pages(Repeat { from: 16, to: 8, rest_after: 7 })) == [4, 4]
+  expect seconds(two_pages(Repeat { from: 8, to: 13, rest_before: 4 })) == [4, 4]
 }
 
 test "a turn at the far end of a repeat's rest counts, and one at its sign or landing doesn't" {

@@ -5,8 +5,9 @@ import ./moves { Move }
 import ./music { Line, Repeat, Rest }
 import ./samples {
   before_cut, line, moved_about, one_movement, page_list, part_like, part_on, part_with,
-  repeat_into_rest, repeat_names, turn_and_back, two_movements, two_pages,
+  repeat_into_rest, repeat_names, three_lines, turn_and_back, two_movements, two_pages,
 }
+import ./sheet
 
 const up = "\x1b[A"
 const down = "\x1b[B"
@@ -527,6 +528,32 @@ test "the rests that are typed at a cut give time to a turn that's slid there" {
   expect selected_strip(press(edit app, ["k"])) == ("Page 1", "3.5s")
   expect press(edit app, ["j", right]).contains("✓ 1→2    3.5/3.0")
   expect page_list(app.part()) == "1 1 2 2"
+}
+
+// Cuts line 2 after measure 6, and slides its second half on, in a part that goes back from m.7.
+fn turn_at_cut(rest_before: Rest?, rest_after_cut: Str) -> App {
+  var app = App.new(three_lines([Repeat { from: 7, to: 1, rest_before }]))
+  _ = press(edit app, ["jx6\t\t{rest_after_cut}\r", right])
+  app
+}
+
+test "a turn at a cut comes off a repeat's typed rest, on the screen and on the sheet" {
+  (typed, on_screen, on_sheet) = each(
+    (Rest(4), "✗ 2→1    1.0/4.0", "1.0    4.0  too tight"),
+    (Rest(7), "✓ 2→1    4.0/4.0", "4.0    4.0"),
+    (Rest(6.99), "✗ 2→1    3.9/4.0", "3.9    4.0  too tight"),
+    (Rest(2), "✗ 2→1    0.0/4.0", "0.0    4.0  too tight"),
+  )
+  var app = turn_at_cut(typed, "4")
+  screen = press(edit app, [])
+  expect screen.contains("✓ 1→2    4.0/3.0") and screen.contains(on_screen)
+  expect sheet.text(app.part()).ends_with("\n2→1   m.7→1       {on_sheet}\n")
+}
+
+test "a turn in a rest that no line lists doesn't come off a typed one" {
+  var app = turn_at_cut(4, "auto")
+  screen = press(edit app, [])
+  expect screen.contains("✗ 1→2    0.0/3.0") and screen.contains("✓ 2→1    4.0/4.0")
 }
 
 test "a proposal can turn at a cut" {
