@@ -100,10 +100,7 @@ test "no arrangement costs less than the plan" (sketches: Sketches, signs: List<
 }
 
 // Each line has two measures of three seconds, and most rests reach the bar line between them.
-test "nor does one where turns fall in the rests of repeats" (
-  sketches: Sketches,
-  signs: [(u8, u8); 4],
-) {
+fn with_long_rests(sketches: [Sketch], signs: [(u8, u8)]) -> Part {
   lines = sketches.map(sketch => Line {
     height: [30, 45, 60, 100][sketch.height],
     measures: 2,
@@ -113,7 +110,27 @@ test "nor does one where turns fall in the rests of repeats" (
     closing_rest: Rest([0, 1, 3, 3][sketch.closing]),
   })
 
-  expect_cheapest_plans(with_signs(lines, signs))
+  with_signs(lines, signs)
+}
+
+test "nor does one where turns fall in the rests of repeats" (
+  sketches: Sketches,
+  signs: [(u8, u8); 4],
+) {
+  expect_cheapest_plans(with_long_rests(sketches, signs))
+}
+
+test "nor does one where those rests are typed" (
+  sketches: Sketches,
+  signs: [(u8, u8); 4],
+  typed: [(Few?, Few?); 4],
+) {
+  part = with_long_rests(sketches, signs)
+  expect_cheapest_plans(part.with_repeats(List.filled_by(part.repeats.size, at => Repeat {
+    ..part.repeats[at],
+    rest_before: typed[at].0.map(measures => Rest(3 * measures)),
+    rest_after: typed[at].1.map(measures => Rest(3 * measures)),
+  })))
 }
 
 test "nor does one where turns share pauses" (

@@ -60,8 +60,9 @@ proof fn leaves_within_lines(part: Part, first: Int, last: Int, low: Int, high: 
   if line > 0 { leaves_within_lines(part, first, last, low, high, line - 1) }
 }
 
-// How many leaves are turned in the rest that's counted before a repeat's sign, and after its
-// landing. A break right at the sign or the landing isn't turned then, and a typed rest has none.
+// How many leaves are turned in the rest that the lines list before a repeat's sign, and after its
+// landing, whatever is typed into the repeat. A break right at the sign or the landing isn't turned
+// then.
 spec fn leaves_at_repeat(part: Part, repeat: Repeat) -> Int {
   departure = counting.after_measures(part.lines, repeat.from)
   landing = counting.after_measures(part.lines, repeat.to - 1)
@@ -69,8 +70,7 @@ spec fn leaves_at_repeat(part: Part, repeat: Repeat) -> Int {
   end = counting.rest_end(part.lines, part.repeats, landing)
   before = leaves_within(part, start, departure - 1, part.lines.size - 1)
   after = leaves_within(part, landing + 1, end, part.lines.size - 1)
-  (if repeat.rest_before is none { before } else { 0 })
-    + (if repeat.rest_after is none { after } else { 0 })
+  before + after
 }
 
 // A repeat's turn joins the lines that its signs are on. It has the rest that's counted at them,

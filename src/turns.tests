@@ -295,22 +295,37 @@ fn turning_times(part: Part) -> Map<Int, Seconds> {
 }
 
 // Counts the rest of a player who leaves off after one number of measures, and goes on after
-// another.
-fn counted_rest(steps: [Step], part: Part, from: Int, to: Int) -> Counted {
+// another. A rest that's typed for a side takes the place of its steps, but not of its turns.
+fn counted_rest(
+  steps: [Step],
+  part: Part,
+  from: Int,
+  to: Int,
+  typed_before: Rest? = none,
+  typed_after: Rest? = none,
+) -> Counted {
   times = turning_times(part)
   var steps_at_tempo = Map<Tempo, Int>(), turning = Seconds(0)
   for at in reverse 0..steps_per_measure * from {
     if not steps[at].is_rest { break }
-    steps_at_tempo.increment(steps[at].tempo)
+    if typed_before is none { steps_at_tempo.increment(steps[at].tempo) }
     if times.get(at) is some(needed) { turning += needed }
     if part.repeats.any(repeat => steps_per_measure * (repeat.to - 1) == at) { break }
   }
 
   for at in steps_per_measure * to..steps.size {
     if not steps[at].is_rest { break }
-    steps_at_tempo.increment(steps[at].tempo)
+    if typed_after is none { steps_at_tempo.increment(steps[at].tempo) }
     if times.get(at + 1) is some(needed) { turning += needed }
     if part.repeats.any(repeat => steps_per_measure * repeat.from == at + 1) { break }
+  }
+
+  if typed_before is some(rest) {
+    steps_at_tempo.get_or_insert(steps[steps_per_measure * from - 1].tempo, 0) += rest.units
+  }
+
+  if typed_after is some(rest) {
+    steps_at_tempo.get_or_insert(steps[steps_per_measure * to].tempo, 0) += rest.units
   }
 
   Counted { rest: seconds_of(steps_at_tempo), turning }
@@ -438,6 +453,29 @@ test "a sign has the rest that a player would count, at whichever bar line it st
       turn = find(signed).first_where(found => found.repeat is not none)
       expect turn?.timing.available
         == counted_rest(steps, signed, repeat.from, repeat.to - 1).left()
+    }
+  }
+}
+
+// Every line has a spread of its own, so there's a turn in any rest that reaches a break.
+test "a typed rest has time for the turns that a player would meet, wherever its signs stand" (
+  sketches: [Sketch; 3],
+  typed: (u8, u8),
+) {
+  lines = sketches.map(sketched_line)
+  steps = lines.flat_map(printed => steps_of(printed))
+  (before, after) = (some(Rest.units(10 * Int(typed.0))), some(Rest.units(10 * Int(typed.1))))
+  (rest_before, rest_after) = each<(Rest?, Rest?)>((before, none), (none, after), (before, after))
+  last = music.measure_count(lines)
+  for from in 1..=last {
+    for to in 1..=last {
+      if music.line_of(lines, from) == music.line_of(lines, to) or to == from + 1 { continue }
+
+      part = part_on(lines, [1, 2, 6]).with_repeat(Repeat { from, to, rest_before, rest_after })
+      turn = find(part).first_where(found => found.repeat is not none) else panic("it has a turn")
+      counted = counted_rest(steps, part, from, to - 1, rest_before, rest_after)
+      expect turn.timing.is_tight() or counted.turning + turn.timing.needed <= counted.rest
+      expect turn.timing.available == counted.left()
     }
   }
 }
