@@ -12,7 +12,7 @@
 6. A proposal never changes my music, and never gives me more tight turns.
 7. The positions that are saved are the ones that I saw, my work isn't lost, and no file that something else wrote is overwritten.
 8. Every turn is given the rest that I listed around it, at any tempo. That rest stops at a repeat's sign or landing, and is shared with the ordinary turns that are made in it.
-9. If a repeat is called safe, its rest has time for it and for every ordinary turn made in that rest.
+9. If a repeat is called safe, its rest has time for it and for every ordinary turn in its listed rest, whether or not I typed that rest.
 10. A repeat never leaves its movement.
 11. Changing a line never changes another movement's measure numbers, or the music that its repeats fall on.
 12. A turn only gets a pause that the player has at that turn.
@@ -39,7 +39,7 @@
 - A turn has the whole rest around it, through any silent lines, but not past a repeat sign or back before a repeat's landing. Its seconds are added up exactly, and then rounded down to a tenth.
 - A blank spread takes two turns. Where several ordinary turns, those at line breaks, fall in one rest, each has what the earlier ones leave, even if a landing lies between them. Nothing comes off them for a repeat.
 - A repeat has what the ordinary turns in its rest leave, and never less than 0.0. Those are the turns from the start of its counted rest to its sign, and from its landing to the end of that rest. One at either far end counts, and one exactly at the sign or the landing doesn't. Each side is counted by itself, so where the repeated music is all rest, a turn in it is charged for both times through, and one at the sign is charged once.
-- A rest that's typed into a repeat is taken on trust, since a pause can outlast its written beats. No turn comes off that side.
+- The length of a rest that's typed into a repeat is taken on trust, even if it outlasts the music, since a pause can outlast its written beats. The turns that would come off that side untyped still come off, however long or short it is.
 - Every line break is checked as if it were read straight through, even one just before a second ending or a coda.
 - A repeat keeps its measure numbers when lines change. A change that would leave it past its movement's end is refused.
 - When adding, editing or deleting a line puts either of a repeat's signs on another strip, or in another measure of its strip, a notice says to check that repeat. It names the first in the list, and counts any others. Undo and redo bring back a whole earlier part, and show no such notice.

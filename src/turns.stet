@@ -3,7 +3,7 @@ import ./book { Pace, Seconds }
 import ./counting
 import ./music { Repeat }
 import ./part { Part }
-import ./timeline { SignRest, Timeline }
+import ./timeline { Timeline }
 
 pub data Timing { available: Seconds, needed: Seconds }
 
@@ -87,8 +87,8 @@ spec fn is_right_for_repeat(part: Part, turn: Turn, index: Int) -> Bool {
     and turn.timing.needed == part.book.pace.repeat
 }
 
-// What's known of a repeat before the lines are put on pages. Its rest runs from `first_line` to
-// its sign on `from_line`, and then from its landing on `to_line` to `last_line`.
+// What's known of a repeat before the lines are put on pages. Its listed rest runs from
+// `first_line` to its sign on `from_line`, and then from its landing on `to_line` to `last_line`.
 pub data Jump { first_line: Size, from_line: Size, to_line: Size, last_line: Size, rest: Seconds }
 
 // Times the repeat's turn, if this many leaves are turned at breaks in its rest. Its own leaves are
@@ -142,20 +142,14 @@ pub fn jump_of(part: Part, timeline: Timeline, index: Size) -> Jump {
     part.lines.size - 1,
   )
 
-  // A typed rest is taken to stay on its own line, so no turn falls in it.
+  // A typed rest only gives the length. The turns in the listed rest are still made in it.
   metronome = timeline.metronome
   if repeat.rest_before is some(typed) {
-    before = SignRest {
-      time: metronome.duration(typed, part.lines[from_line].tempo),
-      far_line: from_line,
-    }
+    before.time = metronome.duration(typed, part.lines[from_line].tempo)
   }
 
   if repeat.rest_after is some(typed) {
-    after = SignRest {
-      time: metronome.duration(typed, part.lines[to_line].tempo),
-      far_line: to_line,
-    }
+    after.time = metronome.duration(typed, part.lines[to_line].tempo)
   }
 
   rest = metronome.seconds(before.time.add(after.time))
