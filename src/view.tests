@@ -227,6 +227,14 @@ test "d deletes the repeat that was just added or edited" {
   expect app.part().repeats == [Repeat { from: 12, to: 5 }]
 }
 
+test "d deletes the repeat that j and k went to, even after a form is canceled" {
+  (first, second) = (Repeat { from: 4, to: 1 }, Repeat { from: 12, to: 5 })
+  (keys, kept) = each(("j", first), (down + "a" + escape, first), (down + "k", second))
+  var app = App.new(three_lines([first, second]))
+  _ = press(edit app, ["r", keys, "d"])
+  expect app.part().repeats == [kept]
+}
+
 type Choice = Int where 0 <= it <= 2
 
 // There are so few choices that repeats often have the same signs, or are the same altogether.
