@@ -235,6 +235,44 @@ test "d deletes the repeat that j and k went to, even after a form is canceled" 
   expect app.part().repeats == [kept]
 }
 
+// Keys for the list of repeats, and how far each moves the highlight. A form moves it nowhere,
+// whether it's canceled at once, after some typing or after a mistake.
+const list_steps: List<(Text, Int)> = [(up, -1), (down, 1), ("k", -1), ("j", 1), (end, 99)]
+  + ["a", "e", "ajk" + down, "a99\r", "e99\r"].map(keys => (keys + escape, 0))
+
+test "d deletes the highlighted repeat, which is the one that the keys led to" (
+  count: u8,
+  choices: List<u8>,
+) {
+  // Eleven repeats don't all fit in the list.
+  repeats = List.filled_by(Int(count) % 11 + 1, at => Repeat { from: at + 2, to: 1 })
+  var app = App.new(three_lines(repeats)), session = ui.Session.new((80, 24)), expected = 0
+  session.send_keys("r")
+  for choice in choices.first_items(20) {
+    (keys, step) = list_steps[Int(choice) % list_steps.size]
+    expected = (expected + step).clamp(0, repeats.size - 1)
+    session.send_keys(keys)
+    frame = session.render((edit provider) => with ui.View = edit provider { show(edit app) })
+    expect ui.highlighted_text(frame).contains("m.{repeats[expected].from} back")
+  }
+
+  session.send_keys("d")
+  _ = render(edit session, edit app)
+  expect app.part().repeats == repeats.filter(repeat => repeat != repeats[expected])
+}
+
+test "h, j, k and l work as the arrows do, wherever there's no form" (choices: List<u8>) {
+  pairs = choices.first_items(12)
+    .map(choice => [("h", left), ("j", down), ("k", up), ("l", right)][Int(choice) % 4])
+  part = part_like("..R.......R.").with_repeats([8, 7, 6].map(from => Repeat { from, to: 5 }))
+  var by_letters = App.new(part), by_arrows = App.new(part)
+  opening = each("", "?", "p", "r")
+  expect press(edit by_letters, [opening] + pairs.map(pair => pair.0))
+    == press(edit by_arrows, [opening] + pairs.map(pair => pair.1))
+  expect by_letters.part() == by_arrows.part()
+  if by_arrows.mode is :repeats(row) { expect by_letters.mode is :repeats(same) and same == row }
+}
+
 type Choice = Int where 0 <= it <= 2
 
 // There are so few choices that repeats often have the same signs, or are the same altogether.
