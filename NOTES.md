@@ -43,7 +43,7 @@
 - Every line break is checked as if it were read straight through, even one just before a second ending or a coda.
 - A repeat keeps its measure numbers when lines change. A change that would leave it past its movement's end is refused.
 - When adding, editing or deleting a line puts either of a repeat's signs on another strip, or in another measure of its strip, a notice says to check that repeat. It names the first in the list, and counts any others. Undo and redo bring back a whole earlier part, and show no such notice.
-- After a repeat is added or edited, the highlight is on that repeat.
+- After a repeat is added or edited, the highlight is on that repeat. Canceling a form leaves it where it was.
 - A proposal leaves a page blank if its spread's lines fit on the other page, and doesn't spread them over both to avoid that. A dearer remedy is only offered if it does better than the cheaper ones.
 - A foldout stays with its spread when pages shift, and goes when the part no longer reaches it.
 - If a file's positions are missing, or aren't where stacking puts them, they're worked out again from its page numbers. That goes for a `top` that's set by hand, even if it fits. The editor is told, and the screen saves them. `--sheet` never writes. A file that's invalid, or has an unknown field, is refused and left alone. The message names an unknown field and where it is, with any control characters escaped.

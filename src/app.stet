@@ -182,7 +182,7 @@ fn App.apply(edit self, form: Form) {
       @change(changed, index + 1)
       @mode = :arranging
     }
-    :new_repeat | :repeat(_) => {
+    :new_repeat(_) | :repeat(_) => {
       // The list is sorted, so the repeat can be anywhere in it.
       entered = forms.read_repeat(changed, form.fields)
       @mode = :repeats(changed.repeats.find(entered) else panic("the form put it there"))
@@ -195,14 +195,13 @@ fn App.apply(edit self, form: Form) {
   }
 }
 
-// A repeat's form goes back to the list that it was opened from.
+// A repeat's form goes back to the list, with the highlight where it was.
 pub fn App.cancel_form(edit self) {
   claim @has_work_of(old self)
 
   :form(form) = @mode else return
   @mode = match form.subject {
-    :new_repeat => :repeats(0)
-    :repeat(index) => :repeats(index)
+    :new_repeat(index) | :repeat(index) => :repeats(index)
     :new_line(_, _) | :line(_) | :cut(_) | :movement(_) | :setup => :arranging
   }
 }

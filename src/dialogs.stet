@@ -84,8 +84,10 @@ pub fn repeats(edit app: App, was_selected: Size) {
     })
 
     app.mode = :repeats(selected)
+    if selected > 0 and ui.is_pressed(:char('k')) { app.mode = :repeats(selected - 1) }
+    if selected + 1 < count and ui.is_pressed(:char('j')) { app.mode = :repeats(selected + 1) }
     if ui.is_pressed(:char('a'), help: "add") {
-      app.mode = :form(forms.new_repeat(app.part(), app.selected))
+      app.mode = :form(forms.new_repeat(app.part(), app.selected, selected))
     }
 
     if count > 0 and ui.is_pressed(:char('e'), help: "edit") {

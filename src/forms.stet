@@ -12,7 +12,7 @@ pub type Subject =
   | line(index: Size)
   | cut(index: Size)
   | movement(first_line: Size)
-  | new_repeat
+  | new_repeat(highlighted: Size)
   | repeat(index: Size)
   | setup
 
@@ -150,11 +150,11 @@ fn read_movement(first_line: Size, fields: [Field]) -> Movement {
 }
 
 // A new repeat starts out going from the end of this line to the top of its movement.
-pub fn new_repeat(part: Part, line_index: Size) -> Form {
+pub fn new_repeat(part: Part, line_index: Size, highlighted: Size) -> Form {
   (_, last) = music.measure_numbers(part.lines, line_index)
   top = part.spans[part.movement_of(line_index)].first
   Form {
-    subject: :new_repeat,
+    subject: :new_repeat(highlighted),
     title: "New repeat",
     fields: repeat_fields(part, Repeat { from: last, to: top }),
   }
@@ -240,7 +240,8 @@ pub fn Form.applied_to(self, part: Part) -> Part {
       :new_line(_, joined) => result.keeps_movements_of(part, joined)
       :line(index) => result.keeps_movements_of(part, part.movement_of(index))
       :cut(index) => result.is_cut_from(part, index)
-      :new_repeat | :repeat(_) => result.lines == part.lines and result.movements == part.movements
+      :new_repeat(_) | :repeat(_) =>
+        result.lines == part.lines and result.movements == part.movements
       :movement(_) => result.is_pasted_like(part)
       :setup => result.has_music_of(part)
     }
@@ -251,7 +252,7 @@ pub fn Form.applied_to(self, part: Part) -> Part {
     :line(index) => part.with_line_replaced(index, read_line(@fields))
     :cut(index) => with_cut(part, index, @fields)
     :movement(first_line) => part.with_movement(read_movement(first_line, @fields))
-    :new_repeat => part.with_repeat(read_repeat(part, @fields))
+    :new_repeat(_) => part.with_repeat(read_repeat(part, @fields))
     :repeat(index) => part.without_repeat(index).with_repeat(read_repeat(part, @fields))
     :setup => with_setup(part, @fields)
   } catch Refusal(refusal) {
