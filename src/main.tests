@@ -416,3 +416,29 @@ test "no Alt key does anything, wherever it's pressed" {
 
   expect Fs.files["part.json"] == part_file.encode(part)
 }
+
+// Slides line 2 to page 2, which is saved by 2 s. Another program acts at 3 s.
+fn slide_before(other_program: fn() fails io.Error) -> u8 {
+  start_with(three_lines())
+  Stdin.after(1s, "\x1b[B" + right)
+  (code, _) = tasks.all(main, () => {
+    _ = tasks.sleep(3s)
+    expect saved_pages() == "1 2 2"
+    other_program()
+  })
+
+  code
+}
+
+test "a part whose file is overwritten after its last save is kept beside it" {
+  if each(true, false) { Stdin.after(4s, "q") } else { Signals.after(4s, :term) }
+  expect slide_before(() => io.save("part.json", "theirs")) == 1
+  expect Fs.files["part.json"] == "theirs" and saved_pages("part.json.unsaved") == "1 2 2"
+  expect Log.lines.any(logged => logged.contains("part.json.unsaved"))
+}
+
+test "a file that's deleted after its last save is written again" {
+  Stdin.after(4s, "q")
+  expect slide_before(() => io.remove("part.json")) == 0
+  expect Fs.files.keys() == ["part.json"] and saved_pages() == "1 2 2"
+}
