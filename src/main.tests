@@ -7,6 +7,7 @@ import unix { FakeTerminal }
 import extra/tui
 import ./book { Pace, Paper }
 import ./movement { Movement }
+import ./moves
 import ./music { Repeat }
 import ./samples {
   before_cut, line, one_movement, page_list, part_like, part_on, three_lines, two_movements,
@@ -292,7 +293,19 @@ test "the message says so if the copy can't be written either" {
 }
 
 type WayOut = key(Text) | signal(unix.SignalKind) | no_keyboard
-type Trouble = nothing | changed | replaced_by_folder
+type Trouble = nothing | changed | deleted | replaced_by_folder
+
+fn make_trouble(trouble: Trouble) {
+  match trouble {
+    :nothing => {}
+    :changed => io.save("part.json", "theirs")
+    :deleted => io.remove("part.json")
+    :replaced_by_folder => {
+      io.remove("part.json")
+      io.make_folders("part.json")
+    }
+  }
+}
 
 const ways_out: List<WayOut> = [
   :key("q"),
@@ -304,6 +317,15 @@ const ways_out: List<WayOut> = [
   :no_keyboard,
 ]
 
+// A key or a signal comes at 4 s, and the keyboard goes after its last key.
+fn end_session(way_out: WayOut) {
+  match way_out {
+    :key(key) => Stdin.after(4s, key)
+    :signal(signal) => Signals.after(4s, signal)
+    :no_keyboard => Stdin.stays_open = false
+  }
+}
+
 test "however a session ends, its work is in one file, and no other is touched" {
   start_with_one_line()
   names = ["part.json.unsaved", "part.json.unsaved-2", "part.json.unsaved-3"]
@@ -313,30 +335,18 @@ test "however a session ends, its work is in one file, and no other is touched" 
 
   // The last change may come too late for any save but the one at the end.
   Stdin.after(each(2s, 3990ms), right)
-  match each(ways_out) {
-    :key(key) => Stdin.after(4s, key)
-    :signal(signal) => Signals.after(4s, signal)
-    :no_keyboard => Stdin.stays_open = false
-  }
+  end_session(each(ways_out))
 
   trouble = each(Trouble.all)
   (_, before) = tasks.all(main, () => {
     _ = tasks.sleep(1s)
-    match trouble {
-      :nothing => {}
-      :changed => io.save("part.json", "theirs")
-      :replaced_by_folder => {
-        io.remove("part.json")
-        io.make_folders("part.json")
-      }
-    }
-
+    make_trouble(trouble)
     copy Fs.files
   })
 
   free = names.first_where(name => not before.has(name)) else panic("the last name is free")
   var expected = before
-  expected[if trouble is :nothing { "part.json" } else { free }] =
+  expected[if trouble is :nothing | :deleted { "part.json" } else { free }] =
     part_file.encode(part_on([line()], [2])).into_bytes()
   expect Fs.files == expected
 }
@@ -441,4 +451,49 @@ test "a file that's deleted after its last save is written again" {
   Stdin.after(4s, "q")
   expect slide_before(() => io.remove("part.json")) == 0
   expect Fs.files.keys() == ["part.json"] and saved_pages() == "1 2 2"
+}
+
+type Session = only_looked | restacked | slid | slid_and_undid
+
+test "whatever follows its last save, a session's work is kept, and nothing else is written" {
+  (session, trouble, way_out) = (each(Session.all), each(Trouble.all), each(ways_out))
+  start_with(three_lines())
+  match session {
+    :only_looked => Stdin.after(1s, "jue\r")
+    :restacked => Fs.files["part.json"] =
+      part_file.encode(three_lines()).replace(`"top": 43`, `"top": 150`).into_bytes()
+    :slid => Stdin.after(1s, "j" + right)
+    :slid_and_undid => Stdin.after(1s, "j" + right + "u")
+  }
+
+  Stdin.after(3500ms, "k")
+  end_session(way_out)
+  (code, (before, changes)) = tasks.all(main, () => {
+    _ = tasks.sleep(3s)
+    make_trouble(trouble)
+    (copy Fs.files, Fs.changes_tried)
+  })
+
+  has_work_to_keep = session is not :only_looked and trouble is not :nothing
+  needs_copy = has_work_to_keep and trouble is not :deleted
+  expect Log.lines.any(logged => logged.contains("part.json.unsaved")) == needs_copy
+  if way_out == :key("q") {
+    expect code == if needs_copy { 1 } else { 0 }
+  }
+
+  if not has_work_to_keep {
+    expect Fs.files == before and Fs.changes_tried == changes
+    return
+  }
+
+  seen = if session is :slid {
+    moves.apply(three_lines(), :slide_forward, 1)
+  } else {
+    three_lines()
+  }
+
+  var expected = before
+  expected[if needs_copy { "part.json.unsaved" } else { "part.json" }] =
+    part_file.encode(seen).into_bytes()
+  expect Fs.files == expected
 }
