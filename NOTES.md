@@ -19,6 +19,7 @@
 13. A cut changes no measure's number, and leaves every repeat's signs on the same music.
 14. A cut that's refused or canceled changes nothing.
 15. Nothing that I type in a form runs as a command.
+16. A session that has saved ends with my last arrangement in the file or its copy, or tells me that it couldn't.
 
 ## Other rules
 - A turn takes 3 seconds, and a repeat 4, since the player also has to find the place. The editor can change both.
@@ -48,6 +49,7 @@
 - A foldout stays with its spread when pages shift, and goes when the part no longer reaches it.
 - If a file's positions are missing, or aren't where stacking puts them, they're worked out again from its page numbers. That goes for a `top` that's set by hand, even if it fits. The editor is told, and the screen saves them. `--sheet` never writes. A file that's invalid, or has an unknown field, is refused and left alone. The message names an unknown field and where it is, with any control characters escaped.
 - A save that fails is shown and tried again. A file that something else has changed is never overwritten.
+- A session that has saved, even if only to restack its strips, ends as if one more change had just been made. A deleted file is written again, and an overwritten one is spared, which leaves the part unsaved. Files are compared byte for byte, so one that's only been reformatted counts as overwritten. A file that still holds the part is only read, and a session that never had anything to save writes nothing.
 - However a session ends, short of being killed outright, a part that's still unsaved is written beside its file, with `.unsaved` added to the name. If anything has that name, it's `.unsaved-2`, and so on. The part is also printed, and the closing message names the copy, or says that it couldn't be written either. The exit code is 1, unless a signal ended the session.
 - After a signal, the program has 30 seconds to finish, and is then killed outright. That happens, with no copy made, if its terminal stays open all that time but takes no output.
 - Lengths are whole millimeters, up to 2,000. A line has up to 9,999 measures of up to 99 beats, at a whole tempo of up to 999. Rests are in hundredths of a beat, a turn takes 0.1 to 600 seconds, and the last page is 9,999.

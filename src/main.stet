@@ -64,7 +64,8 @@ fn print_sheet(path: Path) {
   }
 }
 
-type State { app: App, known: KnownContents }
+// `has_saved` means that a save has worked in this session.
+type State { app: App, known: KnownContents, has_saved: Bool = false }
 
 fn open(path: Path) -> State {
   var known = KnownContents.new()
@@ -81,7 +82,7 @@ fn open(path: Path) -> State {
 fn save(path: Path, edit state: State) {
   // What's saved is the editor's part, and it only counts as saved if that worked.
   claim before part_file.save(_, _, saved) { saved == old state.app.part() }
-  claim if state.app.saving is :saved { part_file.save returned _ }
+  claim if state.app.saving is :saved { part_file.save returned _ and state.has_saved }
 
   part_file.save(path, edit state.known, state.app.part()) catch e {
     reason = if e.reason is :changed { "something else has changed the file" } else { "{e}" }
@@ -90,6 +91,7 @@ fn save(path: Path, edit state: State) {
   }
 
   state.app.set_saving(:saved)
+  state.has_saved = true
 }
 
 // Takes over the terminal, runs the view until it ends, and then puts the terminal back.
@@ -121,7 +123,15 @@ fn save_or_copy(path: Path, edit state: State) -> LogLine? {
   claim state.app.saving is :saved or part_file.save_copy called
   claim before part_file.save_copy(_, copied) { copied == old state.app.part() }
 
-  if state.app.saving is not :saved { save(path, edit state) }
+  // An earlier save isn't trusted, since something else may have changed the file after it.
+  claim if old state.has_saved and result is none {
+    part_file.holds returned true or part_file.save returned _
+  }
+
+  claim before part_file.holds(_, held) { held == old state.app.part() }
+
+  is_lost = state.has_saved and not part_file.holds(path, state.app.part())
+  if is_lost or state.app.saving is not :saved { save(path, edit state) }
   :failed(reason) = state.app.saving else return none
   why = system.unquoted_line(reason)
   beside = part_file.save_copy(path, state.app.part()) catch e {

@@ -275,6 +275,12 @@ pub fn load(path: Path, edit known: KnownContents) -> Decoded? {
   decoded
 }
 
+// Returns true if the file is just what saving the part would write, and false if it can't be read.
+pub fn holds(path: Path, part: Part) -> Bool {
+  contents = io.read(path) catch _ { return false }
+  contents == encode(part)
+}
+
 // Fails with `changed` sooner than overwrite what somebody else has saved.
 pub fn save(path: Path, edit known: KnownContents, part: Part) {
   claim if succeeds { io.update returned _ }
