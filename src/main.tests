@@ -214,10 +214,18 @@ fn start_without_positions() {
     copy `{"strips": [{"line": {"height": 9, "measures": 4, "tempo": 90}}]}`.bytes
 }
 
-test "what's waiting to be saved is saved even if the terminal can't be used" {
-  start_without_positions()
-  Terminal.attached = false
-  expect main() == 1 and not part_file.decode(Fs.files["part.json"]).is_rearranged
+test "tops that are set by hand stay in the file until a screen can say that they're restacked" {
+  run_as_written()
+  stacked = part_file.encode(three_lines().without_line(2))
+  by_hand = stacked.replace(`"top": 15`, `"top": 60`).replace(`"top": 43`, `"top": 150`)
+  Fs.files["part.json"] = copy by_hand.bytes
+  if each(true, false) { Terminal.has_piped_output = true } else { Terminal.attached = false }
+  expect main() == 1 and Log.lines.any(logged => logged.contains("can't use the terminal"))
+  expect Fs.files.keys() == ["part.json"] and Fs.files["part.json"] == by_hand
+
+  (Terminal.has_piped_output, Terminal.attached) = (false, true)
+  Stdin.after(1s, "q")
+  expect main() == 0 and was_shown("Strips restacked") and Fs.files["part.json"] == stacked
 }
 
 test "positions that are missing from the file are added" {
