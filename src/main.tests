@@ -228,6 +228,31 @@ test "tops that are set by hand stay in the file until a screen can say that the
   expect main() == 0 and was_shown("Strips restacked") and Fs.files["part.json"] == stacked
 }
 
+type NoScreen = no_terminal | piped_output | mode_refused
+
+test "a run that can't open the screen writes nothing, whatever is in the file" {
+  run_as_written()
+  stacked = part_file.encode(three_lines())
+  contents = each<Text?>(
+    none,
+    stacked,
+    stacked.replace(`"top": 43`, `"top": 150`),
+    stacked.replace(`"top": 43`, `"top": null`),
+    stacked.replace(`"side": "left"`, `"side": "right"`),
+    stacked.replace(`"height": 20`, `"height": 200`),
+  )
+  if contents is some(text) { Fs.files["part.json"] = copy text.bytes }
+  match each(NoScreen.all) {
+    :no_terminal => Terminal.attached = false
+    :piped_output => Terminal.has_piped_output = true
+    :mode_refused => Terminal.set_input_mode.answer_next(:failed(:denied))
+  }
+
+  before = copy Fs.files
+  expect main() == 1 and Fs.files == before and Fs.changes_tried == 0
+  expect Log.lines.size == 1 and Log.lines[0].contains("can't use the terminal")
+}
+
 test "positions that are missing from the file are added" {
   start_without_positions()
   Stdin.after(1s, "q")
