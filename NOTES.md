@@ -47,7 +47,7 @@
 - After a repeat is added or edited, the highlight is on that repeat. Canceling a form leaves it where it was.
 - A proposal leaves a page blank if its spread's lines fit on the other page, and doesn't spread them over both to avoid that. A dearer remedy is only offered if it does better than the cheaper ones.
 - A foldout stays with its spread when pages shift, and goes when the part no longer reaches it.
-- If a file's positions are missing, or aren't where stacking puts them, they're worked out again from its page numbers. That goes for a `top` that's set by hand, even if it fits. The editor is told, and the screen saves them. `--sheet` never writes. A file that's invalid, or has an unknown field, is refused and left alone. The message names an unknown field and where it is, with any control characters escaped.
+- If a file's positions are missing, or aren't where stacking puts them, they're worked out again from its page numbers. That goes for a `top` that's set by hand, even if it fits. The editor is told, and the screen saves them. `--sheet` never writes, and nor does a run that can't open the screen. A file that's invalid, or has an unknown field, is refused and left alone. The message names an unknown field and where it is, with any control characters escaped.
 - A save that fails is shown and tried again. A file that something else has changed is never overwritten.
 - A session that has saved, even if only to restack its strips, ends as if one more change had just been made. A deleted file is written again, and an overwritten one is spared, which leaves the part unsaved. Files are compared byte for byte, so one that's only been reformatted counts as overwritten. A file that still holds the part is only read, and a session that never had anything to save writes nothing.
 - However a session ends, short of being killed outright, a part that's still unsaved is written beside its file, with `.unsaved` added to the name. If anything has that name, it's `.unsaved-2`, and so on. The part is also printed, and the closing message names the copy, or says that it couldn't be written either. The exit code is 1, unless a signal ended the session.

@@ -64,8 +64,12 @@ fn print_sheet(path: Path) {
   }
 }
 
-// `has_saved` means that a save has worked in this session.
-type State { app: App, known: KnownContents, has_saved: Bool = false }
+type State {
+  app: App,
+  known: KnownContents,
+  has_opened_screen: Bool = false,
+  has_saved: Bool = false,
+}
 
 fn open(path: Path) -> State {
   var known = KnownContents.new()
@@ -100,6 +104,7 @@ fn run_on_screen(path: Path, edit state: State) -> ui.Ending {
   (ending, received) = terminal.full_screen(
     time_to_stop,
     screen => with ScreenIo = screen.io(), ScreenIo = alt_escape.Filter {} {
+      state.has_opened_screen = true
       ui.run(edit state, options, (edit draft, edit provider) => with ui.View = edit provider {
         view.show(edit draft.app)
         if draft.app.saving is not :saved and ui.every("save", save_interval) {
@@ -152,11 +157,12 @@ fn save_or_print(path: Path, edit state: State) {
   fail Failure { message: "can't save the part, so it's printed above: {problem}" }
 }
 
-// The editor's work is kept however the session ends.
+// The editor's work is kept however the session ends. A run with no screen has none, and couldn't
+// say that it had restacked the strips.
 fn edit_part(path: Path) -> ui.Ending {
   var state = open(path)
   ending = run_on_screen(path, edit state) catch failure {
-    save_or_print(path, edit state)
+    if state.has_opened_screen { save_or_print(path, edit state) }
     fail failure
   }
 
