@@ -1,7 +1,7 @@
 # Notes
 
 ## Open questions
-- Should a cut accept a typed rest that's shorter than the one the line already lists there? Say that a line opens with 10 beats of rest and is cut after 8, so that 2 are left for the second half, and Rest after is typed as 1. The ticket says that the opening rest stays, and also that what's typed becomes the half's rest. For now what's typed wins, as a correction, since that can only give a turn less time.
+None.
 
 ## Rules that must always hold
 1. Every line appears exactly once, and in musical order.
@@ -29,11 +29,11 @@
 - Page 1 is a right page. To start on a left page, leave page 1 blank. A foldout shares its right page's number, and is written 3+.
 - Strips are stacked from the top margin, a gap apart. Those that no longer fit spill onto the next page. Room for a title is added to the first line's height.
 - A line has one tempo and one meter. Each movement counts from its own first measure, on the screen, on the sheet, in messages and in the file. A pickup is one of its line's measures.
-- A title's 40 characters are counted as a reader sees them, so an accent adds none. Line separators and marks that change the direction of text count as control characters. Spaces around a typed title are dropped.
+- A title's 40 characters are counted as a reader sees them, so an accent adds none. Line separators and marks that change the direction of text count as control characters. Only plain spaces are dropped around a typed title, so a no-break or ideographic space stays.
 - Marking, editing or joining a movement moves no strip, and leaves every sign on the same music. A mark between a repeat's two signs is refused, and the message names the first such repeat. `M` is refused on line 1, and on a line that begins no movement.
 - A line that's added or inserted joins the selected line's movement, and goes on the page of the line before it if there's room, even as a movement's new first line. If a first line is deleted, the next takes over its title, first measure and pause.
 - Deleting a movement's only line removes the movement, and is refused while it has a repeat. If that was movement 1, the next keeps its title and first measure, and loses its pause.
-- A cut loses none of a line's rests. An opening rest that's longer than the first half fills it, and what's left opens the second. A closing rest runs back into the first half in the same way, so a silent line gives two silent halves. A rest that's typed at the cut takes the place of what ran over on that side.
+- A cut loses none of a line's rests. An opening rest that's longer than the first half fills it, and what's left opens the second. A closing rest runs back into the first half in the same way, so a silent line gives two silent halves. A rest that's typed at the cut takes the place of what ran over on that side, even if it's shorter.
 - A rest that's typed at a cut has to fit its half as it would in a line's form, beside that half's other rest. `all` is the whole half.
 - A pause is part of the rest at its line break, and the ordinary turns in that rest share it. A sign at a movement's end comes before the pause, so an earlier turn doesn't have it. A landing at a movement's start comes after the pause, so a later turn doesn't have it. A repeat never has any of a pause.
 - A skip's rest runs over its movement's edge into the neighbor's written rests, with none of the pause, and is charged for a turn at that break.
@@ -48,7 +48,7 @@
 - A proposal leaves a page blank if its spread's lines fit on the other page, and doesn't spread them over both to avoid that. A dearer remedy is only offered if it does better than the cheaper ones.
 - A foldout stays with its spread when pages shift, and goes when the part no longer reaches it.
 - If a file's positions are missing, or aren't where stacking puts them, they're worked out again from its page numbers. That goes for a `top` that's set by hand, even if it fits. The editor is told, and the screen saves them. `--sheet` never writes, and nor does a run that can't open the screen. A file that's invalid, or has an unknown field, is refused and left alone. The message names an unknown field and where it is, with any control characters escaped.
-- A save that fails is shown and tried again. A file that something else has changed is never overwritten.
+- A save that fails is shown and tried again, though a notice may cover "Not saved" until the next key. A file that something else has changed is never overwritten.
 - A session that has saved, even if only to restack its strips, ends as if one more change had just been made. A deleted file is written again, and an overwritten one is spared, which leaves the part unsaved. Files are compared byte for byte, so one that's only been reformatted counts as overwritten. A file that still holds the part is only read, and a session that never had anything to save writes nothing.
 - However a session ends, short of being killed outright, a part that's still unsaved is written beside its file, with `.unsaved` added to the name. If anything has that name, it's `.unsaved-2`, and so on. The part is also printed, and the closing message names the copy, or says that it couldn't be written either. The exit code is 1, unless a signal ended the session.
 - After a signal, the program has 30 seconds to finish, and is then killed outright. That happens, with no copy made, if its terminal stays open all that time but takes no output.

@@ -204,7 +204,6 @@ test "a repeat at a movement's end has none of the pause" {
   expect Review.new(part).timing_after(1)?.available == Seconds(10)
 }
 
-// NOTES.md has an open question about this.
 test "a skip's rest runs on into the next movement, without the pause" {
   part =
     part_on([line(), line(30, 0, 4), line(30, 2)], [1, 2, 4]).with_repeat(Repeat { from: 2, to: 8 })
