@@ -277,6 +277,10 @@ pub fn load(path: Path, edit known: KnownContents) -> Decoded? {
 
 // Returns true if the file is just what saving the part would write, and false if it can't be read.
 pub fn holds(path: Path, part: Part) -> Bool {
+  // Reading a named pipe would wait for a writer.
+  found = io.stat(path) catch _ { return false }
+  if found?.kind is not some(:file) { return false }
+
   contents = io.read(path) catch _ { return false }
   contents == encode(part)
 }

@@ -1,5 +1,5 @@
 #!/usr/bin/env python3
-"""Closes the terminal of the built program, $PROGRAM, while it shows "Not saved".
+"""Closes the terminal of the built program, $PROGRAM, when its file can't be saved.
 
 The part is outside the working folder, since only the real program is held to package.stet's limits.
 """
@@ -11,6 +11,7 @@ import signal
 import struct
 import tempfile
 import termios
+import time
 from pathlib import Path
 
 PROGRAM = os.environ["PROGRAM"]
@@ -23,7 +24,7 @@ def wait_for(keyboard, text):
         screen += os.read(keyboard, 4096)
 
 
-def hang_up_unsaved(path):
+def start(path):
     path.write_text(json.dumps(PART))
     process, keyboard = pty.fork()
     if process == 0:
@@ -32,6 +33,11 @@ def hang_up_unsaved(path):
         os.execv(PROGRAM, [PROGRAM, path])
 
     wait_for(keyboard, b"Turns")
+    return process, keyboard
+
+
+def hang_up_unsaved(path):
+    process, keyboard = start(path)
     path.write_text("theirs")
     os.write(keyboard, b"l")
     wait_for(keyboard, b"saved:")
@@ -42,6 +48,19 @@ def hang_up_unsaved(path):
 
 def saved_page(path):
     return json.loads(path.read_text())["strips"][0]["page"]
+
+
+def hang_up_saved_then_replaced_by_pipe(path):
+    process, keyboard = start(path)
+    os.write(keyboard, b"l")
+    while '"page": 2' not in path.read_text():
+        time.sleep(0.05)
+
+    path.unlink()
+    os.mkfifo(path)
+    os.close(keyboard)
+    os.waitpid(process, 0)
+    assert path.is_fifo()
 
 
 signal.alarm(60)
@@ -57,3 +76,6 @@ with tempfile.TemporaryDirectory() as name:
     hang_up_unsaved(folder / "b.json")
     assert saved_page(folder / "b.json.unsaved-4") == 2
     assert not Path(name, "elsewhere").exists()
+
+    hang_up_saved_then_replaced_by_pipe(folder / "c.json")
+    assert saved_page(folder / "c.json.unsaved") == 2
