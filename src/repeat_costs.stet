@@ -27,8 +27,11 @@ pub type RepeatCosts {
 pub fn RepeatCosts.new(part: Part, timeline: Timeline) -> RepeatCosts {
   proved require turns.is_timeline_of(part, timeline)
 
+  // Keep this a loop. With `jump_of` in a closure, a first proof takes 20 minutes longer.
+  var jumps = List<Jump>()
+  for index in 0..part.repeats.size { jumps.push(turns.jump_of(part, timeline, index)) }
+
   pace = part.book.pace
-  jumps = List.filled_by(part.repeats.size, index => turns.jump_of(part, timeline, index))
   var counted = List.filled(part.lines.size + 1, List<Size>())
   var charged = List.filled(part.lines.size, List<Size>())
   for index, jump in jumps {
