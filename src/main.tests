@@ -68,6 +68,19 @@ test "--sheet prints the saved positions, with no terminal" {
   expect main() == 0 and Stdout.out == sheet.text(part) and Log.lines.is_empty()
 }
 
+test "--sheet says that it has restacked the strips, and leaves the file as it was" {
+  run_as_written()
+  printed = `{"height": 20, "measures": 4, "tempo": 60}`
+  strips = [1, 1, 2].map(page => `{"line": ` + printed + `, "page": ` + "{page}" + "}")
+  by_hand = `{"strips": [` + strips.join(", ") + "]}"
+  Fs.files["part.json"] = copy by_hand.bytes
+  Env.arguments = ["part.json", "--sheet"]
+  expect main() == 0 and Stdout.out == sheet.text(three_lines())
+  expect three_lines().positions.map(position => position.top) == [15, 43, 15]
+  expect Log.lines.size == 1 and Log.lines[0].contains("Strips restacked")
+  expect Fs.files["part.json"] == by_hand and Fs.changes_tried == 0
+}
+
 test "--sheet needs a file that exists" {
   Env.arguments = ["part.json", "--sheet"]
   expect main() == 1 and Log.lines.any(logged => logged.contains("no such file"))
@@ -484,6 +497,45 @@ test "a file that's deleted after its last save is written again" {
   Stdin.after(4s, "q")
   expect slide_before(() => io.remove("part.json")) == 0
   expect Fs.files.keys() == ["part.json"] and saved_pages() == "1 2 2"
+}
+
+test "a file that's only been reformatted after its last save counts as overwritten" {
+  slid = moves.apply(three_lines(), :slide_forward, 1)
+  on_one_line = json.parse(part_file.encode(slid)).json()
+  Stdin.after(4s, "q")
+  expect slide_before(() => io.save("part.json", on_one_line)) == 1
+  expect Fs.files["part.json"] == on_one_line and saved_pages("part.json.unsaved") == "1 2 2"
+}
+
+test "a notice covers a failed save until the next key" {
+  start_with(three_lines())
+  Stdin.after(2s, "d")
+  Stdin.after(4s, "\x1b[B")
+  Stdin.after(5s, "q")
+  _ = tasks.all(main, () => {
+    _ = tasks.sleep(1s)
+    io.save("part.json", "theirs")
+    _ = tasks.sleep(2s)
+    expect was_shown("Line 1 is deleted. Press u to bring it back.") and not was_shown("Not saved")
+  })
+
+  expect was_shown("Not saved: something else has changed the file")
+}
+
+test "a new part that's left empty gets no file" {
+  run_as_written()
+  Stdin.after(2s, "r")
+  Stdin.after(4s, "i")
+  Stdin.after(5s, "\x1b")
+  Stdin.after(6s, "q")
+  (code, _) = tasks.all(main, () => {
+    _ = tasks.sleep(1s)
+    before = screen_now()
+    _ = tasks.sleep(2s)
+    expect screen_now() == before
+  })
+
+  expect code == 0 and was_shown("New line 1") and Fs.files.is_empty()
 }
 
 type Session = only_looked | restacked | slid | slid_and_undid
