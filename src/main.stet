@@ -34,7 +34,7 @@ const time_to_stop = 30s
 // How soon a change is saved, and how often a save that failed is tried again.
 const save_interval = 250ms
 
-const rearranged_notice =
+const restacked_notice =
   "Strips restacked: positions were missing or weren't where stacking puts them."
 
 type Failure { message: LogLine }
@@ -55,8 +55,8 @@ fn print_sheet(path: Path) {
 
   var known = KnownContents.new()
   loaded = load(path, edit known) else fail Failure { message: "{io.error(path, :missing)}" }
-  if loaded.is_rearranged {
-    Log.line("pasteup: {system.unquoted_line(rearranged_notice)}")
+  if loaded.is_restacked {
+    Log.line("pasteup: {system.unquoted_line(restacked_notice)}")
   }
 
   io.write_stdout(sheet.text(loaded.part)) catch e {
@@ -75,8 +75,8 @@ fn open(path: Path) -> State {
   var known = KnownContents.new()
   loaded = load(path, edit known) else Decoded { part: Part.new() }
   var app = App.new(loaded.part)
-  if loaded.is_rearranged {
-    app.tell(rearranged_notice)
+  if loaded.is_restacked {
+    app.tell(restacked_notice)
     app.set_saving(:pending)
   }
 

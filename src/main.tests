@@ -270,7 +270,7 @@ test "positions that are missing from the file are added" {
   start_without_positions()
   Stdin.after(1s, "q")
   expect main() == 0 and was_shown("positions were missing")
-  expect not part_file.decode(Fs.files["part.json"]).is_rearranged
+  expect not part_file.decode(Fs.files["part.json"]).is_restacked
 }
 
 test "a top that fits but isn't stacked is moved, and isn't said not to fit" {

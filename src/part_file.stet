@@ -225,9 +225,9 @@ pub fn encode(part: Part) -> Text {
   json.pretty(json.encode(to_saved(part))) + "\n"
 }
 
-// `is_rearranged` means that the positions in the file were missing, or weren't where stacking puts
+// `is_restacked` means that the positions in the file were missing, or weren't where stacking puts
 // them.
-pub data Decoded { part: Part, is_rearranged: Bool = false }
+pub data Decoded { part: Part, is_restacked: Bool = false }
 
 pub data Invalid { reason: Text }
 
@@ -252,13 +252,13 @@ pub fn decode(bytes: [u8]) -> Decoded {
   // A file that this program wrote always opens, with every strip where it was.
   claim every written: Part {
     if is_file_of(bytes, written) {
-      succeeds and is_same_part(result.part, written) and not result.is_rearranged
+      succeeds and is_same_part(result.part, written) and not result.is_restacked
     }
   }
 
   saved = json.decode_saved<Saved>(bytes) catch e { fail Invalid { reason: explain(e) } }
   part = from_saved(saved) catch refusal { fail Invalid { reason: refusal.message() } }
-  Decoded { part, is_rearranged: to_saved(part).strips != saved.strips }
+  Decoded { part, is_restacked: to_saved(part).strips != saved.strips }
 }
 
 // What this program has read from the file or tried to write there. A save that's reported to have

@@ -26,7 +26,7 @@ const bare_line = `{"line": {"height": 200, "measures": 4, "tempo": 90}}`
 
 test "lines that have no positions yet fill the pages in order" {
   decoded = decode(`{"strips": [` + bare_line + "," + bare_line + "]}")
-  expect page_list(decoded.part) == "1 2" and decoded.is_rearranged
+  expect page_list(decoded.part) == "1 2" and decoded.is_restacked
 }
 
 test "a file is refused if it can't be a part, or a save would drop some of it" {
