@@ -10,8 +10,9 @@ import terminal
 import extra/term_ui as ui
 import ./alt_escape
 import ./app { App }
+import ./disk { File }
 import ./part { Part }
-import ./part_file { Decoded, KnownContents }
+import ./part_file { Decoded }
 import ./sheet
 import ./view
 
@@ -25,7 +26,7 @@ data Options {
 Options is cli.Cli { file as "FILE" }
 
 // A file is only written by the save that looks for somebody else's changes, or under a new name.
-claim never uses files except [files.read, part_file.save, part_file.save_copy]
+claim never uses files except [files.read, File.save, File.save_copy]
 
 // How long the program has to finish after a signal such as SIGTERM. A search that's under way has
 // to end before the last save can begin.
@@ -39,8 +40,8 @@ const restacked_notice =
 
 type Failure { message: LogLine }
 
-fn load(path: Path, edit known: KnownContents) -> Decoded? {
-  part_file.load(path, edit known) catch e {
+fn load(edit file: File) -> Decoded? {
+  file.load() catch e {
     message: LogLine = match e {
       io.Error(problem) => "can't read the part: {problem}"
       part_file.Invalid(invalid) => "that file isn't a part: {system.unquoted_line(invalid.reason)}"
@@ -53,8 +54,8 @@ fn load(path: Path, edit known: KnownContents) -> Decoded? {
 fn print_sheet(path: Path) {
   claim never uses files except [files.read]
 
-  var known = KnownContents.new()
-  loaded = load(path, edit known) else fail Failure { message: "{io.error(path, :missing)}" }
+  var file = File.new(path)
+  loaded = load(edit file) else fail Failure { message: "{io.error(path, :missing)}" }
   if loaded.is_restacked {
     Log.line("pasteup: {system.unquoted_line(restacked_notice)}")
   }
@@ -64,31 +65,26 @@ fn print_sheet(path: Path) {
   }
 }
 
-type State {
-  app: App,
-  known: KnownContents,
-  has_opened_screen: Bool = false,
-  has_saved: Bool = false,
-}
+type State { app: App, file: File, has_opened_screen: Bool = false, has_saved: Bool = false }
 
 fn open(path: Path) -> State {
-  var known = KnownContents.new()
-  loaded = load(path, edit known) else Decoded { part: Part.new() }
+  var file = File.new(path)
+  loaded = load(edit file) else Decoded { part: Part.new() }
   var app = App.new(loaded.part)
   if loaded.is_restacked {
     app.tell(restacked_notice)
     app.set_saving(:pending)
   }
 
-  State { app, known }
+  State { app, file }
 }
 
-fn save(path: Path, edit state: State) {
+fn save(edit state: State) {
   // What's saved is the editor's part, and it only counts as saved if that worked.
-  claim before part_file.save(_, _, saved) { saved == old state.app.part() }
-  claim if state.app.saving is :saved { part_file.save returned _ and state.has_saved }
+  claim before File.save(_, saved) { saved == old state.app.part() }
+  claim if state.app.saving is :saved { File.save returned _ and state.has_saved }
 
-  part_file.save(path, edit state.known, state.app.part()) catch e {
+  state.file.save(state.app.part()) catch e {
     reason = if e.reason is :changed { "something else has changed the file" } else { "{e}" }
     state.app.set_saving(:failed(reason))
     return
@@ -99,7 +95,7 @@ fn save(path: Path, edit state: State) {
 }
 
 // Takes over the terminal, runs the view until it ends, and then puts the terminal back.
-fn run_on_screen(path: Path, edit state: State) -> ui.Ending {
+fn run_on_screen(edit state: State) -> ui.Ending {
   options = ui.Options { uses_mouse: false }
   (ending, received) = terminal.full_screen(
     time_to_stop,
@@ -107,9 +103,7 @@ fn run_on_screen(path: Path, edit state: State) -> ui.Ending {
       state.has_opened_screen = true
       ui.run(edit state, options, (edit draft, edit provider) => with ui.View = edit provider {
         view.show(edit draft.app)
-        if draft.app.saving is not :saved and ui.every("save", save_interval) {
-          save(path, edit draft)
-        }
+        if draft.app.saving is not :saved and ui.every("save", save_interval) { save(edit draft) }
       })
     },
   ) catch e {
@@ -123,23 +117,23 @@ fn run_on_screen(path: Path, edit state: State) -> ui.Ending {
 
 // Saves the part in its file, or else beside it. Returns what to tell the editor if the file didn't
 // get it.
-fn save_or_copy(path: Path, edit state: State) -> LogLine? {
+fn save_or_copy(edit state: State) -> LogLine? {
   claim (result is none) == (state.app.saving is :saved)
-  claim state.app.saving is :saved or part_file.save_copy called
-  claim before part_file.save_copy(_, copied) { copied == old state.app.part() }
+  claim state.app.saving is :saved or File.save_copy called
+  claim before File.save_copy(_, copied) { copied == old state.app.part() }
 
   // An earlier save isn't trusted, since something else may have changed the file after it.
   claim if old state.has_saved and result is none {
-    part_file.holds returned true or part_file.save returned _
+    File.holds returned true or File.save returned _
   }
 
-  claim before part_file.holds(_, held) { held == old state.app.part() }
+  claim before File.holds(_, held) { held == old state.app.part() }
 
-  is_lost = state.has_saved and not part_file.holds(path, state.app.part())
-  if is_lost or state.app.saving is not :saved { save(path, edit state) }
+  is_lost = state.has_saved and not state.file.holds(state.app.part())
+  if is_lost or state.app.saving is not :saved { save(edit state) }
   :failed(reason) = state.app.saving else return none
   why = system.unquoted_line(reason)
-  beside = part_file.save_copy(path, state.app.part()) catch e {
+  beside = state.file.save_copy(state.app.part()) catch e {
     return "{why}. A copy couldn't be written either: {e}"
   }
 
@@ -148,11 +142,11 @@ fn save_or_copy(path: Path, edit state: State) -> LogLine? {
 
 // The files come first, since the terminal may have gone, and a second Ctrl-C mustn't cut them
 // short.
-fn save_or_print(path: Path, edit state: State) {
+fn save_or_print(edit state: State) {
   claim before Console.print(_) { save_or_copy returned _ }
 
-  problem = sockets.ignore_signals([:int, :term, :hup, :quit], () => save_or_copy(path, edit state))
-    else return
+  problem =
+    sockets.ignore_signals([:int, :term, :hup, :quit], () => save_or_copy(edit state)) else return
   Console.print(part_file.encode(state.app.part()).trim_end())
   fail Failure { message: "can't save the part, so it's printed above: {problem}" }
 }
@@ -161,12 +155,12 @@ fn save_or_print(path: Path, edit state: State) {
 // say that it had restacked the strips.
 fn edit_part(path: Path) -> ui.Ending {
   var state = open(path)
-  ending = run_on_screen(path, edit state) catch failure {
-    if state.has_opened_screen { save_or_print(path, edit state) }
+  ending = run_on_screen(edit state) catch failure {
+    if state.has_opened_screen { save_or_print(edit state) }
     fail failure
   }
 
-  save_or_print(path, edit state)
+  save_or_print(edit state)
   ending
 }
 

@@ -1,6 +1,5 @@
-// The file that holds a part, with the position of each strip. It's JSON, so that it can be written
-// by hand or read by another program.
-import io
+// The text of a part's file, with the position of each strip. It's JSON, so that it can be written
+// by hand or read by another program. disk.stet reads and writes it.
 import json { Json }
 import ./book { Book, Pace, Page, PageNumber, Paper, Side }
 import ./layout { Position, is_as_wanted }
@@ -259,61 +258,4 @@ pub fn decode(bytes: [u8]) -> Decoded {
   saved = json.decode_saved<Saved>(bytes) catch e { fail Invalid { reason: explain(e) } }
   part = from_saved(saved) catch refusal { fail Invalid { reason: refusal.message() } }
   Decoded { part, is_restacked: to_saved(part).strips != saved.strips }
-}
-
-// What this program has read from the file or tried to write there. A save that's reported to have
-// failed may still have happened, so there can be several.
-pub type KnownContents { versions: List<List<u8>> }
-
-pub fn KnownContents.new() -> KnownContents { KnownContents { versions: [] } }
-
-// Returns none if there's no such file.
-pub fn load(path: Path, edit known: KnownContents) -> Decoded? {
-  bytes = io.read(path) catch io.Error { reason: :missing, .. } { return none }
-  decoded = decode(bytes)
-  known.versions = [bytes]
-  decoded
-}
-
-// Returns true if the file is just what saving the part would write, and false if it can't be read.
-pub fn holds(path: Path, part: Part) -> Bool {
-  // Reading a named pipe would wait for a writer.
-  found = io.stat(path) catch _ { return false }
-  if found?.kind is not some(:file) { return false }
-
-  contents = io.read(path) catch _ { return false }
-  contents == encode(part)
-}
-
-// Fails with `changed` sooner than overwrite what somebody else has saved.
-pub fn save(path: Path, edit known: KnownContents, part: Part) {
-  claim if succeeds { io.update returned _ }
-  claim never uses files except [io.update]
-
-  bytes = encode(part).into_bytes()
-  known.versions.push_unique(bytes)
-  io.update(path, wait: 1s, found => {
-    if found is some(contents) and not known.versions.any(version => version == contents) {
-      fail io.error(path, :changed)
-    }
-
-    bytes
-  })
-
-  known.versions = [bytes]
-}
-
-// Saves the part beside its file, under the first name that's free, and returns that name.
-pub fn save_copy(path: Path, part: Part) -> Path {
-  claim if succeeds { io.save_new returned _ }
-  claim never uses files except [io.save_new]
-
-  text = encode(part)
-  var number = 0
-  loop {
-    number += 1
-    beside: Path = if number == 1 { "{path}.unsaved" } else { "{path}.unsaved-{number}" }
-    io.save_new(beside, text, wait: 1s) catch io.Error { reason: :exists, .. } { continue }
-    return beside
-  }
 }

@@ -1,10 +1,5 @@
-import sim
-import system { FakeDisk, FakeLog }
-import tasks
 import ./moves { Move }
 import ./samples { line, page_list, part_on, repeat_names, two_movements }
-
-with Fs, Disk, FileInfo, FileControl = FakeDisk.new(), Log = FakeLog.new()
 
 test "a part reads back the same" (steps: List<(Move, u8)>, pace: Pace) {
   var part = part_on([line(), line(60, 0.25, 3), line(), line(100)], [1; 4])
@@ -103,62 +98,4 @@ test "a file's movements have to follow the rules for marking them" {
     (`{"first_line": 1, "name": "I"}`, `movement 1 (movements[0]) has an unknown field, "name"`),
   )
   expect reason_for(by_hand(movements)).contains(reason)
-}
-
-test "of two editors who save at once, one is told that the file has changed" {
-  run_as_written()
-  (ann, bob) = (part_on([line()], [1]), part_on([line()], [2]))
-  (has_ann_saved, has_bob_saved) = tasks.all(() => is_saved_as_new(ann), () => is_saved_as_new(bob))
-  expect has_ann_saved != has_bob_saved
-  expect decode(Fs.files["part.json"]).part == if has_ann_saved { ann } else { bob }
-}
-
-test "two editors who leave copies at once each get a name of their own" {
-  run_as_written()
-  (ann, bob) = (part_on([line()], [1]), part_on([line()], [2]))
-  (anns, bobs) = tasks.all(() => save_copy("part.json", ann), () => save_copy("part.json", bob))
-  expect decode(io.read(anns)).part == ann and decode(io.read(bobs)).part == bob
-}
-
-test "whatever fails, a copy that's reported is whole, and an earlier one is untouched" {
-  part = part_on([line()], [2])
-  io.save("part.json.unsaved", "earlier")
-  beside = simulate(() => some(save_copy("part.json", part)) catch _ { none })
-  Disk.restart(Sim.below(9))
-  expect Fs.files["part.json.unsaved"] == "earlier"
-  if beside is some(path) { expect decode(io.read(path)).part == part }
-}
-
-fn is_saved(edit known: KnownContents, part: Part) -> Bool {
-  save("part.json", edit known, part) catch _ { return false }
-  true
-}
-
-fn is_saved_as_new(part: Part) -> Bool {
-  var known = KnownContents.new()
-  is_saved(edit known, part)
-}
-
-test "whatever fails, the file is whole, and the next save works" {
-  (first, second, third) = (part_on([line()], [1]), part_on([line()], [2]), part_on([line()], [3]))
-  var known = KnownContents.new()
-  expect is_saved(edit known, first)
-  has_saved = simulate(() => is_saved(edit known, second))
-  found = decode(Fs.files["part.json"]).part
-  expect found == second or (found == first and not has_saved)
-  expect is_saved(edit known, third)
-}
-
-test "after a crash and a power cut, the file is whole, and has any save that was reported" {
-  (first, second) = (part_on([line()], [1]), part_on([line()], [2]))
-  expect is_saved_as_new(first)
-  has_saved = simulate(() => sim.with_crashes(() => {
-    var known = KnownContents.new()
-    _ = load("part.json", edit known) catch _ { return false }
-    is_saved(edit known, second)
-  }))
-
-  Disk.restart(Sim.below(9))
-  found = decode(Fs.files["part.json"]).part
-  expect found == second or (found == first and not has_saved)
 }
