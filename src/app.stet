@@ -18,11 +18,15 @@ pub type Mode =
   | repeats(selected: Size)
   | proposals(List<Proposal>, chosen: Size)
 
-// `failed` says why the last try didn't work.
-pub type Saving = saved | pending | failed(Text)
+// Whether the editor's work is safe. This alone decides what session.stet writes.
+pub type Saving =
+  | nothing_to_save  // the part has been neither changed nor restacked
+  | pending
+  | failed(reason: Text)
+  | saved  // the last save worked, though the file may have changed since
 
 pub type App {
-  pub readonly saving: Saving = :saved,
+  pub readonly saving: Saving = :nothing_to_save,
   pub mode: Mode = :arranging,
   review: Frozen<Review>,
   // The index of a line, or 0 if there are none.
@@ -35,7 +39,8 @@ pub type App {
   claim @selected == 0 or @selected < @review.part.lines.size
   // A part that has changed, or was waiting to be saved, is never taken to be saved.
   claim every method except [set_saving] {
-    if @saving is :saved { old @saving is :saved and @review.part == old @review.part }
+    @saving is :pending | :failed(_)
+      or (@saving == old @saving and @review.part == old @review.part)
   }
 
 pub fn App.new(take part: Part) -> App { App { review: Frozen.of(Review.new(part)) } }
@@ -104,8 +109,10 @@ fn App.restore(edit self, version: Version) {
   @selected = 0
   @review = version.review
   @select(version.selected)
-  if @saving is :saved { @saving = :pending }
+  if not @is_unsaved() { @saving = :pending }
 }
+
+pub fn App.is_unsaved(self) -> Bool { @saving is :pending | :failed(_) }
 
 pub fn App.set_saving(edit self, take saving: Saving) { @saving = saving }
 

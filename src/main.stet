@@ -13,6 +13,7 @@ import ./app { App }
 import ./disk { File }
 import ./part { Part }
 import ./part_file { Decoded }
+import ./session { Session }
 import ./sheet
 import ./view
 
@@ -65,45 +66,21 @@ fn print_sheet(path: Path) {
   }
 }
 
-type State { app: App, file: File, has_opened_screen: Bool = false, has_saved: Bool = false }
-
-fn open(path: Path) -> State {
-  var file = File.new(path)
-  loaded = load(edit file) else Decoded { part: Part.new() }
-  var app = App.new(loaded.part)
-  if loaded.is_restacked {
-    app.tell(restacked_notice)
-    app.set_saving(:pending)
-  }
-
-  State { app, file }
-}
-
-fn save(edit state: State) {
-  // What's saved is the editor's part, and it only counts as saved if that worked.
-  claim before File.save(_, saved) { saved == old state.app.part() }
-  claim if state.app.saving is :saved { File.save returned _ and state.has_saved }
-
-  state.file.save(state.app.part()) catch e {
-    reason = if e.reason is :changed { "something else has changed the file" } else { "{e}" }
-    state.app.set_saving(:failed(reason))
-    return
-  }
-
-  state.app.set_saving(:saved)
-  state.has_saved = true
-}
-
 // Takes over the terminal, runs the view until it ends, and then puts the terminal back.
-fn run_on_screen(edit state: State) -> ui.Ending {
+fn run_on_screen(edit session: Session, is_restacked: Bool) -> ui.Ending {
   options = ui.Options { uses_mouse: false }
   (ending, received) = terminal.full_screen(
     time_to_stop,
     screen => with ScreenIo = screen.io(), ScreenIo = alt_escape.Filter {} {
-      state.has_opened_screen = true
-      ui.run(edit state, options, (edit draft, edit provider) => with ui.View = edit provider {
+      // Restacked strips are only to be saved once there's a screen to say so.
+      if is_restacked {
+        session.app.tell(restacked_notice)
+        session.app.set_saving(:pending)
+      }
+
+      ui.run(edit session, options, (edit draft, edit provider) => with ui.View = edit provider {
         view.show(edit draft.app)
-        if draft.app.saving is not :saved and ui.every("save", save_interval) { save(edit draft) }
+        if draft.app.is_unsaved() and ui.every("save", save_interval) { draft.save() }
       })
     },
   ) catch e {
@@ -115,52 +92,36 @@ fn run_on_screen(edit state: State) -> ui.Ending {
   ending
 }
 
-// Saves the part in its file, or else beside it. Returns what to tell the editor if the file didn't
-// get it.
-fn save_or_copy(edit state: State) -> LogLine? {
-  claim (result is none) == (state.app.saving is :saved)
-  claim state.app.saving is :saved or File.save_copy called
-  claim before File.save_copy(_, copied) { copied == old state.app.part() }
+// Ends the session. If the file didn't get the part, this prints it, and fails.
+fn finish(edit session: Session) {
+  claim before Console.print(_) { Session.end returned _ }
 
-  // An earlier save isn't trusted, since something else may have changed the file after it.
-  claim if old state.has_saved and result is none {
-    File.holds returned true or File.save returned _
+  // The files come first, since the terminal may have gone, and a second Ctrl-C mustn't cut them
+  // short.
+  outcome = sockets.ignore_signals([:int, :term, :hup, :quit], () => session.end())
+  problem: LogLine = match outcome {
+    :safe => return
+    :copied(reason, beside) => "{system.unquoted_line(reason)}. A copy is in {beside}"
+    :not_copied(reason, e) =>
+      "{system.unquoted_line(reason)}. A copy couldn't be written either: {e}"
   }
 
-  claim before File.holds(_, held) { held == old state.app.part() }
-
-  is_lost = state.has_saved and not state.file.holds(state.app.part())
-  if is_lost or state.app.saving is not :saved { save(edit state) }
-  :failed(reason) = state.app.saving else return none
-  why = system.unquoted_line(reason)
-  beside = state.file.save_copy(state.app.part()) catch e {
-    return "{why}. A copy couldn't be written either: {e}"
-  }
-
-  "{why}. A copy is in {beside}"
-}
-
-// The files come first, since the terminal may have gone, and a second Ctrl-C mustn't cut them
-// short.
-fn save_or_print(edit state: State) {
-  claim before Console.print(_) { save_or_copy returned _ }
-
-  problem =
-    sockets.ignore_signals([:int, :term, :hup, :quit], () => save_or_copy(edit state)) else return
-  Console.print(part_file.encode(state.app.part()).trim_end())
+  Console.print(part_file.encode(session.app.part()).trim_end())
   fail Failure { message: "can't save the part, so it's printed above: {problem}" }
 }
 
-// The editor's work is kept however the session ends. A run with no screen has none, and couldn't
-// say that it had restacked the strips.
 fn edit_part(path: Path) -> ui.Ending {
-  var state = open(path)
-  ending = run_on_screen(edit state) catch failure {
-    if state.has_opened_screen { save_or_print(edit state) }
+  var file = File.new(path)
+  loaded = load(edit file) else Decoded { part: Part.new() }
+  var session = Session { app: App.new(loaded.part), file }
+
+  // The editor's work is kept however the session ends.
+  ending = run_on_screen(edit session, loaded.is_restacked) catch failure {
+    finish(edit session)
     fail failure
   }
 
-  save_or_print(edit state)
+  finish(edit session)
   ending
 }
 

@@ -161,6 +161,12 @@ fn start_with(part: Part) {
 
 fn start_with_one_line() { start_with(part_on([line()], [1])) }
 
+// Opens the file as the next session would.
+fn saved_part() -> Part {
+  var file = File.new("part.json")
+  load(edit file)?.part else panic("the file exists")
+}
+
 fn saved_pages(name: Str = "part.json") -> Text { page_list(part_file.decode(Fs.files[name]).part) }
 
 test "a change is saved while the program is still running" {
@@ -179,14 +185,14 @@ test "a movement that's marked is there when the part is opened again" {
   run_as_written()
   Fs.files["part.json"] = part_file.encode(one_movement()).into_bytes()
   Stdin.after(1s, "jjmTrès lent\rq")
-  expect main() == 0 and open("part.json").app.part() == two_movements()
+  expect main() == 0 and saved_part() == two_movements()
 }
 
 test "a cut is there when the part is opened again" {
   run_as_written()
   Fs.files["part.json"] = part_file.encode(before_cut()).into_bytes()
   Stdin.after(1s, "jx\rq")
-  expect main() == 0 and open("part.json").app.part() == before_cut().with_line_cut(1, 2)
+  expect main() == 0 and saved_part() == before_cut().with_line_cut(1, 2)
 }
 
 test "the last change is saved at a quit or Ctrl-C, even if it's an undo" {
@@ -427,15 +433,14 @@ test "Alt-Backspace leaves a form open, with what was typed" {
   Stdin.after(1s, "mAllegro\x1b\x7fAndante")
   Stdin.after(2s, "\r\x03")
   _ = main()
-  expect open("part.json").app.part()
-    == three_lines().with_movement(Movement { title: "AllegroAndante" })
+  expect saved_part() == three_lines().with_movement(Movement { title: "AllegroAndante" })
 }
 
 test "Esc alone cancels a form, and a key that comes later is a command" {
   start_with(three_lines())
   Stdin.after(1s, "m\x1b")
   Stdin.after(2s, "dq")
-  expect main() == 0 and open("part.json").app.part() == three_lines().without_line(0)
+  expect main() == 0 and saved_part() == three_lines().without_line(0)
 }
 
 // The keys that lead to each thing that can be on the screen. A form's cursor is left between two
@@ -538,12 +543,12 @@ test "a new part that's left empty gets no file" {
   expect code == 0 and was_shown("New line 1") and Fs.files.is_empty()
 }
 
-type Session = only_looked | restacked | slid | slid_and_undid
+type Work = only_looked | restacked | slid | slid_and_undid
 
 test "whatever follows its last save, a session's work is kept, and nothing else is written" {
-  (session, trouble, way_out) = (each(Session.all), each(Trouble.all), each(ways_out))
+  (work, trouble, way_out) = (each(Work.all), each(Trouble.all), each(ways_out))
   start_with(three_lines())
-  match session {
+  match work {
     :only_looked => Stdin.after(1s, "jue\r")
     :restacked => Fs.files["part.json"] =
       part_file.encode(three_lines()).replace(`"top": 43`, `"top": 150`).into_bytes()
@@ -559,7 +564,7 @@ test "whatever follows its last save, a session's work is kept, and nothing else
     (copy Fs.files, Fs.changes_tried)
   })
 
-  has_work_to_keep = session is not :only_looked and trouble is not :nothing
+  has_work_to_keep = work is not :only_looked and trouble is not :nothing
   needs_copy = has_work_to_keep and trouble is not :deleted
   expect Log.lines.any(logged => logged.contains("part.json.unsaved")) == needs_copy
   if way_out == :key("q") {
@@ -571,11 +576,7 @@ test "whatever follows its last save, a session's work is kept, and nothing else
     return
   }
 
-  seen = if session is :slid {
-    moves.apply(three_lines(), :slide_forward, 1)
-  } else {
-    three_lines()
-  }
+  seen = if work is :slid { moves.apply(three_lines(), :slide_forward, 1) } else { three_lines() }
 
   var expected = before
   expected[if needs_copy { "part.json.unsaved" } else { "part.json" }] =

@@ -382,7 +382,7 @@ test "m begins a movement, and M or undo takes it away" {
 test "m edits the movement that begins at the line, and line 1's has no pause" {
   var app = App.new(two_movements(2.9, 9))
   _ = press(edit app, ["m\r", "jjm\r"])
-  expect app.mode is :arranging and app.saving is :saved
+  expect app.mode is :arranging and app.saving is :nothing_to_save
   _ = press(edit app, ["m\t0\t0\r"])
   expect app.part() == two_movements(0, 0)
   expect not press(edit app, ["kkm"]).contains("Pause")
@@ -483,7 +483,7 @@ test "a repeat's form refuses a measure or a movement that isn't there" {
     ("9\t10\t\t\t2", "Measure 10 already follows measure 9."),
   )
   var app = App.new(two_movements(first_measure: 9))
-  expect press(edit app, ["ra", answers, "\r"]).contains(message) and app.saving is :saved
+  expect press(edit app, ["ra", answers, "\r"]).contains(message) and app.saving is :nothing_to_save
 }
 
 test "changing a line leaves another movement's repeat on its strips, with no notice" {
@@ -668,25 +668,25 @@ test "a cut that's refused says why, and changes nothing" {
   var app = App.new(before_cut())
   _ = press(edit app, ["jx", answers, "\r"])
   expect app.mode is :form(form) and form.problem.contains(message)
-  expect app.part() == before_cut() and app.saving is :saved and app.selected == 1
+  expect app.part() == before_cut() and app.saving is :nothing_to_save and app.selected == 1
 }
 
 test "Esc drops a cut" {
   var app = App.new(before_cut())
   _ = press(edit app, ["jx7\t1", escape])
-  expect app.mode is :arranging and app.part() == before_cut() and app.saving is :saved
+  expect app.mode is :arranging and app.part() == before_cut() and app.saving is :nothing_to_save
 }
 
 test "a line of one measure can't be cut" {
   var app = App.new(part_on([Line { ..line(), measures: 1 }], [1]))
   expect press(edit app, ["x"]).contains("Line 1 has only one measure, so it can't be cut.")
-  expect app.mode is :arranging and app.saving is :saved
+  expect app.mode is :arranging and app.saving is :nothing_to_save
 }
 
 test "x does nothing in a part with no lines" {
   var app = App.new(Part.new())
   _ = press(edit app, ["x"])
-  expect app.mode is :arranging and app.part() == Part.new() and app.saving is :saved
+  expect app.mode is :arranging and app.part() == Part.new() and app.saving is :nothing_to_save
 }
 
 test "the help lists the key for a cut, and still fits the screen" {
@@ -776,7 +776,7 @@ test "no key but Enter or Esc leaves a form, and nor does a paste" (choices: Lis
   var app = sample()
   keys = choices.first_items(20).map(choice => typing[Int(choice) % typing.size])
   _ = press(edit app, [each("a", "i", "e", "x", "m", "s", "ra", "re")] + keys)
-  expect app.mode is :form(_) and app.selected == 0 and app.saving is :saved
+  expect app.mode is :form(_) and app.selected == 0 and app.saving is :nothing_to_save
 }
 
 test "while a proposal is shown, only Enter changes the part, and to the one that's shown" (
@@ -786,7 +786,7 @@ test "while a proposal is shown, only Enter changes the part, and to the one tha
   var app = App.new(part)
   keys = choices.first_items(20).map(choice => every_key[Int(choice) % every_key.size])
   _ = press(edit app, ["p"] + keys.filter(key => key != "\r" and key != escape))
-  expect app.mode is :proposals(_, _) and app.part() == part and app.saving is :saved
+  expect app.mode is :proposals(_, _) and app.part() == part and app.saving is :nothing_to_save
 
   shown = copy app.shown().part
   _ = press(edit app, ["\r"])
@@ -833,7 +833,7 @@ test "a form that's submitted as it was opened changes nothing" {
   var app = App.new(part)
   app.select(each(0..5))
   _ = press(edit app, [each("e", "s", "re", "r" + down + "e"), "\r"])
-  expect app.mode is not :form(_) and app.part() == part and app.saving is :saved
+  expect app.mode is not :form(_) and app.part() == part and app.saving is :nothing_to_save
 }
 
 test "a screen of any size can be drawn" (columns: u8, rows: u8, selected: u8) {
