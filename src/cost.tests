@@ -1,7 +1,7 @@
-import ./samples { line, part_on }
+import ./samples { line, on_small_paper }
 
 test "a part costs its tight turns and its paper" {
-  part = part_on([line(), line(30, 1), line(30, 3), line()], [1, 2, 4, 6])
+  part = on_small_paper([line(), line(30, 1), line(30, 3), line()], [1, 2, 4, 6])
   expect of_part(part) == Cost { tight_turns: 2, missing: 5, blank_pages: 2, leaves: 3 }
 }
 

@@ -1,7 +1,7 @@
 import sim
 import system { FakeDisk, FakeLog }
 import tasks
-import ./samples { line, part_on }
+import ./samples { line, on_small_paper }
 
 with Fs, Disk, FileInfo, FileControl = FakeDisk.new(), Log = FakeLog.new()
 
@@ -17,7 +17,7 @@ fn is_saved_as_new(part: Part) -> Bool {
 
 test "of two editors who save at once, one is told that the file has changed" {
   run_as_written()
-  (ann, bob) = (part_on([line()], [1]), part_on([line()], [2]))
+  (ann, bob) = (on_small_paper([line()], [1]), on_small_paper([line()], [2]))
   (has_ann_saved, has_bob_saved) = tasks.all(() => is_saved_as_new(ann), () => is_saved_as_new(bob))
   expect has_ann_saved != has_bob_saved
   expect decode(Fs.files["part.json"]).part == if has_ann_saved { ann } else { bob }
@@ -25,7 +25,7 @@ test "of two editors who save at once, one is told that the file has changed" {
 
 test "two editors who leave copies at once each get a name of their own" {
   run_as_written()
-  (ann, bob) = (part_on([line()], [1]), part_on([line()], [2]))
+  (ann, bob) = (on_small_paper([line()], [1]), on_small_paper([line()], [2]))
   (anns, bobs) = tasks.all(
     () => File.new("part.json").save_copy(ann),
     () => File.new("part.json").save_copy(bob),
@@ -34,7 +34,7 @@ test "two editors who leave copies at once each get a name of their own" {
 }
 
 test "whatever fails, a copy that's reported is whole, and an earlier one is untouched" {
-  part = part_on([line()], [2])
+  part = on_small_paper([line()], [2])
   io.save("part.json.unsaved", "earlier")
   beside = simulate(() => some(File.new("part.json").save_copy(part)) catch _ { none })
   Disk.restart(Sim.below(9))
@@ -43,7 +43,8 @@ test "whatever fails, a copy that's reported is whole, and an earlier one is unt
 }
 
 test "whatever fails, the file is whole, and the next save works" {
-  (first, second, third) = (part_on([line()], [1]), part_on([line()], [2]), part_on([line()], [3]))
+  (first, second, third) =
+    (on_small_paper([line()], [1]), on_small_paper([line()], [2]), on_small_paper([line()], [3]))
   var file = File.new("part.json")
   expect is_saved(edit file, first)
   has_saved = simulate(() => is_saved(edit file, second))
@@ -53,7 +54,7 @@ test "whatever fails, the file is whole, and the next save works" {
 }
 
 test "after a crash and a power cut, the file is whole, and has any save that was reported" {
-  (first, second) = (part_on([line()], [1]), part_on([line()], [2]))
+  (first, second) = (on_small_paper([line()], [1]), on_small_paper([line()], [2]))
   expect is_saved_as_new(first)
   has_saved = simulate(() => sim.with_crashes(() => {
     var file = File.new("part.json")

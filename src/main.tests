@@ -10,8 +10,8 @@ import ./movement { Movement }
 import ./moves
 import ./music { Repeat }
 import ./samples {
-  before_cut, line, one_movement, page_list, part_like, part_on, three_lines, two_movements,
-  two_pages,
+  line, on_small_paper, page_list, part_like, rest_before_turn, rests_around_line_2,
+  second_page_repeated, three_lines_on_a4, two_movements,
 }
 
 with Env = FakeEnv { vars: Map(), arguments: ["part.json"] },
@@ -61,7 +61,7 @@ test "it says so if there's no terminal" {
 
 test "--sheet prints the saved positions, with no terminal" {
   run_as_written()
-  part = part_on([line(); 2], [1, 3])
+  part = on_small_paper([line(); 2], [1, 3])
   Fs.files["part.json"] = part_file.encode(part).into_bytes()
   Env.arguments = ["part.json", "--sheet"]
   Terminal.attached = false
@@ -75,8 +75,8 @@ test "--sheet says that it has restacked the strips, and leaves the file as it w
   by_hand = `{"strips": [` + strips.join(", ") + "]}"
   Fs.files["part.json"] = copy by_hand.bytes
   Env.arguments = ["part.json", "--sheet"]
-  expect main() == 0 and Stdout.out == sheet.text(three_lines())
-  expect three_lines().positions.map(position => position.top) == [15, 43, 15]
+  expect main() == 0 and Stdout.out == sheet.text(three_lines_on_a4())
+  expect three_lines_on_a4().positions.map(position => position.top) == [15, 43, 15]
   expect Log.lines.size == 1 and Log.lines[0].contains("Strips restacked")
   expect Fs.files["part.json"] == by_hand and Fs.changes_tried == 0
 }
@@ -105,7 +105,7 @@ test "a file whose repeat leaves its movement is left alone" {
 
 test "a misspelled field is named, with its strip, and the file is left alone" {
   run_as_written()
-  text = part_file.encode(two_pages()).replace("closing_rest", "closing_rests")
+  text = part_file.encode(rest_before_turn()).replace("closing_rest", "closing_rests")
   Fs.files["part.json"] = copy text.bytes
   expect main() == 1 and Fs.files["part.json"] == text
   expect Log.lines == [
@@ -127,7 +127,8 @@ const objects = [
 // Returns the message for a file that has this field in one of its objects.
 fn refusal_of(name: Str, next_field: Str) -> Text {
   run_as_written()
-  text = part_file.encode(two_pages()).replace(next_field, "{json.quote(name)}: 1, {next_field}")
+  text =
+    part_file.encode(rest_before_turn()).replace(next_field, "{json.quote(name)}: 1, {next_field}")
   Fs.files["part.json"] = copy text.bytes
   expect main() == 1 and Fs.files["part.json"] == text and Log.lines.size == 1
   Log.lines[0]
@@ -159,7 +160,7 @@ fn start_with(part: Part) {
   Fs.files["part.json"] = part_file.encode(part).into_bytes()
 }
 
-fn start_with_one_line() { start_with(part_on([line()], [1])) }
+fn start_with_one_line() { start_with(on_small_paper([line()], [1])) }
 
 // Opens the file as the next session would.
 fn saved_part() -> Part {
@@ -183,16 +184,16 @@ test "a change is saved while the program is still running" {
 
 test "a movement that's marked is there when the part is opened again" {
   run_as_written()
-  Fs.files["part.json"] = part_file.encode(one_movement()).into_bytes()
+  Fs.files["part.json"] = part_file.encode(second_page_repeated()).into_bytes()
   Stdin.after(1s, "jjmTrès lent\rq")
   expect main() == 0 and saved_part() == two_movements()
 }
 
 test "a cut is there when the part is opened again" {
   run_as_written()
-  Fs.files["part.json"] = part_file.encode(before_cut()).into_bytes()
+  Fs.files["part.json"] = part_file.encode(rests_around_line_2()).into_bytes()
   Stdin.after(1s, "jx\rq")
-  expect main() == 0 and saved_part() == before_cut().with_line_cut(1, 2)
+  expect main() == 0 and saved_part() == rests_around_line_2().with_line_cut(1, 2)
 }
 
 test "the last change is saved at a quit or Ctrl-C, even if it's an undo" {
@@ -224,7 +225,7 @@ test "a part that can't be saved says so, and is printed at the end" {
   Stdin.after(1s, right)
   Stdin.after(2s, "q")
   expect main() == 1 and was_shown("Not saved") and saved_pages() == "1"
-  expect Stdout.out.ends_with(part_file.encode(part_on([line()], [2])))
+  expect Stdout.out.ends_with(part_file.encode(on_small_paper([line()], [2])))
 }
 
 fn start_without_positions() {
@@ -235,7 +236,7 @@ fn start_without_positions() {
 
 test "tops that are set by hand stay in the file until a screen can say that they're restacked" {
   run_as_written()
-  stacked = part_file.encode(three_lines().without_line(2))
+  stacked = part_file.encode(three_lines_on_a4().without_line(2))
   by_hand = stacked.replace(`"top": 15`, `"top": 60`).replace(`"top": 43`, `"top": 150`)
   Fs.files["part.json"] = copy by_hand.bytes
   if each(true, false) { Terminal.has_piped_output = true } else { Terminal.attached = false }
@@ -251,7 +252,7 @@ type NoScreen = no_terminal | piped_output | mode_refused
 
 test "a run that can't open the screen writes nothing, whatever is in the file" {
   run_as_written()
-  stacked = part_file.encode(three_lines())
+  stacked = part_file.encode(three_lines_on_a4())
   contents = each<Text?>(
     none,
     stacked,
@@ -281,7 +282,7 @@ test "positions that are missing from the file are added" {
 
 test "a top that fits but isn't stacked is moved, and isn't said not to fit" {
   run_as_written()
-  part = part_on([line()], [1]).with_setup(Paper {}, Pace {})
+  part = on_small_paper([line()], [1]).with_setup(Paper {}, Pace {})
   Fs.files["part.json"] = part_file.encode(part).replace(`"top": 15`, `"top": 60`).into_bytes()
   Stdin.after(1s, "q")
   expect main() == 0 and Fs.files["part.json"] == part_file.encode(part)
@@ -293,7 +294,7 @@ test "a file that something else changes meanwhile is kept, and the editor's par
   start_with_one_line()
 
   // Even putting back what this session had loaded counts as a change.
-  theirs = each(part_file.encode(part_on([line()], [1])), "shopping list", "")
+  theirs = each(part_file.encode(on_small_paper([line()], [1])), "shopping list", "")
   Stdin.after(1s, right)
   Stdin.after(3s, right)
   Stdin.after(9s, "q")
@@ -304,13 +305,13 @@ test "a file that something else changes meanwhile is kept, and the editor's par
 
   expect code == 1 and Fs.files["part.json"] == theirs
   expect was_shown("Not saved: something else has changed the file")
-  expect Stdout.out.ends_with(part_file.encode(part_on([line()], [3])))
+  expect Stdout.out.ends_with(part_file.encode(on_small_paper([line()], [3])))
 }
 
 // Slides line 2 to page 2, after something else has changed the file. That's "Not saved" by 4 s.
 fn slide_in_changed_file() -> u8 {
   run_as_written()
-  Fs.files["part.json"] = part_file.encode(two_pages()).into_bytes()
+  Fs.files["part.json"] = part_file.encode(rest_before_turn()).into_bytes()
   Stdin.after(2s, "j" + right)
   (code, _) = tasks.all(main, () => {
     _ = tasks.sleep(1s)
@@ -399,7 +400,7 @@ test "however a session ends, its work is in one file, and no other is touched" 
   free = names.first_where(name => not before.has(name)) else panic("the last name is free")
   var expected = before
   expected[if trouble is :nothing | :deleted { "part.json" } else { free }] =
-    part_file.encode(part_on([line()], [2])).into_bytes()
+    part_file.encode(on_small_paper([line()], [2])).into_bytes()
   expect Fs.files == expected
 }
 
@@ -429,18 +430,18 @@ test "a proposal is saved if it's accepted, and not if it's only looked at" {
 }
 
 test "Alt-Backspace leaves a form open, with what was typed" {
-  start_with(three_lines())
+  start_with(three_lines_on_a4())
   Stdin.after(1s, "mAllegro\x1b\x7fAndante")
   Stdin.after(2s, "\r\x03")
   _ = main()
-  expect saved_part() == three_lines().with_movement(Movement { title: "AllegroAndante" })
+  expect saved_part() == three_lines_on_a4().with_movement(Movement { title: "AllegroAndante" })
 }
 
 test "Esc alone cancels a form, and a key that comes later is a command" {
-  start_with(three_lines())
+  start_with(three_lines_on_a4())
   Stdin.after(1s, "m\x1b")
   Stdin.after(2s, "dq")
-  expect main() == 0 and saved_part() == three_lines().without_line(0)
+  expect main() == 0 and saved_part() == three_lines_on_a4().without_line(0)
 }
 
 // The keys that lead to each thing that can be on the screen. A form's cursor is left between two
@@ -462,7 +463,7 @@ fn screen_now() -> (List<List<tui.Run>>, (Int, Int)?) {
 }
 
 test "no Alt key does anything, wherever it's pressed" {
-  part = three_lines([Repeat { from: 4, to: 1 }, Repeat { from: 12, to: 5 }])
+  part = three_lines_on_a4([Repeat { from: 4, to: 1 }, Repeat { from: 12, to: 5 }])
   start_with(part)
   Stdin.after(1s, each(places))
   for index, key in alt_keys + ["\x03"] { Stdin.after(3s + 2s * index, key) }
@@ -480,7 +481,7 @@ test "no Alt key does anything, wherever it's pressed" {
 
 // Slides line 2 to page 2, which is saved by 2 s. Another program acts at 3 s.
 fn slide_before(other_program: fn() fails io.Error) -> u8 {
-  start_with(three_lines())
+  start_with(three_lines_on_a4())
   Stdin.after(1s, "\x1b[B" + right)
   (code, _) = tasks.all(main, () => {
     _ = tasks.sleep(3s)
@@ -505,7 +506,7 @@ test "a file that's deleted after its last save is written again" {
 }
 
 test "a file that's only been reformatted after its last save counts as overwritten" {
-  slid = moves.apply(three_lines(), :slide_forward, 1)
+  slid = moves.apply(three_lines_on_a4(), :slide_forward, 1)
   on_one_line = json.parse(part_file.encode(slid)).json()
   Stdin.after(4s, "q")
   expect slide_before(() => io.save("part.json", on_one_line)) == 1
@@ -513,7 +514,7 @@ test "a file that's only been reformatted after its last save counts as overwrit
 }
 
 test "a notice covers a failed save until the next key" {
-  start_with(three_lines())
+  start_with(three_lines_on_a4())
   Stdin.after(2s, "d")
   Stdin.after(4s, "\x1b[B")
   Stdin.after(5s, "q")
@@ -547,11 +548,11 @@ type Work = only_looked | restacked | slid | slid_and_undid
 
 test "whatever follows its last save, a session's work is kept, and nothing else is written" {
   (work, trouble, way_out) = (each(Work.all), each(Trouble.all), each(ways_out))
-  start_with(three_lines())
+  start_with(three_lines_on_a4())
   match work {
     :only_looked => Stdin.after(1s, "jue\r")
     :restacked => Fs.files["part.json"] =
-      part_file.encode(three_lines()).replace(`"top": 43`, `"top": 150`).into_bytes()
+      part_file.encode(three_lines_on_a4()).replace(`"top": 43`, `"top": 150`).into_bytes()
     :slid => Stdin.after(1s, "j" + right)
     :slid_and_undid => Stdin.after(1s, "j" + right + "u")
   }
@@ -576,7 +577,11 @@ test "whatever follows its last save, a session's work is kept, and nothing else
     return
   }
 
-  seen = if work is :slid { moves.apply(three_lines(), :slide_forward, 1) } else { three_lines() }
+  seen = if work is :slid {
+    moves.apply(three_lines_on_a4(), :slide_forward, 1)
+  } else {
+    three_lines_on_a4()
+  }
 
   var expected = before
   expected[if needs_copy { "part.json.unsaved" } else { "part.json" }] =

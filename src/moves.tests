@@ -1,9 +1,9 @@
 import ./book { PageNumber, max_page_number }
-import ./samples { line, page_list, part_on }
+import ./samples { line, on_small_paper, page_list }
 
 // Starts with a 30 mm line on each of these pages, and makes each move from the line at its index.
 fn after(numbers: [PageNumber], steps: [(Move, Size)]) -> Text {
-  var part = part_on(numbers.map(_ => line()), numbers)
+  var part = on_small_paper(numbers.map(_ => line()), numbers)
   for (move, index) in steps { part = apply(part, move, index) }
   page_list(part)
 }
@@ -41,13 +41,13 @@ test "removing a foldout keeps its strips" {
 }
 
 test "a foldout goes when the part no longer reaches it" {
-  folded = apply(part_on([line(); 2], [1, 2]), :toggle_foldout, 1)
+  folded = apply(on_small_paper([line(); 2], [1, 2]), :toggle_foldout, 1)
   expect folded.book.spreads_with_foldout == [1]
   expect apply(folded, :slide_back, 1).book.spreads_with_foldout.is_empty()
 }
 
 test "after any moves, a slide takes its line exactly one page" (steps: List<(Move, u8)>) {
-  var part = part_on([line(), line(60), line(), line(100), line(), line()], [1; 6])
+  var part = on_small_paper([line(), line(60), line(), line(100), line(), line()], [1; 6])
   for (move, choice) in steps {
     index = Int(choice) % 6
     moved = apply(part, move, index) catch _ { continue }

@@ -1,8 +1,8 @@
 import ./moves { Move }
-import ./samples { line, page_list, part_on, repeat_names, two_movements }
+import ./samples { line, on_small_paper, page_list, repeat_names, two_movements }
 
 test "a part reads back the same" (steps: List<(Move, u8)>, pace: Pace) {
-  var part = part_on([line(), line(60, 0.25, 3), line(), line(100)], [1; 4])
+  var part = on_small_paper([line(), line(60, 0.25, 3), line(), line(100)], [1; 4])
     .with_repeats([Repeat { from: 8, to: 1, rest_before: 0 }, Repeat { from: 2, to: 16 }])
   part = part.with_setup(part.book.paper, pace)
   for (move, choice) in steps {
@@ -13,7 +13,7 @@ test "a part reads back the same" (steps: List<(Move, u8)>, pace: Pace) {
 }
 
 test "the file has each strip's page, side and top" {
-  strip = json.parse(encode(part_on([line(); 2], [2, 2]))).at("strips").item(1).json()
+  strip = json.parse(encode(on_small_paper([line(); 2], [2, 2]))).at("strips").item(1).json()
   expect strip.ends_with(`"page":2,"side":"left","top":45}`)
 }
 

@@ -1,6 +1,6 @@
 import ./movement { Movement, Pause }
 import ./music { Repeat, Rest }
-import ./samples { page_list, part_like, part_on, small_paper }
+import ./samples { on_small_paper, page_list, part_like, small_paper }
 
 test "breaks move to the rests, and facing pages share their lines evenly" {
   expect page_list(plan(part_like("..R...R...."), :breaks)) == "1 1 2 2 3 3 4 4 4 5 5"
@@ -60,7 +60,7 @@ fn with_signs(lines: [Line], signs: [(u8, u8)]) -> Part {
   total = music.measure_count(lines)
   repeats =
     signs.map(((from, to)) => Repeat { from: Int(from) % total + 1, to: Int(to) % total + 1 })
-  part_on(lines, lines.map(_ => 1))
+  on_small_paper(lines, lines.map(_ => 1))
     .with_repeats(repeats.filter(repeat => repeat.to != repeat.from + 1))
 }
 

@@ -1,7 +1,6 @@
-import ./book { Book, Page, PageNumber }
 import ./movement { Movement }
 import ./music { Repeat, Rest }
-import ./samples { line, page_list, part_like, part_with, repeat_into_rest }
+import ./samples { line, on_a4, page_list, part_like, repeat_into_rest }
 
 fn remedies(pattern: Str) -> List<Remedy> {
   propose(part_like(pattern)).map(proposal => proposal.remedy)
@@ -25,7 +24,7 @@ test "no foldout is proposed for a repeat that lands on enough rest for it and t
 test "a proposal mends a repeat that a turn leaves too little, even if its rest is typed" {
   lines = [line(100, 0, 3), line(100), line(100, 4)]
   part =
-    part_with(Repeat { from: 9, to: 5, rest_before: each(none, some(Rest(4))) }, lines, [1, 1, 2])
+    on_a4(lines, [1, 1, 2], [Repeat { from: 9, to: 5, rest_before: each(none, some(Rest(4))) }])
   expect turns.find(part).map(turn => turn.timing.available) == [4, 1]
 
   [proposal] = propose(part) else panic("there's one proposal")
@@ -34,21 +33,14 @@ test "a proposal mends a repeat that a turn leaves too little, even if its rest 
 }
 
 test "a proposal turns in a pause, and leaves the movements as they were" {
-  numbers: List<PageNumber> = [1, 1, 2, 2, 3]
-  movements: List<Movement> = [Movement {}, Movement { first_line: 1, pause: 10 }]
-  part = Part.arranged(
-    Book {},
-    List.filled(5, line(100)),
-    movements,
-    [],
-    numbers.map(number => Page { number }),
-  )
+  marked = Movement { first_line: 1, pause: 10 }
+  part = on_a4([line(100); 5], [1, 1, 2, 2, 3]).with_movement(marked)
   expect turns.find(part).map(turn => turn.timing.available) == [0]
 
   [proposal] = propose(part) else panic("there's one proposal")
   expect page_list(proposal.review.part) == "1 2 2 3 3" and proposal.cost == Cost { leaves: 1 }
   expect proposal.review.turns.map(turn => turn.timing.available) == [10]
-  expect proposal.review.part.movements == movements
+  expect proposal.review.part.movements == [Movement {}, marked]
 }
 
 test "a proposal never has more tight turns, and the last leaves nothing to propose" (

@@ -1,6 +1,6 @@
 import ./book { Page, PageNumber }
 import ./music { Line }
-import ./samples { line, part_on }
+import ./samples { line, on_small_paper }
 
 type Few = Int where 0 <= it <= 3
 
@@ -14,7 +14,7 @@ fn sketched(sketches: [Sketch]) -> Part {
     sketches.size,
     at => PageNumber(1 + sketches[..at + 1].sum(sketch => sketch.pages_on)),
   )
-  part_on(sketches.map(sketch => choices[sketch.rests]), numbers)
+  on_small_paper(sketches.map(sketch => choices[sketch.rests]), numbers)
 }
 
 test "a strip's seconds are those of the turn that's made by ending the spread there" (

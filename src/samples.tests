@@ -15,14 +15,19 @@ pub fn line(height: Height = 30, opening_rest: Rest = 0, closing_rest: Rest = 0)
 // Three lines of 30 mm fill a page exactly.
 pub const small_paper = Paper { height: 120, margin: 10, gap: 5 }
 
-pub fn part_on(lines: [Line], numbers: [PageNumber]) -> Part {
-  Part.arranged(
-    Book { paper: small_paper },
-    copy lines,
-    [Movement {}],
-    [],
-    numbers.map(number => Page { number }),
-  )
+fn pasted(paper: Paper, lines: [Line], numbers: [PageNumber], repeats: [Repeat]) -> Part {
+  pages = numbers.map(number => Page { number })
+  Part.arranged(Book { paper }, copy lines, [Movement {}], copy repeats, pages)
+}
+
+// Puts each line on the page with its number.
+pub fn on_small_paper(lines: [Line], numbers: [PageNumber]) -> Part {
+  pasted(small_paper, lines, numbers, [])
+}
+
+// The same, on the paper that a new part has. The repeats stay in the order that they're given.
+pub fn on_a4(lines: [Line], numbers: [PageNumber], repeats: [Repeat] = []) -> Part {
+  pasted(Paper {}, lines, numbers, repeats)
 }
 
 // Returns each line's page, as in "1 1 2 3 3+", where 3+ is page 3's foldout.
@@ -30,16 +35,10 @@ pub fn page_list(part: Part) -> Text {
   part.pages().map(page => wording.short_name(page)).join(" ")
 }
 
-// Makes a part of 30 mm lines, three to a page, with a long rest before each line marked R.
+// Fills small paper with three lines to a page. Each line that's marked R opens with a long rest.
 pub fn part_like(pattern: Str) -> Part {
   lines = pattern.char_list().map(mark => line(opening_rest: if mark == 'R' { 8 } else { 0 }))
-  part_on(lines, lines.map(_ => 1))
-}
-
-pub fn part_with(repeat: Repeat, lines: [Line], numbers: [PageNumber]) -> Part {
-  Part.arranged(Book {}, copy lines, [Movement {}], [repeat], numbers.map(number => Page {
-    number,
-  }))
+  on_small_paper(lines, lines.map(_ => 1))
 }
 
 // Line 2 opens with 4 seconds of rest, in which the player turns to it and then goes back.
@@ -49,12 +48,12 @@ pub fn turn_and_back(
   page: PageNumber = 2,
 ) -> Part {
   lines = [line(20, 0, closing_rest), line(20, 4)]
-  part_with(Repeat { from: 5, to: 1, rest_before }, lines, [1, page])
+  on_a4(lines, [1, page], [Repeat { from: 5, to: 1, rest_before }])
 }
 
 // Two lines are on each of two pages, and the first page closes with 4 seconds of rest.
-pub fn two_pages(repeat: Repeat = Repeat { from: 12, to: 5 }) -> Part {
-  part_with(repeat, [line(20), line(20, 0, 4), line(20), line(20)], [1, 1, 2, 2])
+pub fn rest_before_turn(repeat: Repeat = Repeat { from: 12, to: 5 }) -> Part {
+  on_a4([line(20), line(20, 0, 4), line(20), line(20)], [1, 1, 2, 2], [repeat])
 }
 
 // A repeat from the end of line 3 lands on 12 beats of rest, which begin with line 1's last
@@ -66,28 +65,28 @@ pub fn repeat_into_rest(
 ) -> Part {
   played = Line { height, measures: 4, tempo }
   lines = [Line { ..played, closing_rest: 4 }, Line { ..played, opening_rest: 8 }, played]
-  part_with(Repeat { from: 12, to: 4 }, lines, numbers)
+  on_a4(lines, numbers, [Repeat { from: 12, to: 4 }])
 }
 
 // Two lines are on each of two pages, and the second page is repeated.
-pub fn one_movement() -> Part {
-  part_with(Repeat { from: 16, to: 9 }, [line(20); 4], [1, 1, 2, 2])
+pub fn second_page_repeated() -> Part {
+  on_a4([line(20); 4], [1, 1, 2, 2], [Repeat { from: 16, to: 9 }])
 }
 
 // The same, with a movement that begins on the second page.
 pub fn two_movements(pause: Pause = 10, first_measure: FirstMeasure = 1) -> Part {
-  one_movement().with_movement(Movement { first_line: 2, title: "Très lent", first_measure, pause })
+  second_page_repeated()
+    .with_movement(Movement { first_line: 2, title: "Très lent", first_measure, pause })
 }
 
 // Line 2 has a rest at each end, and a repeat goes back to it from page 2.
-pub fn before_cut() -> Part {
-  part_with(Repeat { from: 12, to: 5 }, [line(20), line(20, 1, 2), line(20)], [1, 1, 2])
+pub fn rests_around_line_2() -> Part {
+  on_a4([line(20), line(20, 1, 2), line(20)], [1, 1, 2], [Repeat { from: 12, to: 5 }])
 }
 
 // Two lines are on page 1 and one is on page 2, with no rests.
-pub fn three_lines(repeats: [Repeat] = []) -> Part {
-  pages = [1, 1, 2].map(number => Page { number })
-  Part.arranged(Book {}, [line(20); 3], [Movement {}], copy repeats, pages)
+pub fn three_lines_on_a4(repeats: [Repeat] = []) -> Part {
+  on_a4([line(20); 3], [1, 1, 2], repeats)
 }
 
 pub fn repeat_names(part: Part) -> List<Text> {
@@ -97,7 +96,7 @@ pub fn repeat_names(part: Part) -> List<Text> {
 // Makes these moves in a part whose lines all differ, so that a number from the wrong one shows.
 pub fn moved_about(steps: [(Move, u8)]) -> Part {
   lines = [line(30, 1, 2), line(60, 0.25, 3), line(25, 16), line(100, 5, 0.5), line(20, 1.5, 7)]
-  var part = part_on(lines, [1; 5])
+  var part = on_small_paper(lines, [1; 5])
     .with_repeats([Repeat { from: 20, to: 1 }, Repeat { from: 2, to: 13, rest_before: 1.25 }])
   for (move, choice) in steps.first_items(12) {
     part = moves.apply(part, move, Int(choice) % lines.size) catch _ { continue }

@@ -2,12 +2,13 @@ import ./movement { Movement }
 import ./moves { Move }
 import ./music { Repeat }
 import ./samples {
-  line, moved_about, one_movement, part_on, repeat_into_rest, turn_and_back, two_movements,
+  line, moved_about, on_small_paper, repeat_into_rest, second_page_repeated, turn_and_back,
+  two_movements,
 }
 
 test "the sheet lists every strip, blank page and turn" {
   lines = [line(), line(45, 0, 3.5), line(), line(), line()]
-  part = part_on(lines, [1, 1, 3, 4, 4]).with_repeats([Repeat { from: 12, to: 1 }])
+  part = on_small_paper(lines, [1, 1, 3, 4, 4]).with_repeats([Repeat { from: 12, to: 1 }])
   folded = moves.apply(moves.apply(part, :toggle_foldout, 2), :slide_back, 3)
   expect text(folded) == """
     Pages are 120 mm high. Tops are in mm from the top edge.
@@ -59,16 +60,16 @@ test "each movement has a heading before its first strip, and its own numbers" {
 }
 
 test "a part's only movement has a heading just if it has a title, which is printed whole" {
-  pickup = text(one_movement().with_movement(Movement { first_measure: 0 }))
+  pickup = text(second_page_repeated().with_movement(Movement { first_measure: 0 }))
   expect pickup.contains(" 0-3 ") and not pickup.contains("Movement")
 
   title = "楽".repeat(40)
-  expect text(one_movement().with_movement(Movement { title }))
+  expect text(second_page_repeated().with_movement(Movement { title }))
     .contains("\nMovement 1: {title}\n1 ")
 }
 
 test "a part on one spread has no turns to list" {
-  expect text(part_on([line(); 2], [2, 3])).ends_with("\nNo page turns.\n")
+  expect text(on_small_paper([line(); 2], [2, 3])).ends_with("\nNo page turns.\n")
 }
 
 test "the sheet gives a repeat the rest that it lands on" {

@@ -4,61 +4,65 @@ import ./movement { Movement, Pause }
 import ./music { Line, Rest, Tempo }
 import ./review { Review }
 import ./samples {
-  line, one_movement, part_on, repeat_into_rest, turn_and_back, two_movements, two_pages,
+  line, on_small_paper, repeat_into_rest, rest_before_turn, second_page_repeated, turn_and_back,
+  two_movements,
 }
 import ./wording
 
 fn timings(part: Part) -> List<Timing> { find(part).map(turn => turn.timing) }
 
 test "only leaving a right page is a turn" {
-  expect find(part_on([line(); 6], [1, 1, 2, 3, 4, 5])).map(turn => turn.to_line) == [2, 4]
+  expect find(on_small_paper([line(); 6], [1, 1, 2, 3, 4, 5])).map(turn => turn.to_line) == [2, 4]
 }
 
 test "a blank first page isn't turned during the music, and a foldout isn't turned at all" {
-  part = part_on([line(); 3], [2, 3, 4])
+  part = on_small_paper([line(); 3], [2, 3, 4])
   expect find(part).size == 1
   expect find(moves.apply(moves.apply(part, :toggle_foldout, 0), :slide_back, 2)).is_empty()
 }
 
 test "a turn past a blank right page is still a turn" {
-  expect timings(part_on([line(), line(30, 5)], [2, 4])) == [Timing { available: 5, needed: 3 }]
+  expect timings(on_small_paper([line(), line(30, 5)], [2, 4]))
+    == [Timing { available: 5, needed: 3 }]
 }
 
 test "a rest of just the time that's needed is enough" {
-  expect not timings(part_on([line(30, 0, 1), line(30, 2)], [1, 2]))[0].is_tight()
-  expect timings(part_on([line(30, 0, 1), line(30, 1.99)], [1, 2]))
+  expect not timings(on_small_paper([line(30, 0, 1), line(30, 2)], [1, 2]))[0].is_tight()
+  expect timings(on_small_paper([line(30, 0, 1), line(30, 1.99)], [1, 2]))
     == [Timing { available: 2.9, needed: 3 }]
 }
 
 test "thirds of a second add up" {
   lines = [Line { ..line(closing_rest: 1), tempo: 90 }, Line { ..line(30, 3.5), tempo: 90 }]
-  expect timings(part_on(lines, [1, 2]))[0].available == 3
+  expect timings(on_small_paper(lines, [1, 2]))[0].available == 3
 }
 
 test "a rest that's a hair short of the time that's needed isn't enough" {
   // These six beats last 2.9998 seconds.
   lines = [Line { ..line(closing_rest: 1), tempo: 107 }, Line { ..line(30, 5), tempo: 123 }]
-  expect timings(part_on(lines, [1, 2])) == [Timing { available: 2.9, needed: 3 }]
+  expect timings(on_small_paper(lines, [1, 2])) == [Timing { available: 2.9, needed: 3 }]
 }
 
 test "a rest loses nothing, however many lines it runs through" {
   silent = Line { ..line(opening_rest: 16), tempo: 132 }
   lines = [line()] + List.filled(2200, silent)
-  expect timings(part_on(lines, [1] + List.filled(2200, PageNumber(2))))[0].available == 16_000
+  expect timings(on_small_paper(lines, [1] + List.filled(2200, PageNumber(2))))[0].available
+    == 16_000
 }
 
 test "a blank spread takes two turns" {
-  expect timings(part_on([line(), line(30, 5)], [1, 4])) == [Timing { available: 5, needed: 6 }]
+  expect timings(on_small_paper([line(), line(30, 5)], [1, 4]))
+    == [Timing { available: 5, needed: 6 }]
 }
 
 test "two turns in one rest don't both get all of it" {
   one_bar_rest = Line { ..line(opening_rest: 4), measures: 1 }
-  part = part_on([line(), one_bar_rest, line(closing_rest: 4), line()], [1, 2, 4, 6])
+  part = on_small_paper([line(), one_bar_rest, line(closing_rest: 4), line()], [1, 2, 4, 6])
   expect timings(part).map(timing => timing.available) == [4, 1, 4]
 }
 
 test "two turns share a rest, even if a repeat lands between them" {
-  part = part_on([line(), line(opening_rest: 16), line()], [1, 2, 4])
+  part = on_small_paper([line(), line(opening_rest: 16), line()], [1, 2, 4])
     .with_repeat(Repeat { from: 12, to: 8 })
   expect timings(part).map(timing => timing.available) == [16, 1, 1]
 }
@@ -66,7 +70,8 @@ test "two turns share a rest, even if a repeat lands between them" {
 // Lines 2 and 3 face each other, and measures 5 to 12 are on them.
 fn repeat_turns(repeat: Repeat) -> List<Turn> {
   lines = [line(30, 1), line(30, 2), line(30, 0, 0.5), line(30, 0, 2)]
-  find(part_on(lines, [1, 2, 3, 4]).with_repeats([repeat])).filter(turn => turn.repeat is not none)
+  find(on_small_paper(lines, [1, 2, 3, 4]).with_repeats([repeat]))
+    .filter(turn => turn.repeat is not none)
 }
 
 test "a repeat to the facing page costs nothing" {
@@ -137,21 +142,21 @@ test "a repeat has no less than nothing" { expect seconds(turn_and_back(page: 4)
 
 test "the same turns come off a rest that's typed" {
   expect seconds(turn_and_back(rest_before: 4)) == [4, 1]
-  expect seconds(two_pages(Repeat { from: 16, to: 8, rest_after: 4 })) == [4, 1]
-  expect seconds(two_pages(Repeat { from: 16, to: 8, rest_after: 7 })) == [4, 4]
-  expect seconds(two_pages(Repeat { from: 8, to: 13, rest_before: 4 })) == [4, 4]
+  expect seconds(rest_before_turn(Repeat { from: 16, to: 8, rest_after: 4 })) == [4, 1]
+  expect seconds(rest_before_turn(Repeat { from: 16, to: 8, rest_after: 7 })) == [4, 4]
+  expect seconds(rest_before_turn(Repeat { from: 8, to: 13, rest_before: 4 })) == [4, 4]
 }
 
 test "a turn at the far end of a repeat's rest counts, and one at its sign or landing doesn't" {
-  expect seconds(two_pages(Repeat { from: 16, to: 8 })) == [4, 1]
-  expect find(two_pages(Repeat { from: 8, to: 1 })).map(turn => turn.repeat) == [none]
-  expect seconds(two_pages(Repeat { from: 8, to: 13 })) == [4, 4]
+  expect seconds(rest_before_turn(Repeat { from: 16, to: 8 })) == [4, 1]
+  expect find(rest_before_turn(Repeat { from: 8, to: 1 })).map(turn => turn.repeat) == [none]
+  expect seconds(rest_before_turn(Repeat { from: 8, to: 13 })) == [4, 4]
   expect seconds(turn_and_back().with_repeats([Repeat { from: 2, to: 5 }])) == [4, 4]
 }
 
 test "a repeat of nothing but rest is charged for its turns on each side" {
-  part =
-    part_on([line(30, 16), line(30, 16), line()], [1, 2, 4]).with_repeat(Repeat { from: 8, to: 1 })
+  part = on_small_paper([line(30, 16), line(30, 16), line()], [1, 2, 4])
+    .with_repeat(Repeat { from: 8, to: 1 })
 
   // Both sides have 32 seconds and the turn 1→2, and the second ends at the turn 2→4.
   expect find(part).first_where(turn => turn.repeat is not none)?.timing.available
@@ -161,12 +166,12 @@ test "a repeat of nothing but rest is charged for its turns on each side" {
 test "a skip that lands on a line's closing rest has the silent line after it too" {
   waltz = Line { height: 20, measures: 4, beats_per_measure: 3, tempo: 208 }
   lines = [waltz, Line { ..waltz, closing_rest: 3 }, Line { ..waltz, opening_rest: 12 }, waltz]
-  skip = timings(part_on(lines, [1, 2, 2, 2]).with_repeats([Repeat { from: 2, to: 8 }]))[0]
+  skip = timings(on_small_paper(lines, [1, 2, 2, 2]).with_repeats([Repeat { from: 2, to: 8 }]))[0]
   expect skip.available == 4.3 and not skip.is_tight()
 }
 
 test "a turn between two movements has the closing rest, the pause and the opening rest" {
-  expect seconds(one_movement()) == [0] and seconds(two_movements(pause: 0)) == [0]
+  expect seconds(second_page_repeated()) == [0] and seconds(two_movements(pause: 0)) == [0]
   expect timings(two_movements()) == [Timing { available: 10, needed: 3 }]
   expect timings(two_movements(pause: 2.9)) == [Timing { available: 2.9, needed: 3 }]
 
@@ -175,13 +180,15 @@ test "a turn between two movements has the closing rest, the pause and the openi
     .with_line_replaced(2, line(20, 0.5))
   expect timings(rested) == [Timing { available: 3, needed: 3 }]
 
-  far = part_on([line(); 4], [1, 1, 4, 4]).with_movement(Movement { first_line: 2, pause: 10 })
+  far = on_small_paper([line(); 4], [1, 1, 4, 4])
+    .with_movement(Movement { first_line: 2, pause: 10 })
   expect timings(far) == [Timing { available: 10, needed: 6 }]
 }
 
 // Line 2 is 4 seconds of rest, with a turn on either side.
 fn around_silent_line(marked: Movement) -> Part {
-  part_on([line(), Line { ..line(30, 16), tempo: 240 }, line()], [1, 2, 4]).with_movement(marked)
+  on_small_paper([line(), Line { ..line(30, 16), tempo: 240 }, line()], [1, 2, 4])
+    .with_movement(marked)
 }
 
 test "a later turn shares a pause, unless a repeat lands after the pause" {
@@ -197,7 +204,7 @@ test "an earlier turn shares a pause, unless a repeat leaves before the pause" {
 }
 
 test "a repeat at a movement's end has none of the pause" {
-  part = part_on([line(); 3], [1, 2, 2])
+  part = on_small_paper([line(); 3], [1, 2, 2])
     .with_movement(Movement { first_line: 2, pause: 10 })
     .with_repeat(Repeat { from: 8, to: 1 })
   expect timings(part)[1] == Timing { available: 0, needed: 4 }
@@ -205,8 +212,8 @@ test "a repeat at a movement's end has none of the pause" {
 }
 
 test "a skip's rest runs on into the next movement, without the pause" {
-  part =
-    part_on([line(), line(30, 0, 4), line(30, 2)], [1, 2, 4]).with_repeat(Repeat { from: 2, to: 8 })
+  part = on_small_paper([line(), line(30, 0, 4), line(30, 2)], [1, 2, 4])
+    .with_repeat(Repeat { from: 2, to: 8 })
   expect seconds(part) == [3, 0, 6]
   expect seconds(part.with_movement(Movement { first_line: 2, pause: 10 })) == [3, 0, 16]
 }
@@ -342,8 +349,8 @@ test "each turn has the rest that a player would count" (
   total = music.measure_count(lines)
   repeats = signs.first_items(3)
     .map(((from, to)) => Repeat { from: Int(from) % total + 1, to: Int(to) % total + 1 })
-  part =
-    part_on(lines, numbers).with_repeats(repeats.filter(repeat => repeat.to != repeat.from + 1))
+  part = on_small_paper(lines, numbers)
+    .with_repeats(repeats.filter(repeat => repeat.to != repeat.from + 1))
 
   steps = lines.flat_map(printed => steps_of(printed))
   found = find(part)
@@ -405,7 +412,7 @@ test "marks give each turn the pauses that a player would count, and give repeat
     if is_silent { Line { ..printed, opening_rest: printed.length() } } else { printed }
   })
 
-  unmarked = part_on(lines, [1, 2, 4, 6, 8])
+  unmarked = on_small_paper(lines, [1, 2, 4, 6, 8])
   var part = copy unmarked
   for first_line in 1..lines.size {
     part = part.with_movement(Movement { first_line, pause: sketches[first_line].2 else continue })
@@ -438,7 +445,7 @@ test "a sign has the rest that a player would count, at whichever bar line it st
 ) {
   played = Line { ..line(), beats_per_measure: 2 }
   lines = [played] + sketches.map(sketched_line) + [played]
-  part = part_on(lines, [1] + List.filled(sketches.size, PageNumber(2)) + [4])
+  part = on_small_paper(lines, [1] + List.filled(sketches.size, PageNumber(2)) + [4])
   steps = lines.flat_map(printed => steps_of(printed))
   last = music.measure_count(lines)
   for measure in 5..=last - 4 {
@@ -470,7 +477,8 @@ test "a typed rest has time for the turns that a player would meet, wherever its
     for to in 1..=last {
       if music.line_of(lines, from) == music.line_of(lines, to) or to == from + 1 { continue }
 
-      part = part_on(lines, [1, 2, 6]).with_repeat(Repeat { from, to, rest_before, rest_after })
+      part =
+        on_small_paper(lines, [1, 2, 6]).with_repeat(Repeat { from, to, rest_before, rest_after })
       turn = find(part).first_where(found => found.repeat is not none) else panic("it has a turn")
       counted = counted_rest(steps, part, from, to - 1, rest_before, rest_after)
       expect turn.timing.is_tight() or counted.turning + turn.timing.needed <= counted.rest
@@ -486,8 +494,8 @@ test "at every tempo, a repeat has time just when its rests last long enough" {
     enough = Rest.units((4 * 100 * tempo).ceil_div(60))
     for (rest, is_tight) in [(enough, false), (enough - 0.01, true)] {
       // The rest is listed or typed before the jump, or else it's listed after the landing.
-      before = part_on([played, Line { ..played, closing_rest: rest }], [1, 2])
-      after = part_on([Line { ..played, opening_rest: rest }, played], [1, 2])
+      before = on_small_paper([played, Line { ..played, closing_rest: rest }], [1, 2])
+      after = on_small_paper([Line { ..played, opening_rest: rest }, played], [1, 2])
       for part in [
         before.with_repeats([Repeat { from: 40, to: 1 }]),
         before.with_repeats([Repeat { from: 21, to: 1, rest_before: rest }]),

@@ -1,11 +1,11 @@
 // A Session runs the view with no terminal.
-import ./book { Book, Page }
 import ./movement { Movement }
 import ./moves { Move }
 import ./music { Line, Repeat, Rest }
 import ./samples {
-  before_cut, line, moved_about, one_movement, page_list, part_like, part_on, part_with,
-  repeat_into_rest, repeat_names, three_lines, turn_and_back, two_movements, two_pages,
+  line, moved_about, on_a4, on_small_paper, page_list, part_like, repeat_into_rest, repeat_names,
+  rest_before_turn, rests_around_line_2, second_page_repeated, three_lines_on_a4, turn_and_back,
+  two_movements,
 }
 import ./sheet
 
@@ -21,7 +21,7 @@ const end = "\x1b[F"
 // The first turn has time, and the second doesn't. Neither does the repeat.
 fn sample() -> App {
   lines = [line(), line(30, 0, 4), line(), line(30, 0, 1), line(30, 4), line(30, 0, 1), line()]
-  App.new(part_on(lines, [1, 1, 2, 2, 3, 3, 4]).with_repeats([Repeat { from: 16, to: 1 }]))
+  App.new(on_small_paper(lines, [1, 1, 2, 2, 3, 3, 4]).with_repeats([Repeat { from: 16, to: 1 }]))
 }
 
 fn render(edit session: ui.Session, edit app: App) -> Text {
@@ -89,7 +89,7 @@ test "a turn is green if it has time and red if it hasn't, but a short break wit
 
 test "a silent strip at the top of a spread only offers what the turn in has left" {
   one_bar_rest = Line { ..line(opening_rest: 4), measures: 1 }
-  var app = App.new(part_on([line(), one_bar_rest, line()], [1, 2, 3]))
+  var app = App.new(on_small_paper([line(), one_bar_rest, line()], [1, 2, 3]))
   expect selected_strip(press(edit app, [down])) == ("Page 2", "1.0s")
   expect press(edit app, [down, right, up]).contains("turn out ▶ 1.0 s ✗")
 }
@@ -115,7 +115,7 @@ test "a long list of turns follows the selection" {
 }
 
 test "the selected strip is in view on a page that has more strips than rows" {
-  var app = App.new(part_on([line(1); 17], [1; 17]))
+  var app = App.new(on_small_paper([line(1); 17], [1; 17]))
   var session = ui.Session.new((80, 12))
   session.send_keys(end)
   screen = render(edit session, edit app)
@@ -222,7 +222,7 @@ test "it's the selected repeat that's edited or deleted" {
 }
 
 test "d deletes the repeat that was just added or edited" {
-  var app = App.new(two_pages())
+  var app = App.new(rest_before_turn())
   _ = press(edit app, ["r", "a16\t13\r", each("", "e4\t1\r"), "d"])
   expect app.part().repeats == [Repeat { from: 12, to: 5 }]
 }
@@ -230,7 +230,7 @@ test "d deletes the repeat that was just added or edited" {
 test "d deletes the repeat that j and k went to, even after a form is canceled" {
   (first, second) = (Repeat { from: 4, to: 1 }, Repeat { from: 12, to: 5 })
   (keys, kept) = each(("j", first), (down + "a" + escape, first), (down + "k", second))
-  var app = App.new(three_lines([first, second]))
+  var app = App.new(three_lines_on_a4([first, second]))
   _ = press(edit app, ["r", keys, "d"])
   expect app.part().repeats == [kept]
 }
@@ -246,7 +246,7 @@ test "d deletes the highlighted repeat, which is the one that the keys led to" (
 ) {
   // Eleven repeats don't all fit in the list.
   repeats = List.filled_by(Int(count) % 11 + 1, at => Repeat { from: at + 2, to: 1 })
-  var app = App.new(three_lines(repeats)), session = ui.Session.new((80, 24)), expected = 0
+  var app = App.new(three_lines_on_a4(repeats)), session = ui.Session.new((80, 24)), expected = 0
   session.send_keys("r")
   for choice in choices.first_items(20) {
     (keys, step) = list_steps[Int(choice) % list_steps.size]
@@ -287,10 +287,7 @@ test "the highlight is on the repeat that was entered, wherever it goes in the l
   typed: RepeatSketch,
 ) {
   // A file that's written by hand can have its repeats in any order.
-  part = two_pages()
-  var app = App.new(
-    Part.arranged(part.book, part.lines, part.movements, listed.map(sketched_repeat), part.pages())
-  )
+  var app = App.new(on_a4(rest_before_turn().lines, [1, 1, 2, 2], listed.map(sketched_repeat)))
   entered = sketched_repeat(typed)
   answers = "{entered.from}\t{entered.to}\t{typed.rest}\r"
   _ = press(edit app, ["r", down.repeat(each(0..4)), each("a", "e") + answers])
@@ -298,26 +295,26 @@ test "the highlight is on the repeat that was entered, wherever it goes in the l
 }
 
 test "a measure of rest at a sign is in the meter of that sign's line" {
-  var app = App.new(part_on([Line { ..line(), beats_per_measure: 3 }, line()], [1, 2]))
+  var app = App.new(on_small_paper([Line { ..line(), beats_per_measure: 3 }, line()], [1, 2]))
   _ = press(edit app, ["ra7\t2\t1m\t1m\r"])
   expect app.part().repeats == [Repeat { from: 7, to: 2, rest_before: 4, rest_after: 3 }]
 }
 
 test "a change that puts a repeat on other music says to check it" {
-  var app = App.new(two_pages())
+  var app = App.new(rest_before_turn())
   expect press(edit app, [each("i\r", "d", "e\t5\r")]).contains("Check the repeat m.12→5,")
   expect app.part().repeats == [Repeat { from: 12, to: 5 }]
 }
 
 test "a change that leaves both signs where they were says nothing" {
-  var app = App.new(two_pages())
+  var app = App.new(rest_before_turn())
   screen = press(edit app, [each("jja\r", "jjje\t5\r", "jje\t5\r", "e\t\t\t90\r")])
-  expect not screen.contains("Check") and app.part() != two_pages()
+  expect not screen.contains("Check") and app.part() != rest_before_turn()
 }
 
 test "the notice counts the other repeats, and doesn't hide that a line was deleted" {
   repeats = [(2, 1), (6, 1), (7, 2), (12, 5)].map(((from, to)) => Repeat { from, to })
-  var app = App.new(two_pages().with_repeats(repeats))
+  var app = App.new(rest_before_turn().with_repeats(repeats))
   screen = press(edit app, ["jd"])
   expect screen.contains("Check the repeat m.6→1 and 2 others, which may now fall on other music.")
   expect screen.contains("Line 2 is deleted. Press u to bring it back.")
@@ -345,7 +342,7 @@ test "a notice names a repeat just when a sign is no longer where it was printed
     to: Int(to) % sizes.sum() + 1,
   })
 
-  part = part_on(lines, [1, 1, 2, 3, 4])
+  part = on_small_paper(lines, [1, 1, 2, 3, 4])
     .with_repeats(repeats.filter(repeat => repeat.to != repeat.from + 1))
   var app = App.new(part)
   app.select(each(0..5))
@@ -371,12 +368,12 @@ test "a repeat can't be left pointing past the end" {
 }
 
 test "m begins a movement, and M or undo takes it away" {
-  var app = App.new(one_movement())
+  var app = App.new(second_page_repeated())
   expect press(edit app, ["jjmTrès lent\r"]).contains("Every turn has time")
   expect app.part() == two_movements() and app.saving is :pending
   expect selected_strip(press(edit app, ["k"])) == ("Page 1", "10.0s")
   _ = press(edit app, ["j", each("M", "u")])
-  expect app.part() == one_movement()
+  expect app.part() == second_page_repeated()
 }
 
 test "m edits the movement that begins at the line, and line 1's has no pause" {
@@ -430,7 +427,7 @@ test "the widest title hides neither the mark nor the measures, even beside a fo
 }
 
 test "a part's only movement is marked just if it has a title" {
-  var app = App.new(one_movement())
+  var app = App.new(second_page_repeated())
   untitled = press(edit app, ["m\t0\r"])
   expect not untitled.contains("§") and not untitled.contains("Movement")
 
@@ -544,7 +541,7 @@ fn offered_measure(edit app: App) -> Text {
 }
 
 test "x cuts a line at its middle, and leaves the turn and the repeat as they were" {
-  var app = App.new(before_cut())
+  var app = App.new(rests_around_line_2())
   turns = ["✗ 1→2    2.0/3.0", "✗ 2→1    1.0/4.0 m.12→5"]
   uncut = press(edit app, ["j"])
   expect turns.all(turn => uncut.contains(turn)) and offered_measure(edit app) == "6"
@@ -559,15 +556,15 @@ test "x cuts a line at its middle, and leaves the turn and the repeat as they we
 }
 
 test "one u undoes a cut, and U brings it back" {
-  var app = App.new(before_cut())
+  var app = App.new(rests_around_line_2())
   _ = press(edit app, ["jx\ru"])
-  expect app.part() == before_cut() and app.selected == 1
+  expect app.part() == rests_around_line_2() and app.selected == 1
   _ = press(edit app, ["U"])
-  expect app.part() == before_cut().with_line_cut(1, 2) and app.selected == 2
+  expect app.part() == rests_around_line_2().with_line_cut(1, 2) and app.selected == 2
 }
 
 test "the rests that are typed at a cut give time to a turn that's slid there" {
-  var app = App.new(before_cut())
+  var app = App.new(rests_around_line_2())
   _ = press(edit app, ["jx7\t3\t0.5\r"])
   expect app.part().lines[1..3]
     == [Line { ..line(20, 1, 3), measures: 3 }, Line { ..line(20, 0.5, 2), measures: 1 }]
@@ -578,7 +575,7 @@ test "the rests that are typed at a cut give time to a turn that's slid there" {
 
 // Cuts line 2 after measure 6, and slides its second half on, in a part that goes back from m.7.
 fn turn_at_cut(rest_before: Rest?, rest_after_cut: Str) -> App {
-  var app = App.new(three_lines([Repeat { from: 7, to: 1, rest_before }]))
+  var app = App.new(three_lines_on_a4([Repeat { from: 7, to: 1, rest_before }]))
   _ = press(edit app, ["jx6\t\t{rest_after_cut}\r", right])
   app
 }
@@ -603,8 +600,7 @@ test "a turn in a rest that no line lists doesn't come off a typed one" {
 }
 
 test "a proposal can turn at a cut" {
-  pages = [1, 1, 2, 2].map(number => Page { number })
-  var app = App.new(Part.arranged(Book {}, [line(100); 4], [Movement {}], [], pages))
+  var app = App.new(on_a4([line(100); 4], [1, 1, 2, 2]))
   expect press(edit app, ["x2\t1m\r"]).contains("✗ 1→2    0.0/3.0")
   expect page_list(app.part()) == "1 1 2 2 3" and app.shown().turns.size == 1
 
@@ -616,7 +612,7 @@ test "a proposal can turn at a cut" {
 test "a cut counts as its movement does, and its first half begins that movement" {
   vif = Movement { first_line: 1, title: "Vif", first_measure: 0, pause: 10 }
   last = Movement { first_line: 2, pause: 10 }
-  part = part_with(Repeat { from: 8, to: 5 }, [line(20); 3], [1; 3])
+  part = on_a4([line(20); 3], [1; 3], [Repeat { from: 8, to: 5 }])
     .with_repeat(Repeat { from: 12, to: 9 })
   var app = App.new(part.with_movement(vif).with_movement(last))
   app.select(1)
@@ -634,12 +630,12 @@ test "a cut counts as its movement does, and its first half begins that movement
 
 test "an odd measure goes to the second half" {
   (measures, offered) = each((2, "1"), (3, "1"), (5, "2"))
-  var app = App.new(part_on([Line { ..line(), measures }], [1]))
+  var app = App.new(on_small_paper([Line { ..line(), measures }], [1]))
   expect offered_measure(edit app) == offered
 }
 
 test "all of a cut's side is the whole of that half" {
-  var app = App.new(before_cut())
+  var app = App.new(rests_around_line_2())
   _ = press(edit app, ["jx5\tall\tall\r"])
   expect app.part().lines[1..3]
     == [Line { ..line(20, 1, 4), measures: 1 }, Line { ..line(20, 12, 2), measures: 3 }]
@@ -648,7 +644,7 @@ test "all of a cut's side is the whole of that half" {
 test "a cut through a long rest, with its rests left alone, costs the turns no time" {
   (opening, closing) = each((13, 1), (1, 13), (16, 0), (0, 16), (16, 16), (6, 10))
   lines = [line(), line(30, Rest(opening), Rest(closing)), line()]
-  part = part_with(Repeat { from: 12, to: 5 }, lines, [1, 2, 4])
+  part = on_a4(lines, [1, 2, 4], [Repeat { from: 12, to: 5 }])
   var app = App.new(part)
   _ = press(edit app, ["jx{each(5, 6, 7)}\r"])
   expect app.part().lines.size == 4
@@ -665,20 +661,24 @@ test "a cut that's refused says why, and changes nothing" {
     ("7\t\t3", "second half, which is 4 beats long and already rests for 2."),
     ("6\tsoon", "Rest before has to be like 1.5 (beats)"),
   )
-  var app = App.new(before_cut())
+  var app = App.new(rests_around_line_2())
   _ = press(edit app, ["jx", answers, "\r"])
   expect app.mode is :form(form) and form.problem.contains(message)
-  expect app.part() == before_cut() and app.saving is :nothing_to_save and app.selected == 1
+  expect app.part() == rests_around_line_2()
+    and app.saving is :nothing_to_save
+    and app.selected == 1
 }
 
 test "Esc drops a cut" {
-  var app = App.new(before_cut())
+  var app = App.new(rests_around_line_2())
   _ = press(edit app, ["jx7\t1", escape])
-  expect app.mode is :arranging and app.part() == before_cut() and app.saving is :nothing_to_save
+  expect app.mode is :arranging
+    and app.part() == rests_around_line_2()
+    and app.saving is :nothing_to_save
 }
 
 test "a line of one measure can't be cut" {
-  var app = App.new(part_on([Line { ..line(), measures: 1 }], [1]))
+  var app = App.new(on_small_paper([Line { ..line(), measures: 1 }], [1]))
   expect press(edit app, ["x"]).contains("Line 1 has only one measure, so it can't be cut.")
   expect app.mode is :arranging and app.saving is :nothing_to_save
 }
