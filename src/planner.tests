@@ -1,6 +1,6 @@
 import ./movement { Movement, Pause }
 import ./music { Repeat, Rest }
-import ./samples { on_small_paper, page_list, part_like, small_paper }
+import ./samples { drawn_repeats, on_small_paper, page_list, part_like, small_paper }
 
 test "breaks move to the rests, and facing pages share their lines evenly" {
   expect page_list(plan(part_like("..R...R...."), :breaks)) == "1 1 2 2 3 3 4 4 4 5 5"
@@ -57,11 +57,7 @@ fn sketched(sketches: [Sketch], signs: [(u8, u8)]) -> Part {
 }
 
 fn with_signs(lines: [Line], signs: [(u8, u8)]) -> Part {
-  total = music.measure_count(lines)
-  repeats =
-    signs.map(((from, to)) => Repeat { from: Int(from) % total + 1, to: Int(to) % total + 1 })
-  on_small_paper(lines, lines.map(_ => 1))
-    .with_repeats(repeats.filter(repeat => repeat.to != repeat.from + 1))
+  on_small_paper(lines, lines.map(_ => 1)).with_repeats(drawn_repeats(lines, signs))
 }
 
 // Returns the part with a turn before each line whose bit is set, or none if that can't be printed.

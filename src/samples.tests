@@ -89,6 +89,14 @@ pub fn three_lines_on_a4(repeats: [Repeat] = []) -> Part {
   on_a4([line(20); 3], [1, 1, 2], repeats)
 }
 
+// Makes a repeat within these lines from each pair of drawn bytes, unless it would go nowhere.
+pub fn drawn_repeats(lines: [Line], signs: [(u8, u8)]) -> List<Repeat> {
+  total = music.measure_count(lines)
+  signs
+    .map(((from, to)) => Repeat { from: Int(from) % total + 1, to: Int(to) % total + 1 })
+    .filter(repeat => repeat.to != repeat.from + 1)
+}
+
 pub fn repeat_names(part: Part) -> List<Text> {
   part.repeats.map(repeat => numbering.repeat_name(part.spans, repeat))
 }

@@ -4,8 +4,8 @@ import ./movement { Movement, Pause }
 import ./music { Line, Rest, Tempo }
 import ./review { Review }
 import ./samples {
-  line, on_small_paper, repeat_into_rest, rest_before_turn, second_page_repeated, turn_and_back,
-  two_movements,
+  drawn_repeats, line, on_small_paper, repeat_into_rest, rest_before_turn, second_page_repeated,
+  turn_and_back, two_movements,
 }
 import ./wording
 
@@ -346,11 +346,7 @@ test "each turn has the rest that a player would count" (
     lines.size,
     at => PageNumber(1 + 2 * sketches[..at + 1].count(sketch => sketch.starts_spread)),
   )
-  total = music.measure_count(lines)
-  repeats = signs.first_items(3)
-    .map(((from, to)) => Repeat { from: Int(from) % total + 1, to: Int(to) % total + 1 })
-  part = on_small_paper(lines, numbers)
-    .with_repeats(repeats.filter(repeat => repeat.to != repeat.from + 1))
+  part = on_small_paper(lines, numbers).with_repeats(drawn_repeats(lines, signs.first_items(3)))
 
   steps = lines.flat_map(printed => steps_of(printed))
   found = find(part)
@@ -418,9 +414,7 @@ test "marks give each turn the pauses that a player would count, and give repeat
     part = part.with_movement(Movement { first_line, pause: sketches[first_line].2 else continue })
   }
 
-  total = music.measure_count(lines)
-  for (from, to) in signs {
-    repeat = Repeat { from: Int(from) % total + 1, to: Int(to) % total + 1 }
+  for repeat in drawn_repeats(lines, signs) {
     part = part.with_repeat(repeat) catch _ { continue }
   }
 

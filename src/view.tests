@@ -3,9 +3,9 @@ import ./movement { Movement }
 import ./moves { Move }
 import ./music { Line, Repeat, Rest }
 import ./samples {
-  line, moved_about, on_a4, on_small_paper, page_list, part_like, repeat_into_rest, repeat_names,
-  rest_before_turn, rests_around_line_2, second_page_repeated, three_lines_on_a4, turn_and_back,
-  two_movements,
+  drawn_repeats, line, moved_about, on_a4, on_small_paper, page_list, part_like, repeat_into_rest,
+  repeat_names, rest_before_turn, rests_around_line_2, second_page_repeated, three_lines_on_a4,
+  turn_and_back, two_movements,
 }
 import ./sheet
 
@@ -337,13 +337,7 @@ test "a notice names a repeat just when a sign is no longer where it was printed
   change: LineChange,
 ) {
   lines = List.filled_by(sizes.size, at => Line { ..line(at + 1), measures: sizes[at] })
-  repeats = signs.map(((from, to)) => Repeat {
-    from: Int(from) % sizes.sum() + 1,
-    to: Int(to) % sizes.sum() + 1,
-  })
-
-  part = on_small_paper(lines, [1, 1, 2, 3, 4])
-    .with_repeats(repeats.filter(repeat => repeat.to != repeat.from + 1))
+  part = on_small_paper(lines, [1, 1, 2, 3, 4]).with_repeats(drawn_repeats(lines, signs))
   var app = App.new(part)
   app.select(each(0..5))
   keys = match change {
