@@ -22,6 +22,17 @@ with Env = FakeEnv { vars: Map(), arguments: ["part.json"] },
   Stdout, Console = FakeStdout.new(),
   Terminal = FakeTerminal.new()
 
+const down = "\x1b[B"
+const right = "\x1b[C"
+
+// No key or signal is lost after this, since the program would then rightly keep running.
+fn start_with_text(text: Str) {
+  run_as_written()
+  Fs.files["part.json"] = copy text.bytes
+}
+
+fn start_with(part: Part) { start_with_text(part_file.encode(part)) }
+
 // Plays the program's output on a terminal emulator, to see whether it ever showed this text.
 fn was_shown(text: Str) -> Bool {
   var screen = tui.Pane.new(80, 24, 0)
@@ -60,20 +71,18 @@ test "it says so if there's no terminal" {
 }
 
 test "--sheet prints the saved positions, with no terminal" {
-  run_as_written()
   part = on_small_paper([line(); 2], [1, 3])
-  Fs.files["part.json"] = part_file.encode(part).into_bytes()
+  start_with(part)
   Env.arguments = ["part.json", "--sheet"]
   Terminal.attached = false
   expect main() == 0 and Stdout.out == sheet.text(part) and Log.lines.is_empty()
 }
 
 test "--sheet says that it has restacked the strips, and leaves the file as it was" {
-  run_as_written()
   printed = `{"height": 20, "measures": 4, "tempo": 60}`
   strips = [1, 1, 2].map(page => `{"line": ` + printed + `, "page": ` + "{page}" + "}")
   by_hand = `{"strips": [` + strips.join(", ") + "]}"
-  Fs.files["part.json"] = copy by_hand.bytes
+  start_with_text(by_hand)
   Env.arguments = ["part.json", "--sheet"]
   expect main() == 0 and Stdout.out == sheet.text(three_lines_on_a4())
   expect three_lines_on_a4().positions.map(position => position.top) == [15, 43, 15]
@@ -87,26 +96,23 @@ test "--sheet needs a file that exists" {
 }
 
 test "a file that isn't a part is left alone" {
-  run_as_written()
-  Fs.files["part.json"] = copy "shopping list".bytes
+  start_with_text("shopping list")
   expect main() == 1 and Fs.files["part.json"] == "shopping list"
   expect Log.lines.any(logged => logged.contains("isn't a part"))
 }
 
 test "a file whose repeat leaves its movement is left alone" {
-  run_as_written()
   text = part_file.encode(two_movements())
     .replace(`"movement": 2`, `"movement": 1`)
     .replace(`"from": 8`, `"from": 9`)
-  Fs.files["part.json"] = copy text.bytes
+  start_with_text(text)
   expect main() == 1 and Fs.files["part.json"] == text
   expect Log.lines.any(logged => logged.contains("measure 9, which is outside movement 1"))
 }
 
 test "a misspelled field is named, with its strip, and the file is left alone" {
-  run_as_written()
   text = part_file.encode(rest_before_turn()).replace("closing_rest", "closing_rests")
-  Fs.files["part.json"] = copy text.bytes
+  start_with_text(text)
   expect main() == 1 and Fs.files["part.json"] == text
   expect Log.lines == [
     `pasteup: that file isn't a part: strip 1 (strips[0].line) has an unknown field, "closing_rests"`,
@@ -126,10 +132,9 @@ const objects = [
 
 // Returns the message for a file that has this field in one of its objects.
 fn refusal_of(name: Str, next_field: Str) -> Text {
-  run_as_written()
   text =
     part_file.encode(rest_before_turn()).replace(next_field, "{json.quote(name)}: 1, {next_field}")
-  Fs.files["part.json"] = copy text.bytes
+  start_with_text(text)
   expect main() == 1 and Fs.files["part.json"] == text and Log.lines.size == 1
   Log.lines[0]
 }
@@ -151,13 +156,6 @@ test "no field's name can put a control character in the message" (drawn: Text) 
   message = refusal_of("x{drawn}\x1b[2J\n\x7f\u{9b}\u{202e}", next_field)
   expect message.contains(place + ` has an unknown field, "x`)
   expect not message.char_list().any(shown => shown.is_unsafe_to_print())
-}
-
-const right = "\x1b[C"
-
-fn start_with(part: Part) {
-  run_as_written()
-  Fs.files["part.json"] = part_file.encode(part).into_bytes()
 }
 
 fn start_with_one_line() { start_with(on_small_paper([line()], [1])) }
@@ -183,15 +181,13 @@ test "a change is saved while the program is still running" {
 }
 
 test "a movement that's marked is there when the part is opened again" {
-  run_as_written()
-  Fs.files["part.json"] = part_file.encode(second_page_repeated()).into_bytes()
+  start_with(second_page_repeated())
   Stdin.after(1s, "jjmTrès lent\rq")
   expect main() == 0 and saved_part() == two_movements()
 }
 
 test "a cut is there when the part is opened again" {
-  run_as_written()
-  Fs.files["part.json"] = part_file.encode(rests_around_line_2()).into_bytes()
+  start_with(rests_around_line_2())
   Stdin.after(1s, "jx\rq")
   expect main() == 0 and saved_part() == rests_around_line_2().with_line_cut(1, 2)
 }
@@ -228,17 +224,10 @@ test "a part that can't be saved says so, and is printed at the end" {
   expect Stdout.out.ends_with(part_file.encode(on_small_paper([line()], [2])))
 }
 
-fn start_without_positions() {
-  run_as_written()
-  Fs.files["part.json"] =
-    copy `{"strips": [{"line": {"height": 9, "measures": 4, "tempo": 90}}]}`.bytes
-}
-
 test "tops that are set by hand stay in the file until a screen can say that they're restacked" {
-  run_as_written()
   stacked = part_file.encode(three_lines_on_a4().without_line(2))
   by_hand = stacked.replace(`"top": 15`, `"top": 60`).replace(`"top": 43`, `"top": 150`)
-  Fs.files["part.json"] = copy by_hand.bytes
+  start_with_text(by_hand)
   if each(true, false) { Terminal.has_piped_output = true } else { Terminal.attached = false }
   expect main() == 1 and Log.lines.any(logged => logged.contains("can't use the terminal"))
   expect Fs.files.keys() == ["part.json"] and Fs.files["part.json"] == by_hand
@@ -274,16 +263,15 @@ test "a run that can't open the screen writes nothing, whatever is in the file" 
 }
 
 test "positions that are missing from the file are added" {
-  start_without_positions()
+  start_with_text(`{"strips": [{"line": {"height": 9, "measures": 4, "tempo": 90}}]}`)
   Stdin.after(1s, "q")
   expect main() == 0 and was_shown("positions were missing")
   expect not part_file.decode(Fs.files["part.json"]).is_restacked
 }
 
 test "a top that fits but isn't stacked is moved, and isn't said not to fit" {
-  run_as_written()
   part = on_small_paper([line()], [1]).with_setup(Paper {}, Pace {})
-  Fs.files["part.json"] = part_file.encode(part).replace(`"top": 15`, `"top": 60`).into_bytes()
+  start_with_text(part_file.encode(part).replace(`"top": 15`, `"top": 60`))
   Stdin.after(1s, "q")
   expect main() == 0 and Fs.files["part.json"] == part_file.encode(part)
   expect was_shown("positions were missing or weren't where stacking puts them.")
@@ -308,33 +296,43 @@ test "a file that something else changes meanwhile is kept, and the editor's par
   expect Stdout.out.ends_with(part_file.encode(on_small_paper([line()], [3])))
 }
 
-// Slides line 2 to page 2, after something else has changed the file. That's "Not saved" by 4 s.
-fn slide_in_changed_file() -> u8 {
-  run_as_written()
-  Fs.files["part.json"] = part_file.encode(rest_before_turn()).into_bytes()
-  Stdin.after(2s, "j" + right)
+type Interference = before_slide | after_save
+
+// Slides line 2 to page 2 at 2 s. Another program acts a second before that, or a second after.
+fn slide_with(interference: Interference, other_program: fn() fails io.Error) -> u8 {
+  start_with(three_lines_on_a4())
+  Stdin.after(2s, down + right)
+  (delay, pages) = match interference {
+    :before_slide => (1s, "1 1 2")
+    :after_save => (3s, "1 2 2")
+  }
+
   (code, _) = tasks.all(main, () => {
-    _ = tasks.sleep(1s)
-    io.save("part.json", "theirs")
+    _ = tasks.sleep(delay)
+    expect saved_pages() == pages
+    other_program()
   })
 
-  expect was_shown("Not saved") and Fs.files["part.json"] == "theirs"
   code
 }
 
+fn overwrite() { io.save("part.json", "theirs") }
+
 test "a part that's unsaved when the terminal is closed is kept beside its file" {
   Signals.after(4s, :hup)
-  _ = slide_in_changed_file()
-  expect Fs.files.has("part.json.unsaved") and saved_pages("part.json.unsaved") == "1 2 2 2"
+  _ = slide_with(:before_slide, overwrite)
+  expect was_shown("Not saved") and Fs.files["part.json"] == "theirs"
+  expect Fs.files.has("part.json.unsaved") and saved_pages("part.json.unsaved") == "1 2 2"
   expect Signals.exit_signal == :hup
 }
 
 test "an earlier copy is left alone, and the message names the new one" {
   Fs.files["part.json.unsaved"] = copy "earlier".bytes
   Stdin.after(4s, "q")
-  expect slide_in_changed_file() == 1 and Fs.files["part.json.unsaved"] == "earlier"
+  expect slide_with(:before_slide, overwrite) == 1 and was_shown("Not saved")
+  expect Fs.files["part.json"] == "theirs" and Fs.files["part.json.unsaved"] == "earlier"
   expect Log.lines.any(logged => logged.contains("part.json.unsaved-2"))
-  expect saved_pages("part.json.unsaved-2") == "1 2 2 2"
+  expect saved_pages("part.json.unsaved-2") == "1 2 2"
 }
 
 test "the message says so if the copy can't be written either" {
@@ -351,7 +349,7 @@ type Trouble = nothing | changed | deleted | replaced_by_folder
 fn make_trouble(trouble: Trouble) {
   match trouble {
     :nothing => {}
-    :changed => io.save("part.json", "theirs")
+    :changed => overwrite()
     :deleted => io.remove("part.json")
     :replaced_by_folder => {
       io.remove("part.json")
@@ -420,8 +418,7 @@ test "a save that failed is tried again, with no key being pressed" {
 }
 
 test "a proposal is saved if it's accepted, and not if it's only looked at" {
-  run_as_written()
-  Fs.files["part.json"] = part_file.encode(part_like("......")).into_bytes()
+  start_with(part_like("......"))
   (keys, pages) = each(("\rq", "2 2 2 3 3 3"), ("\x03", "1 2 2 2 3 3"))
   Stdin.after(1s, "j" + right + "p")
   Stdin.after(3s, keys)
@@ -479,29 +476,16 @@ test "no Alt key does anything, wherever it's pressed" {
   expect Fs.files["part.json"] == part_file.encode(part)
 }
 
-// Slides line 2 to page 2, which is saved by 2 s. Another program acts at 3 s.
-fn slide_before(other_program: fn() fails io.Error) -> u8 {
-  start_with(three_lines_on_a4())
-  Stdin.after(1s, "\x1b[B" + right)
-  (code, _) = tasks.all(main, () => {
-    _ = tasks.sleep(3s)
-    expect saved_pages() == "1 2 2"
-    other_program()
-  })
-
-  code
-}
-
 test "a part whose file is overwritten after its last save is kept beside it" {
   if each(true, false) { Stdin.after(4s, "q") } else { Signals.after(4s, :term) }
-  expect slide_before(() => io.save("part.json", "theirs")) == 1
+  expect slide_with(:after_save, overwrite) == 1
   expect Fs.files["part.json"] == "theirs" and saved_pages("part.json.unsaved") == "1 2 2"
   expect Log.lines.any(logged => logged.contains("part.json.unsaved"))
 }
 
 test "a file that's deleted after its last save is written again" {
   Stdin.after(4s, "q")
-  expect slide_before(() => io.remove("part.json")) == 0
+  expect slide_with(:after_save, () => io.remove("part.json")) == 0
   expect Fs.files.keys() == ["part.json"] and saved_pages() == "1 2 2"
 }
 
@@ -509,18 +493,18 @@ test "a file that's only been reformatted after its last save counts as overwrit
   slid = moves.apply(three_lines_on_a4(), :slide_forward, 1)
   on_one_line = json.parse(part_file.encode(slid)).json()
   Stdin.after(4s, "q")
-  expect slide_before(() => io.save("part.json", on_one_line)) == 1
+  expect slide_with(:after_save, () => io.save("part.json", on_one_line)) == 1
   expect Fs.files["part.json"] == on_one_line and saved_pages("part.json.unsaved") == "1 2 2"
 }
 
 test "a notice covers a failed save until the next key" {
   start_with(three_lines_on_a4())
   Stdin.after(2s, "d")
-  Stdin.after(4s, "\x1b[B")
+  Stdin.after(4s, down)
   Stdin.after(5s, "q")
   _ = tasks.all(main, () => {
     _ = tasks.sleep(1s)
-    io.save("part.json", "theirs")
+    overwrite()
     _ = tasks.sleep(2s)
     expect was_shown("Line 1 is deleted. Press u to bring it back.") and not was_shown("Not saved")
   })
