@@ -33,6 +33,16 @@ fn start_with_text(text: Str) {
 
 fn start_with(part: Part) { start_with_text(part_file.encode(part)) }
 
+fn start_with_one_line() { start_with(on_small_paper([line()], [1])) }
+
+// Opens the file as the next session would.
+fn saved_part() -> Part {
+  var file = File.new("part.json")
+  load(edit file)?.part else panic("the file exists")
+}
+
+fn saved_pages(name: Str = "part.json") -> Text { page_list(part_file.decode(Fs.files[name]).part) }
+
 // Plays the program's output on a terminal emulator, to see whether it ever showed this text.
 fn was_shown(text: Str) -> Bool {
   var screen = tui.Pane.new(80, 24, 0)
@@ -43,6 +53,18 @@ fn was_shown(text: Str) -> Bool {
 
   false
 }
+
+// Returns the text and styles that are on the screen, and where the cursor is.
+fn screen_now() -> (List<List<tui.Run>>, (Int, Int)?) {
+  var screen = tui.Pane.new(80, 24, 0)
+  _ = screen.push(Stdout.out)
+  frame = screen.frame(0)
+  (frame.runs(), frame.cursor)
+}
+
+fn overwrite() { io.save("part.json", "theirs") }
+
+// Starting and stopping.
 
 test "q quits, and the terminal is put back" {
   // If the q were lost, the program would rightly keep running.
@@ -70,6 +92,8 @@ test "it says so if there's no terminal" {
   expect main() == 1 and Log.lines.any(logged => logged.contains("can't use the terminal"))
 }
 
+// The sheet.
+
 test "--sheet prints the saved positions, with no terminal" {
   part = on_small_paper([line(); 2], [1, 3])
   start_with(part)
@@ -94,6 +118,8 @@ test "--sheet needs a file that exists" {
   Env.arguments = ["part.json", "--sheet"]
   expect main() == 1 and Log.lines.any(logged => logged.contains("no such file"))
 }
+
+// Files that are refused.
 
 test "a file that isn't a part is left alone" {
   start_with_text("shopping list")
@@ -158,70 +184,22 @@ test "no field's name can put a control character in the message" (drawn: Text) 
   expect not message.char_list().any(shown => shown.is_unsafe_to_print())
 }
 
-fn start_with_one_line() { start_with(on_small_paper([line()], [1])) }
+// Strips that are restacked as the file opens.
 
-// Opens the file as the next session would.
-fn saved_part() -> Part {
-  var file = File.new("part.json")
-  load(edit file)?.part else panic("the file exists")
+test "positions that are missing from the file are added" {
+  start_with_text(`{"strips": [{"line": {"height": 9, "measures": 4, "tempo": 90}}]}`)
+  Stdin.after(1s, "q")
+  expect main() == 0 and was_shown("positions were missing")
+  expect not part_file.decode(Fs.files["part.json"]).is_restacked
 }
 
-fn saved_pages(name: Str = "part.json") -> Text { page_list(part_file.decode(Fs.files[name]).part) }
-
-test "a change is saved while the program is still running" {
-  start_with_one_line()
-  Stdin.after(1s, right)
-  Stdin.after(5s, "q")
-  (code, pages) = tasks.all(main, () => {
-    _ = tasks.sleep(2s)
-    saved_pages()
-  })
-
-  expect code == 0 and pages == "2"
-}
-
-test "a movement that's marked is there when the part is opened again" {
-  start_with(second_page_repeated())
-  Stdin.after(1s, "jjmTrès lent\rq")
-  expect main() == 0 and saved_part() == two_movements()
-}
-
-test "a cut is there when the part is opened again" {
-  start_with(rests_around_line_2())
-  Stdin.after(1s, "jx\rq")
-  expect main() == 0 and saved_part() == rests_around_line_2().with_line_cut(1, 2)
-}
-
-test "the last change is saved at a quit or Ctrl-C, even if it's an undo" {
-  start_with_one_line()
-  Stdin.after(1s, right + right)
-  Stdin.after(2s, "u" + each("q", "\x03"))
-  _ = main()
-  expect saved_pages() == "2"
-}
-
-test "the last change is saved after a hangup" {
-  start_with_one_line()
-  Stdin.after(1s, right)
-  Signals.after(1010ms, :hup)
-  _ = main()
-  expect saved_pages() == "2"
-}
-
-test "the last change is saved if the keyboard goes away" {
-  start_with_one_line()
-  Stdin.after(1s, right)
-  Stdin.stays_open = false
-  expect main() == 130 and saved_pages() == "2"
-}
-
-test "a part that can't be saved says so, and is printed at the end" {
-  start_with_one_line()
-  Fs.free_bytes = 0
-  Stdin.after(1s, right)
-  Stdin.after(2s, "q")
-  expect main() == 1 and was_shown("Not saved") and saved_pages() == "1"
-  expect Stdout.out.ends_with(part_file.encode(on_small_paper([line()], [2])))
+test "a top that fits but isn't stacked is moved, and isn't said not to fit" {
+  part = on_small_paper([line()], [1]).with_setup(Paper {}, Pace {})
+  start_with_text(part_file.encode(part).replace(`"top": 15`, `"top": 60`))
+  Stdin.after(1s, "q")
+  expect main() == 0 and Fs.files["part.json"] == part_file.encode(part)
+  expect was_shown("positions were missing or weren't where stacking puts them.")
+  expect was_shown("at 15 mm") and not was_shown("fit")
 }
 
 test "tops that are set by hand stay in the file until a screen can say that they're restacked" {
@@ -262,20 +240,127 @@ test "a run that can't open the screen writes nothing, whatever is in the file" 
   expect Log.lines.size == 1 and Log.lines[0].contains("can't use the terminal")
 }
 
-test "positions that are missing from the file are added" {
-  start_with_text(`{"strips": [{"line": {"height": 9, "measures": 4, "tempo": 90}}]}`)
-  Stdin.after(1s, "q")
-  expect main() == 0 and was_shown("positions were missing")
-  expect not part_file.decode(Fs.files["part.json"]).is_restacked
+// Saving while the screen is open.
+
+test "a change is saved while the program is still running" {
+  start_with_one_line()
+  Stdin.after(1s, right)
+  Stdin.after(5s, "q")
+  (code, pages) = tasks.all(main, () => {
+    _ = tasks.sleep(2s)
+    saved_pages()
+  })
+
+  expect code == 0 and pages == "2"
 }
 
-test "a top that fits but isn't stacked is moved, and isn't said not to fit" {
-  part = on_small_paper([line()], [1]).with_setup(Paper {}, Pace {})
-  start_with_text(part_file.encode(part).replace(`"top": 15`, `"top": 60`))
-  Stdin.after(1s, "q")
-  expect main() == 0 and Fs.files["part.json"] == part_file.encode(part)
-  expect was_shown("positions were missing or weren't where stacking puts them.")
-  expect was_shown("at 15 mm") and not was_shown("fit")
+test "a movement that's marked is there when the part is opened again" {
+  start_with(second_page_repeated())
+  Stdin.after(1s, "jjmTrès lent\rq")
+  expect main() == 0 and saved_part() == two_movements()
+}
+
+test "a cut is there when the part is opened again" {
+  start_with(rests_around_line_2())
+  Stdin.after(1s, "jx\rq")
+  expect main() == 0 and saved_part() == rests_around_line_2().with_line_cut(1, 2)
+}
+
+test "a proposal is saved if it's accepted, and not if it's only looked at" {
+  start_with(part_like("......"))
+  (keys, pages) = each(("\rq", "2 2 2 3 3 3"), ("\x03", "1 2 2 2 3 3"))
+  Stdin.after(1s, "j" + right + "p")
+  Stdin.after(3s, keys)
+  _ = main()
+  expect saved_pages() == pages
+}
+
+test "a save that failed is tried again, with no key being pressed" {
+  start_with_one_line()
+  Fs.free_bytes = 0
+  Stdin.after(1s, right)
+  Stdin.after(9s, "q")
+  (code, pages) = tasks.all(main, () => {
+    _ = tasks.sleep(2s)
+    Fs.free_bytes = 1_000_000
+    _ = tasks.sleep(1s)
+    saved_pages()
+  })
+
+  expect code == 0 and pages == "2" and was_shown("Not saved")
+}
+
+test "a notice covers a failed save until the next key" {
+  start_with(three_lines_on_a4())
+  Stdin.after(2s, "d")
+  Stdin.after(4s, down)
+  Stdin.after(5s, "q")
+  _ = tasks.all(main, () => {
+    _ = tasks.sleep(1s)
+    overwrite()
+    _ = tasks.sleep(2s)
+    expect was_shown("Line 1 is deleted. Press u to bring it back.") and not was_shown("Not saved")
+  })
+
+  expect was_shown("Not saved: something else has changed the file")
+}
+
+// Keeping the work when a session ends.
+
+test "a new part that's left empty gets no file" {
+  run_as_written()
+  Stdin.after(2s, "r")
+  Stdin.after(4s, "i")
+  Stdin.after(5s, "\x1b")
+  Stdin.after(6s, "q")
+  (code, _) = tasks.all(main, () => {
+    _ = tasks.sleep(1s)
+    before = screen_now()
+    _ = tasks.sleep(2s)
+    expect screen_now() == before
+  })
+
+  expect code == 0 and was_shown("New line 1") and Fs.files.is_empty()
+}
+
+test "the last change is saved at a quit or Ctrl-C, even if it's an undo" {
+  start_with_one_line()
+  Stdin.after(1s, right + right)
+  Stdin.after(2s, "u" + each("q", "\x03"))
+  _ = main()
+  expect saved_pages() == "2"
+}
+
+test "the last change is saved after a hangup" {
+  start_with_one_line()
+  Stdin.after(1s, right)
+  Signals.after(1010ms, :hup)
+  _ = main()
+  expect saved_pages() == "2"
+}
+
+test "the last change is saved if the keyboard goes away" {
+  start_with_one_line()
+  Stdin.after(1s, right)
+  Stdin.stays_open = false
+  expect main() == 130 and saved_pages() == "2"
+}
+
+test "a part that can't be saved says so, and is printed at the end" {
+  start_with_one_line()
+  Fs.free_bytes = 0
+  Stdin.after(1s, right)
+  Stdin.after(2s, "q")
+  expect main() == 1 and was_shown("Not saved") and saved_pages() == "1"
+  expect Stdout.out.ends_with(part_file.encode(on_small_paper([line()], [2])))
+}
+
+test "the message says so if the copy can't be written either" {
+  start_with_one_line()
+  Fs.free_bytes = 0
+  Stdin.after(1s, right + "q")
+  expect main() == 1 and Fs.files.keys() == ["part.json"]
+  expect Log.lines.any(logged => logged.contains("A copy couldn't be written either"))
 }
 
 test "a file that something else changes meanwhile is kept, and the editor's part is printed" {
@@ -316,8 +401,6 @@ fn slide_with(interference: Interference, other_program: fn() fails io.Error) ->
   code
 }
 
-fn overwrite() { io.save("part.json", "theirs") }
-
 test "a part that's unsaved when the terminal is closed is kept beside its file" {
   Signals.after(4s, :hup)
   _ = slide_with(:before_slide, overwrite)
@@ -335,12 +418,25 @@ test "an earlier copy is left alone, and the message names the new one" {
   expect saved_pages("part.json.unsaved-2") == "1 2 2"
 }
 
-test "the message says so if the copy can't be written either" {
-  start_with_one_line()
-  Fs.free_bytes = 0
-  Stdin.after(1s, right + "q")
-  expect main() == 1 and Fs.files.keys() == ["part.json"]
-  expect Log.lines.any(logged => logged.contains("A copy couldn't be written either"))
+test "a part whose file is overwritten after its last save is kept beside it" {
+  if each(true, false) { Stdin.after(4s, "q") } else { Signals.after(4s, :term) }
+  expect slide_with(:after_save, overwrite) == 1
+  expect Fs.files["part.json"] == "theirs" and saved_pages("part.json.unsaved") == "1 2 2"
+  expect Log.lines.any(logged => logged.contains("part.json.unsaved"))
+}
+
+test "a file that's deleted after its last save is written again" {
+  Stdin.after(4s, "q")
+  expect slide_with(:after_save, () => io.remove("part.json")) == 0
+  expect Fs.files.keys() == ["part.json"] and saved_pages() == "1 2 2"
+}
+
+test "a file that's only been reformatted after its last save counts as overwritten" {
+  slid = moves.apply(three_lines_on_a4(), :slide_forward, 1)
+  on_one_line = json.parse(part_file.encode(slid)).json()
+  Stdin.after(4s, "q")
+  expect slide_with(:after_save, () => io.save("part.json", on_one_line)) == 1
+  expect Fs.files["part.json"] == on_one_line and saved_pages("part.json.unsaved") == "1 2 2"
 }
 
 type WayOut = key(Text) | signal(unix.SignalKind) | no_keyboard
@@ -402,132 +498,6 @@ test "however a session ends, its work is in one file, and no other is touched" 
   expect Fs.files == expected
 }
 
-test "a save that failed is tried again, with no key being pressed" {
-  start_with_one_line()
-  Fs.free_bytes = 0
-  Stdin.after(1s, right)
-  Stdin.after(9s, "q")
-  (code, pages) = tasks.all(main, () => {
-    _ = tasks.sleep(2s)
-    Fs.free_bytes = 1_000_000
-    _ = tasks.sleep(1s)
-    saved_pages()
-  })
-
-  expect code == 0 and pages == "2" and was_shown("Not saved")
-}
-
-test "a proposal is saved if it's accepted, and not if it's only looked at" {
-  start_with(part_like("......"))
-  (keys, pages) = each(("\rq", "2 2 2 3 3 3"), ("\x03", "1 2 2 2 3 3"))
-  Stdin.after(1s, "j" + right + "p")
-  Stdin.after(3s, keys)
-  _ = main()
-  expect saved_pages() == pages
-}
-
-test "Alt-Backspace leaves a form open, with what was typed" {
-  start_with(three_lines_on_a4())
-  Stdin.after(1s, "mAllegro\x1b\x7fAndante")
-  Stdin.after(2s, "\r\x03")
-  _ = main()
-  expect saved_part() == three_lines_on_a4().with_movement(Movement { title: "AllegroAndante" })
-}
-
-test "Esc alone cancels a form, and a key that comes later is a command" {
-  start_with(three_lines_on_a4())
-  Stdin.after(1s, "m\x1b")
-  Stdin.after(2s, "dq")
-  expect main() == 0 and saved_part() == three_lines_on_a4().without_line(0)
-}
-
-// The keys that lead to each thing that can be on the screen. A form's cursor is left between two
-// words, where an input's own Alt keys would move it or delete.
-const places: List<Text> = ["", "h", "?", "p", "r"]
-  + ["a", "i", "e", "x", "m", "s", "ra", "re"].map(opening => opening + "1 2 3\x02\x02")
-
-// Alt is sent as an Esc before any other key, or as a number in a longer key's sequence.
-const alt_keys: List<Text> = List.filled_by(128, byte => "\x1b{Char(u8(byte))}")
-  + ["é", "\x1b[B", "\x1b[C", "\x1bOC", "\x1b[3~", "\x1b[Z"].map(key => "\x1b" + key)
-  + ["1;3B", "1;3C", "1;4D", "1;7D", "3;3~", "6;3~"].map(rest => "\x1b[" + rest)
-
-// Returns the text and styles that are on the screen, and where the cursor is.
-fn screen_now() -> (List<List<tui.Run>>, (Int, Int)?) {
-  var screen = tui.Pane.new(80, 24, 0)
-  _ = screen.push(Stdout.out)
-  frame = screen.frame(0)
-  (frame.runs(), frame.cursor)
-}
-
-test "no Alt key does anything, wherever it's pressed" {
-  part = three_lines_on_a4([Repeat { from: 4, to: 1 }, Repeat { from: 12, to: 5 }])
-  start_with(part)
-  Stdin.after(1s, each(places))
-  for index, key in alt_keys + ["\x03"] { Stdin.after(3s + 2s * index, key) }
-  _ = tasks.all(main, () => {
-    _ = tasks.sleep(2s)
-    before = screen_now()
-    for key in alt_keys {
-      _ = tasks.sleep(2s)
-      expect (key, screen_now()) == (key, before)
-    }
-  })
-
-  expect Fs.files["part.json"] == part_file.encode(part)
-}
-
-test "a part whose file is overwritten after its last save is kept beside it" {
-  if each(true, false) { Stdin.after(4s, "q") } else { Signals.after(4s, :term) }
-  expect slide_with(:after_save, overwrite) == 1
-  expect Fs.files["part.json"] == "theirs" and saved_pages("part.json.unsaved") == "1 2 2"
-  expect Log.lines.any(logged => logged.contains("part.json.unsaved"))
-}
-
-test "a file that's deleted after its last save is written again" {
-  Stdin.after(4s, "q")
-  expect slide_with(:after_save, () => io.remove("part.json")) == 0
-  expect Fs.files.keys() == ["part.json"] and saved_pages() == "1 2 2"
-}
-
-test "a file that's only been reformatted after its last save counts as overwritten" {
-  slid = moves.apply(three_lines_on_a4(), :slide_forward, 1)
-  on_one_line = json.parse(part_file.encode(slid)).json()
-  Stdin.after(4s, "q")
-  expect slide_with(:after_save, () => io.save("part.json", on_one_line)) == 1
-  expect Fs.files["part.json"] == on_one_line and saved_pages("part.json.unsaved") == "1 2 2"
-}
-
-test "a notice covers a failed save until the next key" {
-  start_with(three_lines_on_a4())
-  Stdin.after(2s, "d")
-  Stdin.after(4s, down)
-  Stdin.after(5s, "q")
-  _ = tasks.all(main, () => {
-    _ = tasks.sleep(1s)
-    overwrite()
-    _ = tasks.sleep(2s)
-    expect was_shown("Line 1 is deleted. Press u to bring it back.") and not was_shown("Not saved")
-  })
-
-  expect was_shown("Not saved: something else has changed the file")
-}
-
-test "a new part that's left empty gets no file" {
-  run_as_written()
-  Stdin.after(2s, "r")
-  Stdin.after(4s, "i")
-  Stdin.after(5s, "\x1b")
-  Stdin.after(6s, "q")
-  (code, _) = tasks.all(main, () => {
-    _ = tasks.sleep(1s)
-    before = screen_now()
-    _ = tasks.sleep(2s)
-    expect screen_now() == before
-  })
-
-  expect code == 0 and was_shown("New line 1") and Fs.files.is_empty()
-}
-
 type Work = only_looked | restacked | slid | slid_and_undid
 
 test "whatever follows its last save, a session's work is kept, and nothing else is written" {
@@ -571,4 +541,48 @@ test "whatever follows its last save, a session's work is kept, and nothing else
   expected[if needs_copy { "part.json.unsaved" } else { "part.json" }] =
     part_file.encode(seen).into_bytes()
   expect Fs.files == expected
+}
+
+// Esc and Alt, which a terminal sends alike.
+
+test "Alt-Backspace leaves a form open, with what was typed" {
+  start_with(three_lines_on_a4())
+  Stdin.after(1s, "mAllegro\x1b\x7fAndante")
+  Stdin.after(2s, "\r\x03")
+  _ = main()
+  expect saved_part() == three_lines_on_a4().with_movement(Movement { title: "AllegroAndante" })
+}
+
+test "Esc alone cancels a form, and a key that comes later is a command" {
+  start_with(three_lines_on_a4())
+  Stdin.after(1s, "m\x1b")
+  Stdin.after(2s, "dq")
+  expect main() == 0 and saved_part() == three_lines_on_a4().without_line(0)
+}
+
+// The keys that lead to each thing that can be on the screen. A form's cursor is left between two
+// words, where an input's own Alt keys would move it or delete.
+const places: List<Text> = ["", "h", "?", "p", "r"]
+  + ["a", "i", "e", "x", "m", "s", "ra", "re"].map(opening => opening + "1 2 3\x02\x02")
+
+// Alt is sent as an Esc before any other key, or as a number in a longer key's sequence.
+const alt_keys: List<Text> = List.filled_by(128, byte => "\x1b{Char(u8(byte))}")
+  + ["é", "\x1b[B", "\x1b[C", "\x1bOC", "\x1b[3~", "\x1b[Z"].map(key => "\x1b" + key)
+  + ["1;3B", "1;3C", "1;4D", "1;7D", "3;3~", "6;3~"].map(rest => "\x1b[" + rest)
+
+test "no Alt key does anything, wherever it's pressed" {
+  part = three_lines_on_a4([Repeat { from: 4, to: 1 }, Repeat { from: 12, to: 5 }])
+  start_with(part)
+  Stdin.after(1s, each(places))
+  for index, key in alt_keys + ["\x03"] { Stdin.after(3s + 2s * index, key) }
+  _ = tasks.all(main, () => {
+    _ = tasks.sleep(2s)
+    before = screen_now()
+    for key in alt_keys {
+      _ = tasks.sleep(2s)
+      expect (key, screen_now()) == (key, before)
+    }
+  })
+
+  expect Fs.files["part.json"] == part_file.encode(part)
 }
