@@ -1,4 +1,3 @@
-// A Session runs the view with no terminal.
 import ./movement { Movement }
 import ./moves { Move }
 import ./music { Line, Repeat, Rest }
@@ -8,46 +7,9 @@ import ./samples {
   turn_and_back, two_movements,
 }
 import ./sheet
-
-const up = "\x1b[A"
-const down = "\x1b[B"
-const right = "\x1b[C"
-const left = "\x1b[D"
-const escape = "\x1b"
-const page_up = "\x1b[5~"
-const page_down = "\x1b[6~"
-const end = "\x1b[F"
-
-// The first turn has time, and the second doesn't. Neither does the repeat.
-fn sample() -> App {
-  lines = [line(), line(30, 0, 4), line(), line(30, 0, 1), line(30, 4), line(30, 0, 1), line()]
-  App.new(on_small_paper(lines, [1, 1, 2, 2, 3, 3, 4]).with_repeats([Repeat { from: 16, to: 1 }]))
-}
-
-fn render(edit session: ui.Session, edit app: App) -> Text {
-  session.render((edit provider) => with ui.View = edit provider { show(edit app) }).text()
-}
-
-// Types each group of keys, and returns the text on the screen.
-fn press(edit app: App, groups: [Str]) -> Text {
-  var session = ui.Session.new((80, 24))
-  for keys in groups {
-    session.send_keys(keys)
-    _ = render(edit session, edit app)
-  }
-
-  render(edit session, edit app)
-}
-
-fn screen_after(groups: [Str]) -> Text {
-  var app = sample()
-  press(edit app, groups)
-}
-
-fn app_after(groups: [Str]) -> App {
-  var app = sample()
-  _ = press(edit app, groups)
-  app
+import ./screen/driver {
+  app_after, down, end, escape, every_key, frame_of, left, page_down, page_up, pages_after, press,
+  render, right, sample, screen_after, selected_strip, up,
 }
 
 test "the screen shows facing pages, and the seconds at every turn" {
@@ -73,7 +35,7 @@ test "the screen shows facing pages, and the seconds at every turn" {
 fn color_of(text: Str, selected: Size) -> tui.Color? {
   var app = sample(), session = ui.Session.new((80, 24))
   app.select(selected)
-  frame = session.render((edit provider) => with ui.View = edit provider { show(edit app) })
+  frame = frame_of(edit session, edit app)
   for row in frame.runs() {
     if row.first_where(run => run.text.contains(text)) is some(run) { return run.style.color }
   }
@@ -121,8 +83,6 @@ test "the selected strip is in view on a page that has more strips than rows" {
   screen = render(edit session, edit app)
   expect screen.contains("▸17 ") and not screen.contains(" 1 ━")
 }
-
-fn pages_after(groups: [Str]) -> Text { page_list(app_after(groups).part()) }
 
 test "sliding a strip moves the turn, and the selection follows it" {
   expect pages_after([down, right]) == "1 2 2 2 3 3 4"
@@ -252,7 +212,7 @@ test "d deletes the highlighted repeat, which is the one that the keys led to" (
     (keys, step) = list_steps[Int(choice) % list_steps.size]
     expected = (expected + step).clamp(0, repeats.size - 1)
     session.send_keys(keys)
-    frame = session.render((edit provider) => with ui.View = edit provider { show(edit app) })
+    frame = frame_of(edit session, edit app)
     expect ui.highlighted_text(frame).contains("m.{repeats[expected].from} back")
   }
 
@@ -689,73 +649,6 @@ test "the help lists the key for a cut, and still fits the screen" {
   expect screen.contains("select a line") and screen.contains("close")
 }
 
-test "a proposal is shown on the pages, and changes nothing until it's accepted" {
-  part = part_like("..R.......R.")
-  var app = App.new(part)
-  screen = press(edit app, ["p", down, down, right])
-  expect screen.contains("As it is       2 tight turns (6.0 s short), 3 spreads")
-  expect screen.contains("Better breaks  1 tight turn (3.0 s short), 3 spreads")
-  expect screen.contains("▸ Foldouts       0 tight turns, 3 spreads, 1 foldout")
-  expect screen.contains("Every turn has time") and screen.contains("╭ Foldout")
-  expect press(edit app, [escape]).contains("2 of 2 turns too tight") and app.part() == part
-
-  expect press(edit app, ["p", down, "\r"]).contains("Every turn has time")
-  expect press(edit app, ["p"]).contains("No other breaks")
-  _ = press(edit app, ["u"])
-  expect app.part() == part
-}
-
-test "a proposal looks the same before and after it's accepted" {
-  var app = App.new(part_like("..R.......R."))
-  app.select(each(0..12))
-  preview = press(edit app, ["p", each(up, down)])
-  accepted = press(edit app, ["\r"])
-
-  // The list of proposals makes the pages shorter, so this compares what doesn't move with them.
-  expect turns_and_details(preview) == turns_and_details(accepted)
-  expect turns_and_details(preview).size == app.shown().turns.size + 1
-}
-
-fn turns_and_details(screen: Str) -> List<Text> {
-  screen.lines()
-    .flat_map(row => row.split_text("│").list())
-    .filter(cell => cell.contains("/3.0") or cell.contains(" mm at "))
-    .map(cell => "{cell}")
-}
-
-const every_key = [
-  up,
-  down,
-  left,
-  right,
-  page_up,
-  page_down,
-  end,
-  escape,
-  "\r",
-  "\t",
-  "\x7f",
-  "n",
-  "b",
-  "B",
-  "f",
-  "p",
-  "a",
-  "i",
-  "e",
-  "d",
-  "r",
-  "s",
-  "u",
-  "U",
-  "?",
-  "1",
-  "9",
-  "m",
-  "M",
-  "x",
-]
-
 test "whatever is typed, undo leads back to the start" (choices: List<u8>) {
   var app = sample()
   keys = choices.first_items(60).map(choice => every_key[Int(choice) % every_key.size])
@@ -771,20 +664,6 @@ test "no key but Enter or Esc leaves a form, and nor does a paste" (choices: Lis
   keys = choices.first_items(20).map(choice => typing[Int(choice) % typing.size])
   _ = press(edit app, [each("a", "i", "e", "x", "m", "s", "ra", "re")] + keys)
   expect app.mode is :form(_) and app.selected == 0 and app.saving is :nothing_to_save
-}
-
-test "while a proposal is shown, only Enter changes the part, and to the one that's shown" (
-  choices: List<u8>,
-) {
-  part = part_like("..R.......R.")
-  var app = App.new(part)
-  keys = choices.first_items(20).map(choice => every_key[Int(choice) % every_key.size])
-  _ = press(edit app, ["p"] + keys.filter(key => key != "\r" and key != escape))
-  expect app.mode is :proposals(_, _) and app.part() == part and app.saving is :nothing_to_save
-
-  shown = copy app.shown().part
-  _ = press(edit app, ["\r"])
-  expect app.part() == shown and shown != part and app.saving is :pending
 }
 
 test "after any moves, the screen shows each line's position and every turn's seconds" (
@@ -810,16 +689,6 @@ test "after any moves, the screen shows each line's position and every turn's se
       )
     }
   }
-}
-
-// Returns the title of the page that the selected strip is drawn on, and the strip's last word.
-fn selected_strip(screen: Str) -> (Text, Text) {
-  row = screen.lines().first_where(text => text.contains("▸")) else panic("a strip is selected")
-  (before, some(after)) = row.cut_text("▸") else panic("the row has the mark")
-
-  // Each page has a border on either side.
-  heading = screen.lines()[1].split_text("╭ ").list()[before.count("│") / 2 + 1]
-  (heading.cut_text(" ─").0, after.cut_text("│").0.words().last() else "")
 }
 
 test "a form that's submitted as it was opened changes nothing" {
