@@ -4,9 +4,10 @@ import ./movement { Movement, Pause }
 import ./music { Line, Rest, Tempo }
 import ./review { Review }
 import ./samples {
-  drawn_repeats, line, on_small_paper, repeat_into_rest, rest_before_turn, second_page_repeated,
-  turn_and_back, two_movements,
+  drawn_repeats, line, on_a4, on_small_paper, repeat_into_rest, rest_before_turn,
+  second_page_repeated, turn_and_back, two_movements,
 }
+import ./sheet
 import ./wording
 
 fn timings(part: Part) -> List<Timing> { find(part).map(turn => turn.timing) }
@@ -145,6 +146,17 @@ test "the same turns come off a rest that's typed" {
   expect seconds(rest_before_turn(Repeat { from: 16, to: 8, rest_after: 4 })) == [4, 1]
   expect seconds(rest_before_turn(Repeat { from: 16, to: 8, rest_after: 7 })) == [4, 4]
   expect seconds(rest_before_turn(Repeat { from: 8, to: 13, rest_before: 4 })) == [4, 4]
+}
+
+test "two repeats in one rest are each timed as if the other weren't taken" {
+  lines = [line(20, 0, 4), line(20, 0, 4), line(20), line(20)]
+  part = on_a4(lines, [2, 2, 4, 4], [Repeat { from: 12, to: 4 }, Repeat { from: 4, to: 13 }])
+  expect seconds(part) == [4, 4, 4] and sheet.text(part).contains("Every turn has time.")
+}
+
+test "a repeat takes its leaves together, and a typed rest may outlast the music" {
+  part = on_a4([line(20); 2], [1, 21], [Repeat { from: 8, to: 1, rest_before: 40 }])
+  expect timings(part) == [Timing { available: 0, needed: 30 }, Timing { available: 40, needed: 4 }]
 }
 
 test "a turn at the far end of a repeat's rest counts, and one at its sign or landing doesn't" {

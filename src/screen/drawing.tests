@@ -5,11 +5,11 @@ import ../app { App }
 import ../moves { Move }
 import ../music { Line }
 import ../review { Review }
-import ../samples { line, moved_about, on_small_paper, part_like }
+import ../samples { line, moved_about, on_small_paper, part_like, three_lines_on_a4 }
 import ../wording
 import ./driver {
-  down, end, frame_of, left, page_down, pages_after, press, render, right, sample, screen_after,
-  selected_strip, up,
+  down, end, frame_of, home, left, page_down, pages_after, press, render, right, sample,
+  screen_after, selected_strip, up,
 }
 
 test "the screen shows facing pages, and the seconds at every turn" {
@@ -106,6 +106,18 @@ test "the selected strip is in view on a page that has more strips than rows" {
   session.send_keys(end)
   screen = render(edit session, edit app)
   expect screen.contains("▸17 ") and not screen.contains(" 1 ━")
+}
+
+test "a page says how much room it has left, and shows its strips' measures if it's wide" {
+  (columns, has_measures) = each((120, true), (80, false))
+  var app = App.new(three_lines_on_a4()), session = ui.Session.new((columns, 24))
+  session.send_keys(end + home)
+  screen = render(edit session, edit app)
+  expect app.selected == 0 and screen.contains("219 mm free")
+
+  strips = screen.lines().filter(row => row.contains("━"))
+  expect strips.size == 2
+  expect strips[0].contains("m.1-4") == has_measures and strips[1].contains("m.5-8") == has_measures
 }
 
 test "a screen of any size can be drawn" (columns: u8, rows: u8, selected: u8) {

@@ -16,6 +16,17 @@ test "a part is typed in line by line, each like the one before" {
   expect app.selected == 1
 }
 
+test "a part with no lines has no list of repeats, and its first line starts out as a usual one" {
+  var app = App.new(Part.new())
+  before = press(edit app, [])
+  expect press(edit app, ["r"]) == before
+
+  form = press(edit app, ["i"]).words().list().join(" ")
+  for text in ["New line 1", "Height 20 ", "Measures 4 ", "Beats 4 ", "Tempo 120 "] {
+    expect form.contains(text)
+  }
+}
+
 test "a line can be inserted, edited and deleted" {
   expect app_after(["i20\r"]).part().lines[..2] == [line(20), line()]
   expect app_after([down, "e\t\t\t\t2\r"]).part().lines[1] == line(30, 2, 4)

@@ -3,7 +3,10 @@ import ../app { App }
 import ../movement { Movement }
 import ../music { Line, Repeat }
 import ../part { Part }
-import ../samples { repeat_names, second_page_repeated, two_movements }
+import ../part_file
+import ../samples {
+  line, on_a4, page_list, repeat_names, second_page_repeated, three_lines_on_a4, two_movements,
+}
 import ./driver { end, escape, press, right, screen_after, selected_strip }
 
 test "m begins a movement, and M or undo takes it away" {
@@ -31,6 +34,13 @@ test "a title has up to 40 characters of any size, and a space clears it" {
   var app = App.new(two_movements())
   _ = press(edit app, ["jjm", typed, "\r"])
   expect app.part().movements[1].title == typed.trim()
+}
+
+test "only plain spaces are dropped around a title, and a pickup is timed as a whole measure" {
+  var app = App.new(on_a4([line(20); 2], [1, 2]))
+  screen = press(edit app, ["jm\u{a0}Vif \t0\t0\r", "e\t\t\t\t1m\r"])
+  expect part_file.decode(part_file.encode(app.part())).part.movements[1].title == "\u{a0}Vif"
+  expect screen.contains("Line 2: m.0-3 ") and screen.contains("✓ 1→2    4.0/3.0")
 }
 
 test "a mark or a join that's refused says why, and changes nothing" {
@@ -136,6 +146,24 @@ test "i on a movement's first line makes a new first line, and says to check its
   var app = App.new(two_movements())
   expect press(edit app, ["jji\r"]).contains("Check the repeat 2:8→1,")
   expect app.part().movements == two_movements().movements and app.part().lines.size == 5
+}
+
+test "that line goes on the page before if there's room, and undo and redo give no notice" {
+  marked = Movement { first_line: 2, pause: 10 }
+  part = three_lines_on_a4([Repeat { from: 12, to: 9 }]).with_movement(marked)
+  var app = App.new(part)
+  refused = press(edit app, [end, "d"])
+  expect refused.contains("A repeat needs measure 4, which is outside movement 2.")
+  expect refused.contains("✓ 1→2    10.0/3.0") and app.part() == part
+
+  inserted = press(edit app, ["i\r"])
+  expect page_list(app.part()) == "1 1 1 2" and app.part().positions[2].top == 71
+  expect app.part().movements == [Movement {}, marked]
+  expect inserted.contains("✗ 1→2    0.0/3.0") and inserted.contains("Check the repeat 2:4→1,")
+  for key in ["u", "U"] {
+    _ = press(edit app, [key])
+    expect app.notices.is_empty() and (app.part() == part) == (key == "u")
+  }
 }
 
 test "a change that would leave a repeat past its movement's end is refused" {
