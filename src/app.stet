@@ -1,5 +1,5 @@
 // The state of the interface, and what the editor can do to it. It knows nothing about the screen.
-import ./forms { Form }
+import ./forms { Form, Subject }
 import ./moves { Move }
 import ./music
 import ./numbering
@@ -11,12 +11,7 @@ import ./turns { tight_count }
 // The part as it was before a change, or after one that has been undone.
 type Version { review: Frozen<Review>, selected: Size }
 
-pub type Mode =
-  | arranging
-  | help
-  | form(Form)
-  | repeats(selected: Size)
-  | proposals(List<Proposal>, chosen: Size)
+pub type Mode = arranging | help | form(Form) | repeats | proposals(List<Proposal>, chosen: Size)
 
 // Whether the editor's work is safe. This alone decides what session.stet writes.
 pub type Saving =
@@ -31,6 +26,8 @@ pub type App {
   review: Frozen<Review>,
   // The index of a line, or 0 if there are none.
   pub readonly selected: Size = 0,
+  // The index of a repeat in their list, which stays as it is while a repeat's form is open.
+  pub highlighted: Size = 0,
   // What the editor should know about the last key, such as why it was refused.
   pub notices: List<Text> = [],
   past: List<Version> = [],
@@ -56,6 +53,7 @@ pub fn App.part(self) -> read Part { @review.part }
 spec fn App.has_work_of(self, other: App) -> Bool {
   identical(@review, other.review)
     and @selected == other.selected
+    and @highlighted == other.highlighted
     and @saving == other.saving
     and identical(@past, other.past)
     and identical(@undone, other.undone)
@@ -179,36 +177,27 @@ pub fn App.submit_form(edit self) {
 }
 
 fn App.apply(edit self, form: Form) {
-  changed = form.applied_to(@part())
+  applied = form.applied_to(@part())
   match form.subject {
-    :new_line(index, _) | :line(index) => {
-      @change_line(changed, index)
-      @mode = :arranging
-    }
-    :cut(index) => {
-      @change(changed, index + 1)
-      @mode = :arranging
-    }
-    :new_repeat(_) | :repeat(_) => {
-      // The list is sorted, so the repeat can be anywhere in it.
-      entered = forms.read_repeat(changed, form.fields)
-      @mode = :repeats(changed.repeats.find(entered) else panic("the form put it there"))
-      @change(changed, @selected)
-    }
-    :movement(_) | :setup => {
-      @change(changed, @selected)
-      @mode = :arranging
-    }
+    :new_line(index, _) | :line(index) => @change_line(applied.part, index)
+    :cut(index) => @change(applied.part, index + 1)
+    :new_repeat | :repeat(_) | :movement(_) | :setup => @change(applied.part, @selected)
   }
+
+  if applied.repeat_index is some(index) { @highlighted = index }
+  @mode = mode_behind(form.subject)
 }
 
-// A repeat's form goes back to the list, with the highlight where it was.
 pub fn App.cancel_form(edit self) {
   claim @has_work_of(old self)
 
-  :form(form) = @mode else return
-  @mode = match form.subject {
-    :new_repeat(index) | :repeat(index) => :repeats(index)
+  if @mode is :form(form) { @mode = mode_behind(form.subject) }
+}
+
+// Returns what a form goes back to when it closes.
+fn mode_behind(subject: Subject) -> Mode {
+  match subject {
+    :new_repeat | :repeat(_) => :repeats
     :new_line(_, _) | :line(_) | :cut(_) | :movement(_) | :setup => :arranging
   }
 }

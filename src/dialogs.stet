@@ -75,19 +75,19 @@ pub fn form(edit app: App) {
   if is_canceled { app.cancel_form() }
 }
 
-pub fn repeats(edit app: App, was_selected: Size) {
+pub fn repeats(edit app: App) {
   ui.dialog("repeats", "Repeats", width: :fixed(62), () => {
     count = app.part().repeats.size
     if count == 0 { ui.label("There are none yet.") }
-    selected = ui.list("repeats", count, was_selected, height: :fixed(min(count, 10)), index => {
+    selected = ui.list("repeats", count, app.highlighted, height: :fixed(min(count, 10)), index => {
       repeat_row(app.shown(), index)
     })
 
-    app.mode = :repeats(selected)
-    if selected > 0 and ui.is_pressed(:char('k')) { app.mode = :repeats(selected - 1) }
-    if selected + 1 < count and ui.is_pressed(:char('j')) { app.mode = :repeats(selected + 1) }
+    app.highlighted = selected
+    if selected > 0 and ui.is_pressed(:char('k')) { app.highlighted -= 1 }
+    if selected + 1 < count and ui.is_pressed(:char('j')) { app.highlighted += 1 }
     if ui.is_pressed(:char('a'), help: "add") {
-      app.mode = :form(forms.new_repeat(app.part(), app.selected, selected))
+      app.mode = :form(forms.new_repeat(app.part(), app.selected))
     }
 
     if count > 0 and ui.is_pressed(:char('e'), help: "edit") {

@@ -12,7 +12,7 @@ pub type Subject =
   | line(index: Size)
   | cut(index: Size)
   | movement(first_line: Size)
-  | new_repeat(highlighted: Size)
+  | new_repeat
   | repeat(index: Size)
   | setup
 
@@ -150,11 +150,11 @@ fn read_movement(first_line: Size, fields: [Field]) -> Movement {
 }
 
 // A new repeat starts out going from the end of this line to the top of its movement.
-pub fn new_repeat(part: Part, line_index: Size, highlighted: Size) -> Form {
+pub fn new_repeat(part: Part, line_index: Size) -> Form {
   (_, last) = music.measure_numbers(part.lines, line_index)
   top = part.spans[part.movement_of(line_index)].first
   Form {
-    subject: :new_repeat(highlighted),
+    subject: :new_repeat,
     title: "New repeat",
     fields: repeat_fields(part, Repeat { from: last, to: top }),
   }
@@ -188,7 +188,7 @@ fn sign_rest_field(label: Str, rest: Rest?) -> Field {
   Field { label, hint: "beats, or {as_listed} to use the line's", current }
 }
 
-pub fn read_repeat(part: Part, fields: [Field]) -> Repeat {
+fn read_repeat(part: Part, fields: [Field]) -> Repeat {
   [from_field, to_field, before, after, movement_field] = fields else panic("it's a repeat's form")
   span = part.spans[movement_field.whole_number(1, part.spans.size) - 1]
   (from, to) = (read_measure(from_field, span), read_measure(to_field, span))
@@ -198,6 +198,13 @@ pub fn read_repeat(part: Part, fields: [Field]) -> Repeat {
     rest_before: read_rest_unless_listed(before, part.lines[music.line_of(part.lines, from)]),
     rest_after: read_rest_unless_listed(after, part.lines[music.line_of(part.lines, to)]),
   }
+}
+
+fn with_repeat(part: Part, fields: [Field]) -> Applied {
+  entered = read_repeat(part, fields)
+  changed = part.with_repeat(entered)
+  index = changed.repeats.find(entered) else panic("it's just been added")
+  Applied { part: changed, repeat_index: index }
 }
 
 fn read_measure(field: Field, span: Span) -> Measure {
@@ -232,30 +239,37 @@ fn with_setup(part: Part, fields: [Field]) -> Part {
   part.with_setup(paper, Pace { turn: turn.turn_time(), repeat: repeat.turn_time() })
 }
 
-// Returns the part with these answers in it, or fails with a Mistake.
-pub fn Form.applied_to(self, part: Part) -> Part {
+// A part with a form's answers in it. A repeat's form also says where its repeat is in the list,
+// which is sorted.
+pub data Applied { part: Part, repeat_index: Size? = none }
+
+// Fails with a Mistake if the answers can't be read, or the part refuses them.
+pub fn Form.applied_to(self, part: Part) -> Applied {
   // A form changes only the music that it asks about.
   claim if succeeds {
+    changed = result.part
     match @subject {
-      :new_line(_, joined) => result.keeps_movements_of(part, joined)
-      :line(index) => result.keeps_movements_of(part, part.movement_of(index))
-      :cut(index) => result.is_cut_from(part, index)
-      :new_repeat(_) | :repeat(_) =>
-        result.lines == part.lines and result.movements == part.movements
-      :movement(_) => result.is_pasted_like(part)
-      :setup => result.has_music_of(part)
+      :new_line(_, joined) => changed.keeps_movements_of(part, joined)
+      :line(index) => changed.keeps_movements_of(part, part.movement_of(index))
+      :cut(index) => changed.is_cut_from(part, index)
+      :new_repeat | :repeat(_) =>
+        changed.lines == part.lines and changed.movements == part.movements
+      :movement(_) => changed.is_pasted_like(part)
+      :setup => changed.has_music_of(part)
     }
   }
 
-  match @subject {
+  changed = match @subject {
     :new_line(index, joined) => part.with_line_inserted(index, read_line(@fields), joined)
     :line(index) => part.with_line_replaced(index, read_line(@fields))
     :cut(index) => with_cut(part, index, @fields)
     :movement(first_line) => part.with_movement(read_movement(first_line, @fields))
-    :new_repeat(_) => part.with_repeat(read_repeat(part, @fields))
-    :repeat(index) => part.without_repeat(index).with_repeat(read_repeat(part, @fields))
+    :new_repeat => return with_repeat(part, @fields)
+    :repeat(index) => return with_repeat(part.without_repeat(index), @fields)
     :setup => with_setup(part, @fields)
   } catch Refusal(refusal) {
     fail Mistake { message: refusal.message() }
   }
+
+  Applied { part: changed }
 }

@@ -50,7 +50,7 @@ pub fn show(edit app: App) {
     :help => dialogs.help(edit app)
     :form(_) => dialogs.form(edit app)
     :proposals(_, _) => choose_proposal(edit app)
-    :repeats(selected) => dialogs.repeats(edit app, selected)
+    :repeats => dialogs.repeats(edit app)
   }
 }
 
@@ -204,6 +204,6 @@ fn editing_keys(edit app: App) {
   }
 
   if ui.is_pressed(:char('M')) { app.join_selected() }
-  if has_lines and ui.is_pressed(:char('r')) { app.mode = :repeats(0) }
+  if has_lines and ui.is_pressed(:char('r')) { (app.mode, app.highlighted) = (:repeats, 0) }
   if ui.is_pressed(:char('s')) { app.mode = :form(forms.setup(app.part())) }
 }

@@ -57,5 +57,6 @@ test "h, j, k and l work as the arrows do, wherever there's no form" (choices: L
   expect press(edit by_letters, [opening] + pairs.map(pair => pair.0))
     == press(edit by_arrows, [opening] + pairs.map(pair => pair.1))
   expect by_letters.part() == by_arrows.part()
-  if by_arrows.mode is :repeats(row) { expect by_letters.mode is :repeats(same) and same == row }
+  expect (by_letters.mode is :repeats) == (by_arrows.mode is :repeats)
+  expect by_letters.highlighted == by_arrows.highlighted
 }

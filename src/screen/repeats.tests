@@ -111,7 +111,7 @@ test "the highlight is on the repeat that was entered, wherever it goes in the l
   entered = sketched_repeat(typed)
   answers = "{entered.from}\t{entered.to}\t{typed.rest}\r"
   _ = press(edit app, ["r", down.repeat(each(0..4)), each("a", "e") + answers])
-  expect app.mode is :repeats(selected) and app.part().repeats[selected] == entered
+  expect app.mode is :repeats and app.part().repeats[app.highlighted] == entered
 }
 
 test "a change that puts a repeat on other music says to check it" {
