@@ -1,4 +1,5 @@
 // The state of the interface, and what the editor can do to it. It knows nothing about the screen.
+// An action that needs a line does nothing in a part that has none, so callers needn't check.
 import ./forms { Form, Subject }
 import ./moves { Move }
 import ./music
@@ -13,6 +14,18 @@ type Version { review: Frozen<Review>, selected: Size }
 
 pub type Mode = arranging | help | form(Form) | repeats | proposals(List<Proposal>, chosen: Size)
 
+// The forms that the editor can ask for. Most are about the selected line.
+pub table FormKind | needs_line: Bool {
+  line_after       | false
+  line_before      | false
+  line             | true
+  cut              | true
+  movement         | true
+  new_repeat       | true
+  repeat           | true
+  setup            | false
+}
+
 // Whether the editor's work is safe. This alone decides what session.stet writes.
 pub type Saving =
   | nothing_to_save  // the part has been neither changed nor restacked
@@ -22,12 +35,12 @@ pub type Saving =
 
 pub type App {
   pub readonly saving: Saving = :nothing_to_save,
-  pub mode: Mode = :arranging,
+  pub readonly mode: Mode = :arranging,
   review: Frozen<Review>,
   // The index of a line, or 0 if there are none.
   pub readonly selected: Size = 0,
   // The index of a repeat in their list, which stays as it is while a repeat's form is open.
-  pub highlighted: Size = 0,
+  pub readonly highlighted: Size = 0,
   // What the editor should know about the last key, such as why it was refused.
   pub notices: List<Text> = [],
   past: List<Version> = [],
@@ -130,17 +143,6 @@ pub fn App.remove_selected(edit self) {
   @change_line(shorter, line)
 }
 
-pub fn App.open_cut_form(edit self) {
-  claim @has_work_of(old self)
-
-  line = @part().lines.get(@selected) else return
-  if line.measures == 1 {
-    return @tell("Line {@selected + 1} has only one measure, so it can't be cut.")
-  }
-
-  @mode = :form(forms.cut(@part(), @selected))
-}
-
 pub fn App.join_selected(edit self) {
   if @part().lines.is_empty() { return }
   joined = @part().joined_at(@selected) catch refusal { return @tell(refusal.message()) }
@@ -164,6 +166,42 @@ fn App.change_line(edit self, take part: Part, index: Size) {
   }
 
   @change(part, index)
+}
+
+pub fn App.open_help(edit self) { @mode = :help }
+
+pub fn App.open_repeats(edit self) {
+  if @part().lines.is_empty() { return }
+  (@mode, @highlighted) = (:repeats, 0)
+}
+
+// Leaves the help, the list of repeats or the proposals.
+pub fn App.return_to_pages(edit self) { @mode = :arranging }
+
+pub fn App.open_form(edit self, kind: FormKind) {
+  claim @has_work_of(old self)
+
+  part = @part()
+  if kind.needs_line and part.lines.is_empty() { return }
+  if kind is :cut and part.lines[@selected].measures == 1 {
+    return @tell("Line {@selected + 1} has only one measure, so it can't be cut.")
+  }
+
+  @mode = :form(match kind {
+    :line_after => forms.new_line(part, min(@selected + 1, part.lines.size), @selected)
+    :line_before => forms.new_line(part, @selected, @selected)
+    :line => forms.line(part, @selected)
+    :cut => forms.cut(part, @selected)
+    :movement => forms.movement_at(part, @selected)
+    :new_repeat => forms.new_repeat(part, @selected)
+    :repeat => forms.repeat(part, @highlighted)
+    :setup => forms.setup(part)
+  })
+}
+
+// Lends the form that's open, if one is, for its inputs to type into.
+pub fn App.edit_form(edit self, editor: fn(edit Form)) {
+  if edit @mode is :form(open) { editor(edit open) }
 }
 
 // A form with a mistake stays open, and says what's wrong.
@@ -202,8 +240,13 @@ fn mode_behind(subject: Subject) -> Mode {
   }
 }
 
-pub fn App.remove_repeat(edit self, index: Size) {
-  fewer = @part().without_repeat(index) catch refusal { return @tell(refusal.message()) }
+// Stops at the first repeat or the last.
+pub fn App.highlight(edit self, index: Int) {
+  @highlighted = max(min(index, @part().repeats.size - 1), 0)
+}
+
+pub fn App.remove_highlighted(edit self) {
+  fewer = @part().without_repeat(@highlighted) catch refusal { return @tell(refusal.message()) }
   @change(fewer, @selected)
 }
 

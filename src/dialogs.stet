@@ -2,7 +2,6 @@
 import extra/term_ui as ui
 import extra/tui { Style }
 import ./app { App }
-import ./forms
 import ./numbering
 import ./review { Review }
 import ./spread_view { timing_mark, timing_style }
@@ -37,7 +36,7 @@ pub fn help(edit app: App) {
     if ui.is_pressed(:escape, help: "close")
         or ui.is_pressed(:char('?'))
         or ui.is_pressed(:char('q')) {
-      app.mode = :arranging
+      app.return_to_pages()
     }
 
     ui.key_help()
@@ -46,7 +45,7 @@ pub fn help(edit app: App) {
 
 pub fn form(edit app: App) {
   var is_submitted = false, is_canceled = false
-  if edit app.mode is :form(open) {
+  app.edit_form((edit open) => {
     ui.dialog("form", open.title, width: :fixed(62), () => {
       for edit field in open.fields {
         ui.row(gap: 1, () => {
@@ -69,7 +68,7 @@ pub fn form(edit app: App) {
       ui.label("Type over a value  Tab next  Enter done  Esc cancel", style: Style { dim: true })
       is_canceled = ui.is_pressed(:escape)
     })
-  }
+  })
 
   if is_submitted { app.submit_form() }
   if is_canceled { app.cancel_form() }
@@ -83,19 +82,15 @@ pub fn repeats(edit app: App) {
       repeat_row(app.shown(), index)
     })
 
-    app.highlighted = selected
-    if selected > 0 and ui.is_pressed(:char('k')) { app.highlighted -= 1 }
-    if selected + 1 < count and ui.is_pressed(:char('j')) { app.highlighted += 1 }
-    if ui.is_pressed(:char('a'), help: "add") {
-      app.mode = :form(forms.new_repeat(app.part(), app.selected))
-    }
+    app.highlight(selected)
+    if ui.is_pressed(:char('k')) { app.highlight(selected - 1) }
+    if ui.is_pressed(:char('j')) { app.highlight(selected + 1) }
+    if ui.is_pressed(:char('a'), help: "add") { app.open_form(:new_repeat) }
 
-    if count > 0 and ui.is_pressed(:char('e'), help: "edit") {
-      app.mode = :form(forms.repeat(app.part(), selected))
-    }
-
-    if count > 0 and ui.is_pressed(:char('d'), help: "delete") { app.remove_repeat(selected) }
-    if ui.is_pressed(:escape, help: "close") { app.mode = :arranging }
+    // With no repeats, these two aren't listed in the help either.
+    if count > 0 and ui.is_pressed(:char('e'), help: "edit") { app.open_form(:repeat) }
+    if count > 0 and ui.is_pressed(:char('d'), help: "delete") { app.remove_highlighted() }
+    if ui.is_pressed(:escape, help: "close") { app.return_to_pages() }
     ui.label("")
     ui.key_help()
   })

@@ -4,7 +4,6 @@ import extra/tui { Frame, Style }
 import ./app { App }
 import ./cost { Cost }
 import ./dialogs
-import ./forms
 import ./part { Part }
 import ./review { Review }
 import ./spread_view { timing_mark, timing_style }
@@ -77,7 +76,7 @@ fn arrange(edit app: App) {
   if ui.is_pressed(:char('p')) { app.propose() }
   if ui.is_pressed(:char('u')) { app.undo() }
   if ui.is_pressed(:char('U')) { app.redo() }
-  if ui.is_pressed(:char('?')) { app.mode = :help }
+  if ui.is_pressed(:char('?')) { app.open_help() }
   if ui.is_pressed(:char('q')) { ui.quit() }
 }
 
@@ -106,7 +105,7 @@ fn choose_proposal(edit app: App) {
   if ui.is_pressed(:left) or ui.is_pressed(:char('h')) { app.select_previous_page() }
   if ui.is_pressed(:right) or ui.is_pressed(:char('l')) { app.select_next_page() }
   if ui.is_pressed(:enter) { app.accept_proposal() }
-  if ui.is_pressed(:escape) { app.mode = :arranging }
+  if ui.is_pressed(:escape) { app.return_to_pages() }
 }
 
 fn cost_summary(total: Cost) -> Text {
@@ -183,27 +182,13 @@ fn selection_keys(edit app: App) {
 }
 
 fn editing_keys(edit app: App) {
-  has_lines = not app.part().lines.is_empty()
-  if ui.is_pressed(:char('a')) {
-    index = if has_lines { app.selected + 1 } else { 0 }
-    app.mode = :form(forms.new_line(app.part(), index, app.selected))
-  }
-
-  if ui.is_pressed(:char('i')) {
-    app.mode = :form(forms.new_line(app.part(), app.selected, app.selected))
-  }
-
-  if has_lines and ui.is_pressed(:char('e')) {
-    app.mode = :form(forms.line(app.part(), app.selected))
-  }
-
+  if ui.is_pressed(:char('a')) { app.open_form(:line_after) }
+  if ui.is_pressed(:char('i')) { app.open_form(:line_before) }
+  if ui.is_pressed(:char('e')) { app.open_form(:line) }
   if ui.is_pressed(:char('d')) { app.remove_selected() }
-  if ui.is_pressed(:char('x')) { app.open_cut_form() }
-  if has_lines and ui.is_pressed(:char('m')) {
-    app.mode = :form(forms.movement_at(app.part(), app.selected))
-  }
-
+  if ui.is_pressed(:char('x')) { app.open_form(:cut) }
+  if ui.is_pressed(:char('m')) { app.open_form(:movement) }
   if ui.is_pressed(:char('M')) { app.join_selected() }
-  if has_lines and ui.is_pressed(:char('r')) { (app.mode, app.highlighted) = (:repeats, 0) }
-  if ui.is_pressed(:char('s')) { app.mode = :form(forms.setup(app.part())) }
+  if ui.is_pressed(:char('r')) { app.open_repeats() }
+  if ui.is_pressed(:char('s')) { app.open_form(:setup) }
 }
