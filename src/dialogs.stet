@@ -1,7 +1,8 @@
-// The boxes that open over the pages.
+// The boxes that open over the pages, each with its own keys.
 import extra/term_ui as ui
 import extra/tui { Style }
 import ./app { App }
+import ./keys
 import ./numbering
 import ./review { Review }
 import ./spread_view { timing_mark, timing_style }
@@ -28,7 +29,7 @@ const key_guide = [
 
 pub fn help(edit app: App) {
   ui.dialog("help", "Help", width: :fixed(74), () => {
-    for (keys, action) in key_guide { ui.label(keys.pad_end(11) + action) }
+    for (names, action) in key_guide { ui.label(names.pad_end(11) + action) }
     ui.label("")
     ui.text(
       "A strip shows notes as ━ and rests as ·, and then the seconds that a turn after it would have. Green is enough. § begins a movement."
@@ -83,8 +84,8 @@ pub fn repeats(edit app: App) {
     })
 
     app.highlight(selected)
-    if ui.is_pressed(:char('k')) { app.highlight(selected - 1) }
-    if ui.is_pressed(:char('j')) { app.highlight(selected + 1) }
+    if keys.is_toward(:up) { app.highlight(selected - 1) }
+    if keys.is_toward(:down) { app.highlight(selected + 1) }
     if ui.is_pressed(:char('a'), help: "add") { app.open_form(:new_repeat) }
 
     // With no repeats, these two aren't listed in the help either.

@@ -8,7 +8,7 @@ import sockets
 import system
 import terminal
 import extra/term_ui as ui
-import ./alt_escape
+import ./alt_keys
 import ./app { App }
 import ./disk { File }
 import ./part { Part }
@@ -71,7 +71,7 @@ fn run_on_screen(edit session: Session, is_restacked: Bool) -> ui.Ending {
   options = ui.Options { uses_mouse: false }
   (ending, received) = terminal.full_screen(
     time_to_stop,
-    screen => with ScreenIo = screen.io(), ScreenIo = alt_escape.Filter {} {
+    screen => with ScreenIo = screen.io(), ScreenIo = alt_keys.Filter {} {
       // Restacked strips are only to be saved once there's a screen to say so.
       if is_restacked {
         session.app.tell(restacked_notice)

@@ -566,7 +566,7 @@ const places: List<Text> = ["", "h", "?", "p", "r"]
   + ["a", "i", "e", "x", "m", "s", "ra", "re"].map(opening => opening + "1 2 3\x02\x02")
 
 // Alt is sent as an Esc before any other key, or as a number in a longer key's sequence.
-const alt_keys: List<Text> = List.filled_by(128, byte => "\x1b{Char(u8(byte))}")
+const alt_sequences: List<Text> = List.filled_by(128, byte => "\x1b{Char(u8(byte))}")
   + ["é", "\x1b[B", "\x1b[C", "\x1bOC", "\x1b[3~", "\x1b[Z"].map(key => "\x1b" + key)
   + ["1;3B", "1;3C", "1;4D", "1;7D", "3;3~", "6;3~"].map(rest => "\x1b[" + rest)
 
@@ -574,11 +574,11 @@ test "no Alt key does anything, wherever it's pressed" {
   part = three_lines_on_a4([Repeat { from: 4, to: 1 }, Repeat { from: 12, to: 5 }])
   start_with(part)
   Stdin.after(1s, each(places))
-  for index, key in alt_keys + ["\x03"] { Stdin.after(3s + 2s * index, key) }
+  for index, key in alt_sequences + ["\x03"] { Stdin.after(3s + 2s * index, key) }
   _ = tasks.all(main, () => {
     _ = tasks.sleep(2s)
     before = screen_now()
-    for key in alt_keys {
+    for key in alt_sequences {
       _ = tasks.sleep(2s)
       expect (key, screen_now()) == (key, before)
     }

@@ -1,9 +1,10 @@
-// What the screen shows, and what each key does.
+// What the screen shows. keys.stet says what each key does.
 import extra/term_ui as ui
 import extra/tui { Frame, Style }
 import ./app { App }
 import ./cost { Cost }
 import ./dialogs
+import ./keys
 import ./part { Part }
 import ./review { Review }
 import ./spread_view { timing_mark, timing_style }
@@ -15,15 +16,7 @@ const key_reminders = [
 ]
 
 pub fn show(edit app: App) {
-  // Alt with a key does nothing, even in an input, which has Alt keys of its own.
-  ui.intercept_keys(event => event is :key(_, mods) and mods.has_alt)
-
-  // A notice lasts until the next key, which is then handled as usual.
-  ui.intercept_keys(_ => {
-    app.notices.clear()
-    false
-  })
-
+  keys.intercept(edit app)
   header(app.shown())
   if app.part().lines.is_empty() {
     ui.panel(
@@ -45,10 +38,16 @@ pub fn show(edit app: App) {
 
   status(app)
   match app.mode {
-    :arranging => arrange(edit app)
+    :arranging => {
+      reminders()
+      keys.arrange(edit app)
+    }
     :help => dialogs.help(edit app)
     :form(_) => dialogs.form(edit app)
-    :proposals(_, _) => choose_proposal(edit app)
+    :proposals(_, _) => {
+      proposal_list(app)
+      keys.choose_proposal(edit app)
+    }
     :repeats => dialogs.repeats(edit app)
   }
 }
@@ -64,24 +63,12 @@ fn status(app: App) {
   ui.label(problem, style: Style { color: :red, bold: true })
 }
 
-fn arrange(edit app: App) {
+fn reminders() {
   for reminder in key_reminders { ui.label(reminder, style: Style { dim: true }) }
-  selection_keys(edit app)
-  editing_keys(edit app)
-  if ui.is_pressed(:right) or ui.is_pressed(:char('l')) { app.move_selected(:slide_forward) }
-  if ui.is_pressed(:left) or ui.is_pressed(:char('h')) { app.move_selected(:slide_back) }
-  if ui.is_pressed(:char('b')) { app.move_selected(:insert_blank) }
-  if ui.is_pressed(:char('B')) { app.move_selected(:remove_blank) }
-  if ui.is_pressed(:char('f')) { app.move_selected(:toggle_foldout) }
-  if ui.is_pressed(:char('p')) { app.propose() }
-  if ui.is_pressed(:char('u')) { app.undo() }
-  if ui.is_pressed(:char('U')) { app.redo() }
-  if ui.is_pressed(:char('?')) { app.open_help() }
-  if ui.is_pressed(:char('q')) { ui.quit() }
 }
 
 // The pages above show the chosen proposal, and nothing changes until it's accepted.
-fn choose_proposal(edit app: App) {
+fn proposal_list(app: App) {
   if app.mode is :proposals(offered, chosen) {
     ui.label("  {"As it is".pad_end(15)}{cost_summary(cost.of_part(app.part()))}", style: Style {
       dim: true,
@@ -99,13 +86,6 @@ fn choose_proposal(edit app: App) {
   ui.label("↑↓ choose  ←→ look through its pages  Enter accept  Esc cancel", style: Style {
     dim: true,
   })
-
-  if ui.is_pressed(:up) or ui.is_pressed(:char('k')) { app.step_proposal(-1) }
-  if ui.is_pressed(:down) or ui.is_pressed(:char('j')) { app.step_proposal(1) }
-  if ui.is_pressed(:left) or ui.is_pressed(:char('h')) { app.select_previous_page() }
-  if ui.is_pressed(:right) or ui.is_pressed(:char('l')) { app.select_next_page() }
-  if ui.is_pressed(:enter) { app.accept_proposal() }
-  if ui.is_pressed(:escape) { app.return_to_pages() }
 }
 
 fn cost_summary(total: Cost) -> Text {
@@ -169,26 +149,4 @@ fn line_details(part: Part, index: Size) -> Text {
     "{line.beats_per_measure} beats at {line.tempo}",
     "rests {opening} and {closing} beats",
   ].join(" · ")
-}
-
-fn selection_keys(edit app: App) {
-  if ui.is_pressed(:up) or ui.is_pressed(:char('k')) { app.select(app.selected - 1) }
-  if ui.is_pressed(:down) or ui.is_pressed(:char('j')) { app.select(app.selected + 1) }
-  if ui.is_pressed(:page_up) { app.select_previous_page() }
-  if ui.is_pressed(:page_down) { app.select_next_page() }
-  if ui.is_pressed(:home) { app.select(0) }
-  if ui.is_pressed(:end) { app.select(app.part().lines.size) }
-  if ui.is_pressed(:char('n')) { app.select_next_tight_turn() }
-}
-
-fn editing_keys(edit app: App) {
-  if ui.is_pressed(:char('a')) { app.open_form(:line_after) }
-  if ui.is_pressed(:char('i')) { app.open_form(:line_before) }
-  if ui.is_pressed(:char('e')) { app.open_form(:line) }
-  if ui.is_pressed(:char('d')) { app.remove_selected() }
-  if ui.is_pressed(:char('x')) { app.open_form(:cut) }
-  if ui.is_pressed(:char('m')) { app.open_form(:movement) }
-  if ui.is_pressed(:char('M')) { app.join_selected() }
-  if ui.is_pressed(:char('r')) { app.open_repeats() }
-  if ui.is_pressed(:char('s')) { app.open_form(:setup) }
 }

@@ -1,7 +1,15 @@
-// A terminal sends Alt-Esc as two Escs at once. The widgets would take those for two keys, and
-// close a form, so this passes them on as Alt-Space, which does nothing.
+// Makes Alt with a key do nothing. That takes two steps: main puts `Filter` around the terminal, so
+// that every Alt key arrives as one, and the view calls `ignore`.
 import screen_io { ScreenIo }
+import extra/term_ui as ui
 
+// Drops each Alt key, even in an input, which has Alt keys of its own.
+pub fn ignore() {
+  ui.intercept_keys(event => event is :key(_, mods) and mods.has_alt)
+}
+
+// A terminal sends Alt-Esc as two Escs at once. The widgets would take those for two keys, and
+// close a form, so this passes them on as Alt-Space.
 pub data Filter {}
 
 pub Filter is ScreenIo {
