@@ -1,11 +1,12 @@
 // The state of the interface, and what the editor can do to it. It knows nothing about the screen.
 // An action that needs a line does nothing in a part that has none, so callers needn't check.
 import ./forms { Form, Subject }
-import ./moves { Move }
+import ./moves { Move, Obstacle }
 import ./music
 import ./numbering
 import ./part { Part }
 import ./proposals { Proposal }
+import ./refusal { Refusal }
 import ./review { Review }
 import ./turns { tight_count }
 
@@ -131,7 +132,13 @@ pub fn App.tell(edit self, notice: Str) { @notices.push(notice) }
 
 pub fn App.move_selected(edit self, move: Move) {
   if @part().lines.is_empty() { return }
-  moved = moves.apply(@part(), move, @selected) catch refusal { return @tell(refusal.message()) }
+  moved = moves.apply(@part(), move, @selected) catch e {
+    return @tell(match e {
+      Obstacle(obstacle) => obstacle.message()
+      Refusal(refusal) => refusal.message()
+    })
+  }
+
   @change(moved, @selected)
 }
 

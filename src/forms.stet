@@ -5,7 +5,8 @@ import ./field { Field, Mistake, rest_text }
 import ./movement { Movement }
 import ./music { Line, Measure, Repeat, Rest }
 import ./numbering { Span }
-import ./part { Part, Refusal }
+import ./part { Part }
+import ./refusal { Refusal }
 
 pub type Subject =
   | new_line(index: Size, joined: Size)

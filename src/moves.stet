@@ -1,8 +1,20 @@
 // The ways to move strips by hand. Each starts from one line, and none changes the music.
 import ./book { Book, Page }
-import ./part { Part, Refusal }
+import ./part { Part }
+import ./refusal { Refusal }
 
 pub type Move = slide_forward | slide_back | insert_blank | remove_blank | toggle_foldout
+
+// What can be in a move's way. Like any change, a move can also fail with a Refusal.
+pub type Obstacle = no_page_before | no_room_on(Page) | no_blank_page
+
+pub fn Obstacle.message(self) -> Text {
+  match self {
+    :no_page_before => "There's no page before page 1."
+    :no_room_on(page) => "There's no room on {page.name()}."
+    :no_blank_page => "There's no blank page just before this one."
+  }
+}
 
 pub fn apply(part: Part, move: Move, index: Size) -> Part {
   require index < part.lines.size
@@ -28,13 +40,13 @@ fn slide_forward(part: Part, index: Size) -> Part {
 // Moves a line to the page before, and with it those above it.
 fn slide_back(part: Part, index: Size) -> Part {
   page = part.positions[index].page
-  target = part.book.page_before(page) else fail Refusal.no_page_before
+  target = part.book.page_before(page) else fail Obstacle.no_page_before
   (first, _) = part.lines_on(page)
   var wanted = part.pages()
   for moving in first..=index { wanted[moving] = target }
 
   moved = part.moved_to(part.book, wanted)
-  if moved.positions[index].page != target { fail Refusal.no_room_on(target) }
+  if moved.positions[index].page != target { fail Obstacle.no_room_on(target) }
   moved
 }
 
@@ -51,8 +63,8 @@ fn insert_blank(part: Part, page: Page) -> Part {
 
 // Closes up the blank page that's just before this one.
 fn remove_blank(part: Part, page: Page) -> Part {
-  before = part.book.page_before(page) else fail Refusal.no_blank_page
-  if not part.is_blank(before) { fail Refusal.no_blank_page }
+  before = part.book.page_before(page) else fail Obstacle.no_blank_page
+  if not part.is_blank(before) { fail Obstacle.no_blank_page }
 
   (first, _) = part.lines_on(page)
   var wanted = part.pages()

@@ -16,18 +16,18 @@ test "sliding forward takes the lines below along, and pushes on what no longer 
 
 test "sliding back takes the lines above along, if they all fit" {
   expect after([1, 2, 2, 2], [(:slide_back, 2)]) == "1 1 1 2"
-  expect after([1, 2, 2, 2], [(:slide_back, 3)]) fails Refusal.no_room_on(Page {
+  expect after([1, 2, 2, 2], [(:slide_back, 3)]) fails Obstacle.no_room_on(Page {
     number: 1,
     is_foldout: false,
   })
 
-  expect after([1], [(:slide_back, 0)]) fails Refusal.no_page_before
+  expect after([1], [(:slide_back, 0)]) fails Obstacle.no_page_before
 }
 
 test "a blank page moves every later page on, and can be closed up again" {
   expect after([1, 2, 2, 3], [(:insert_blank, 2)]) == "1 3 3 4"
   expect after([1, 3, 3, 4], [(:remove_blank, 2)]) == "1 2 2 3"
-  expect after([1, 2], [(:remove_blank, each(0, 1))]) fails Refusal.no_blank_page
+  expect after([1, 2], [(:remove_blank, each(0, 1))]) fails Obstacle.no_blank_page
 }
 
 test "a foldout starts empty, and takes strips from either side" {

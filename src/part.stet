@@ -8,6 +8,7 @@ import ./layout { Position, is_as_wanted, is_laid_out, is_stacked }
 import ./movement { Movement }
 import ./music { Line, MeasureCount, Repeat, Rest }
 import ./numbering { Span }
+import ./refusal { Refusal }
 
 pub type Part {
   pub readonly book: Book,
@@ -44,58 +45,6 @@ pub spec fn are_within_movements(lines: [Line], movements: [Movement], repeats: 
   }
 }
 
-// A refusal gives a measure the number that it has in its movement.
-pub type Refusal =
-  | too_tall(index: Size)
-  | too_many_pages
-  | rests_too_long(index: Size)
-  | no_such_measure(number: Int)
-  | not_in_movement(index: Size, number: Int)
-  | repeat_goes_nowhere(from: Int)
-  | separates_signs(repeat_name: Text)
-  | no_such_movement(index: Size)
-  | misplaced_movement(index: Size)
-  | pause_at_start
-  | nothing_to_join(index: Size)
-  | overfills_first_half(half: Line)
-  | overfills_second_half(half: Line)
-  | no_page_before
-  | no_room_on(Page)
-  | no_blank_page
-
-// Lines and movements are numbered from 1 for the editor.
-pub fn Refusal.message(self) -> Text {
-  match self {
-    :too_tall(index) => "Line {index + 1} would be too tall for the page."
-    :too_many_pages => "A part can't go past page {book.max_page_number}."
-    :rests_too_long(index) => "The rests of line {index + 1} are longer than the line."
-    :no_such_measure(number) => "A repeat needs measure {number}, which is past the end."
-    :not_in_movement(index, number) =>
-      "A repeat needs measure {number}, which is outside movement {index + 1}."
-    :repeat_goes_nowhere(from) => "Measure {from + 1} already follows measure {from}."
-    :separates_signs(name) => "That would separate the two signs of the repeat {name}."
-    :no_such_movement(index) => "A repeat needs movement {index + 1}, which is past the end."
-    :misplaced_movement(0) => "Movement 1 has to begin at line 1."
-    :misplaced_movement(index) =>
-      "Movement {index + 1} has to begin at one of the lines after movement {index}'s first."
-    :pause_at_start => "Movement 1 can't have a pause."
-    :nothing_to_join(0) => "Line 1 always begins movement 1, so it can't be joined."
-    :nothing_to_join(index) => "Line {index + 1} doesn't begin a movement."
-    :overfills_first_half(half) => "The rest before the cut doesn't fit the first half, which is {length_beside(half, half.opening_rest)}."
-    :overfills_second_half(half) => "The rest after the cut doesn't fit the second half, which is {length_beside(half, half.closing_rest)}."
-    :no_page_before => "There's no page before page 1."
-    :no_room_on(page) => "There's no room on {page.name()}."
-    :no_blank_page => "There's no blank page just before this one."
-  }
-}
-
-// Says how long a half is, and how much of that its other rest takes.
-fn length_beside(half: Line, other_rest: Rest) -> Text {
-  length = "{(half.measures * half.beats_per_measure).with_noun("beat", "beats")} long"
-  if other_rest == 0 { return length }
-  "{length} and already rests for {other_rest.text().without_trailing_zeros()}"
-}
-
 pub fn Part.new() -> Part {
   movements: List<Movement> = [Movement {}]
   spans = numbering.spans_of([], movements)
@@ -122,11 +71,6 @@ pub fn checked_spans(lines: [Line], movements: [Movement]) -> List<Span> {
   numbering.spans_of(lines, movements)
 }
 
-// The refusal of a repeat that needs a measure past the end of the movement at this index.
-pub fn past_the_end(spans: [Span], index: Size, number: Int) -> Refusal {
-  if spans.size == 1 { :no_such_measure(number) } else { :not_in_movement(index, number) }
-}
-
 fn check_music(lines: [Line], movements: [Movement], repeats: [Repeat]) {
   claim succeeds
     == (music.is_playable(lines, repeats)
@@ -141,7 +85,10 @@ fn check_music(lines: [Line], movements: [Movement], repeats: [Repeat]) {
   for repeat in repeats {
     index = numbering.movement_with(spans, min(repeat.from, repeat.to))
     (span, furthest) = (spans[index], max(repeat.from, repeat.to))
-    if furthest > span.last { fail past_the_end(spans, index, span.number_of(furthest)) }
+    if furthest > span.last {
+      fail refusal.past_the_end(spans.size, index, span.number_of(furthest))
+    }
+
     if repeat.to == repeat.from + 1 {
       fail Refusal.repeat_goes_nowhere(span.number_of(repeat.from))
     }
@@ -306,7 +253,7 @@ fn Part.with_lines(self, take lines: List<Line>, wanted: [Page], changed: Size) 
   for repeat in @repeats {
     furthest = max(repeat.from, repeat.to)
     if last + added < furthest <= last {
-      fail past_the_end(@spans, changed, @spans[changed].number_of(furthest))
+      fail refusal.past_the_end(@spans.size, changed, @spans[changed].number_of(furthest))
     }
   }
 

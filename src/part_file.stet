@@ -6,7 +6,8 @@ import ./layout { Position, is_as_wanted }
 import ./movement { FirstMeasure, Movement, Pause, Title }
 import ./music { Line, Measure, Repeat, Rest }
 import ./numbering { Span }
-import ./part { Part, Refusal, checked_spans, past_the_end }
+import ./part { Part, checked_spans }
+import ./refusal { Refusal }
 
 type RightPage = PageNumber where it % 2 == 1, "a foldout hangs from an odd page"
 
@@ -158,9 +159,10 @@ fn read_movements(listed: [SavedMovement]) -> List<Movement> {
 }
 
 fn read_measure(spans: [Span], index: Size, number: Int) -> Measure {
-  span = spans.get(index) else fail Refusal.no_such_movement(index)
+  span = spans.get(index)
+    else fail Invalid { reason: "A repeat needs movement {index + 1}, which is past the end." }
   if number < span.first_number { fail Refusal.not_in_movement(index, number) }
-  if number > span.number_of(span.last) { fail past_the_end(spans, index, number) }
+  if number > span.number_of(span.last) { fail refusal.past_the_end(spans.size, index, number) }
   span.measure_numbered(number)
 }
 
@@ -256,6 +258,6 @@ pub fn decode(bytes: [u8]) -> Decoded {
   }
 
   saved = json.decode_saved<Saved>(bytes) catch e { fail Invalid { reason: explain(e) } }
-  part = from_saved(saved) catch refusal { fail Invalid { reason: refusal.message() } }
+  part = from_saved(saved) catch Refusal(refusal) { fail Invalid { reason: refusal.message() } }
   Decoded { part, is_restacked: to_saved(part).strips != saved.strips }
 }

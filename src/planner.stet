@@ -6,7 +6,8 @@
 import ./book { Book, Page, PageNumber, Paper, Seconds }
 import ./cost { Cost }
 import ./music { Line }
-import ./part { Part, Refusal }
+import ./part { Part }
+import ./refusal { Refusal }
 import ./repeat_costs { Counts, RepeatCosts }
 import ./timeline { Timeline }
 import ./turns

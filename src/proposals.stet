@@ -1,6 +1,6 @@
 // Chooses which of the planner's arrangements are worth showing to the editor.
 import ./cost { Cost }
-import ./part { Part, Refusal }
+import ./part { Part }
 import ./planner { Remedy }
 import ./review { Review }
 import ./turns { tight_count }
