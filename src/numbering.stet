@@ -4,6 +4,7 @@
 import ./counting { measures_before }
 import ./movement { FirstMeasure, Movement }
 import ./music { Line, Repeat }
+import ./refusal { Refusal }
 
 // A movement has the measures from `first` to `last`, and the print calls the first `first_number`.
 pub data Span { first: Int, last: Int, first_number: FirstMeasure }
@@ -46,6 +47,43 @@ pub fn spans_of(lines: [Line], movements: [Movement]) -> List<Span> {
   }
 
   spans
+}
+
+// Lines that are divided into movements, with the measures of each movement.
+pub type NumberedLines {
+  pub readonly lines: List<Line>,
+  pub readonly movements: List<Movement>,
+  pub readonly spans: List<Span>,
+}
+  claim movement.divide(@movements, @lines.size)
+  claim are_spans_of(@lines, @movements, @spans)
+
+// Fails with a Refusal if the lines can't be divided that way.
+pub fn NumberedLines.new(take lines: List<Line>, take movements: List<Movement>) -> NumberedLines {
+  claim succeeds == movement.divide(old movements, (old lines).size)
+  claim if succeeds {
+    result.lines == old lines and result.movements == old movements
+  }
+
+  opening = movements.first() else fail Refusal.misplaced_movement(0)
+  if opening.first_line != 0 or (lines.is_empty() and opening != Movement {}) {
+    fail Refusal.misplaced_movement(0)
+  }
+
+  if opening.pause != 0 { fail Refusal.pause_at_start }
+  for index in 1..movements.size {
+    if not (movements[index - 1].first_line < movements[index].first_line < lines.size) {
+      fail Refusal.misplaced_movement(index)
+    }
+  }
+
+  spans = spans_of(lines, movements)
+  NumberedLines { lines, movements, spans }
+}
+
+// Hands over the lines, the movements and the spans, without copying them.
+pub fn NumberedLines.into_lists(take self) -> (List<Line>, List<Movement>, List<Span>) {
+  (@lines, @movements, @spans)
 }
 
 // Returns the index of the last movement that begins at this measure or before it.

@@ -7,7 +7,7 @@ import ./counting
 import ./layout { Position, is_as_wanted, is_laid_out, is_stacked }
 import ./movement { Movement }
 import ./music { Line, MeasureCount, Repeat, Rest }
-import ./numbering { Span }
+import ./numbering { NumberedLines, Span }
 import ./refusal { Refusal }
 
 pub type Part {
@@ -51,71 +51,60 @@ pub fn Part.new() -> Part {
   Part { book: Book {}, lines: [], movements, spans, repeats: [], positions: [] }
 }
 
-// Returns the measures of each movement, or fails if the lines can't be divided that way.
-pub fn checked_spans(lines: [Line], movements: [Movement]) -> List<Span> {
-  claim succeeds == movement.divide(movements, lines.size)
-  claim if succeeds { numbering.are_spans_of(lines, movements, result) }
-
-  opening = movements.first() else fail Refusal.misplaced_movement(0)
-  if opening.first_line != 0 or (lines.is_empty() and opening != Movement {}) {
-    fail Refusal.misplaced_movement(0)
-  }
-
-  if opening.pause != 0 { fail Refusal.pause_at_start }
-  for index in 1..movements.size {
-    if not (movements[index - 1].first_line < movements[index].first_line < lines.size) {
-      fail Refusal.misplaced_movement(index)
-    }
-  }
-
-  numbering.spans_of(lines, movements)
-}
-
-fn check_music(lines: [Line], movements: [Movement], repeats: [Repeat]) {
+fn check_music(numbered: NumberedLines, repeats: [Repeat]) {
   claim succeeds
-    == (music.is_playable(lines, repeats)
-      and movement.divide(movements, lines.size)
-      and are_within_movements(lines, movements, repeats))
+    == (music.is_playable(numbered.lines, repeats)
+      and are_within_movements(numbered.lines, numbered.movements, repeats))
 
-  if lines.find_where(line => not line.has_room_for_rests()) is some(index) {
+  if numbered.lines.find_where(line => not line.has_room_for_rests()) is some(index) {
     fail Refusal.rests_too_long(index)
   }
 
-  spans = checked_spans(lines, movements)
-  for repeat in repeats {
-    index = numbering.movement_with(spans, min(repeat.from, repeat.to))
-    (span, furthest) = (spans[index], max(repeat.from, repeat.to))
-    if furthest > span.last {
-      fail refusal.past_the_end(spans.size, index, span.number_of(furthest))
-    }
+  for repeat in repeats { check_repeat(numbered, repeat) }
+}
 
-    if repeat.to == repeat.from + 1 {
-      fail Refusal.repeat_goes_nowhere(span.number_of(repeat.from))
-    }
+fn check_repeat(numbered: NumberedLines, repeat: Repeat) {
+  claim succeeds
+    == (max(repeat.from, repeat.to) <= numbered.lines.sum(line => line.measures)
+      and repeat.to != repeat.from + 1
+      and every marked in numbered.movements {
+        not separates(numbered.lines, marked.first_line, repeat)
+      })
+
+  spans = numbered.spans
+  index = numbering.movement_with(spans, min(repeat.from, repeat.to))
+  (span, furthest) = (spans[index], max(repeat.from, repeat.to))
+  if furthest > span.last {
+    fail refusal.past_the_end(spans.size, index, span.number_of(furthest))
+  }
+
+  if repeat.to == repeat.from + 1 {
+    fail Refusal.repeat_goes_nowhere(span.number_of(repeat.from))
   }
 }
 
 // Puts each line on the page that's wanted for it, or else on the first one after that will do.
 pub fn Part.arranged(
   take book: Book,
-  take lines: List<Line>,
-  take movements: List<Movement>,
+  take numbered: NumberedLines,
   take repeats: List<Repeat>,
   wanted: [Page],
 ) -> Part {
-  require wanted.size == lines.size
+  require wanted.size == numbered.lines.size
 
-  claim if succeeds { result.lines == old lines and result.repeats == old repeats }
-  claim if succeeds { result.movements == old movements }
+  claim if succeeds {
+    result.lines == old numbered.lines and result.repeats == old repeats
+  }
+
+  claim if succeeds { result.movements == old numbered.movements }
   claim if succeeds {
     result.book.paper == old book.paper and result.book.pace == old book.pace
   }
 
   claim every fit: List<Position> {
-    if music.is_playable(old lines, old repeats)
-        and movement.divide(old movements, (old lines).size)
-        and are_within_movements(old lines, old movements, old repeats)
-        and is_as_wanted(old book, old lines, wanted, fit) {
+    if music.is_playable(old numbered.lines, old repeats)
+        and are_within_movements(old numbered.lines, old numbered.movements, old repeats)
+        and is_as_wanted(old book, old numbered.lines, wanted, fit) {
       succeeds and result.positions == fit
     }
   }
@@ -127,8 +116,8 @@ pub fn Part.arranged(
     }
   }
 
-  check_music(lines, movements, repeats)
-  spans = numbering.spans_of(lines, movements)
+  check_music(numbered, repeats)
+  (lines, movements, spans) = numbered.into_lists()
   positions = layout.settle(book, lines, wanted) catch misfit {
     match misfit {
       :too_tall(index) => fail Refusal.too_tall(index)
@@ -259,7 +248,7 @@ fn Part.with_lines(self, take lines: List<Line>, wanted: [Page], changed: Size) 
 
   repeats = @repeats.map(repeat => if repeat.from > last { repeat.shifted(added) } else { repeat })
   movements = movement.resized(@movements, changed, @lines.size, lines.size)
-  after = Part.arranged(@book, lines, movements, repeats, wanted)
+  after = Part.arranged(@book, NumberedLines.new(lines, movements), repeats, wanted)
   proof movements_are_kept(self, after, changed)
   after
 }
@@ -378,7 +367,7 @@ pub fn Part.with_line_cut(
   movements = movement.resized(@movements, @movement_of(index), @lines.size, lines.size)
   var wanted = @pages()
   wanted.insert(index + 1, wanted[index])
-  after = Part.arranged(@book, lines, movements, @repeats, wanted)
+  after = Part.arranged(@book, NumberedLines.new(lines, movements), @repeats, wanted)
   proof cut_keeps_spans(self, after, index)
   after
 }
@@ -393,7 +382,7 @@ pub fn Part.with_repeats(self, take repeats: List<Repeat>) -> Part {
   }
 
   repeats.sort_by(repeat => (repeat.from, repeat.to))
-  Part.arranged(@book, @lines, @movements, repeats, @pages())
+  Part.arranged(@book, NumberedLines.new(@lines, @movements), repeats, @pages())
 }
 
 pub fn Part.with_repeat(self, repeat: Repeat) -> Part {
@@ -449,7 +438,7 @@ pub fn Part.with_movement(self, marked: Movement) -> Part {
     none => movements.insert(@movement_of(marked.first_line) + 1, marked)
   }
 
-  Part.arranged(@book, @lines, movements, @repeats, @pages())
+  Part.arranged(@book, NumberedLines.new(@lines, movements), @repeats, @pages())
 }
 
 // Joins the movement that begins at this line to the one before it.
@@ -463,7 +452,8 @@ pub fn Part.joined_at(self, line: Size) -> Part {
 
   index = @movement_at(line) else fail Refusal.nothing_to_join(line)
   if index == 0 { fail Refusal.nothing_to_join(line) }
-  Part.arranged(@book, @lines, @movements[..index] + @movements[index + 1..], @repeats, @pages())
+  movements = @movements[..index] + @movements[index + 1..]
+  Part.arranged(@book, NumberedLines.new(@lines, movements), @repeats, @pages())
 }
 
 pub fn Part.with_setup(self, paper: Paper, pace: Pace) -> Part {
@@ -478,5 +468,5 @@ pub fn Part.moved_to(self, book: Book, wanted: [Page]) -> Part {
 
   claim if succeeds { result.has_music_of(self) }
 
-  Part.arranged(book, @lines, @movements, @repeats, wanted)
+  Part.arranged(book, NumberedLines.new(@lines, @movements), @repeats, wanted)
 }

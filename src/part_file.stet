@@ -5,8 +5,8 @@ import ./book { Book, Pace, Page, PageNumber, Paper, Side }
 import ./layout { Position, is_as_wanted }
 import ./movement { FirstMeasure, Movement, Pause, Title }
 import ./music { Line, Measure, Repeat, Rest }
-import ./numbering { Span }
-import ./part { Part, checked_spans }
+import ./numbering { NumberedLines, Span }
+import ./part { Part }
 import ./refusal { Refusal }
 
 type RightPage = PageNumber where it % 2 == 1, "a foldout hangs from an odd page"
@@ -205,14 +205,13 @@ fn from_saved(saved: Saved) -> Part {
     prove layout.is_laid_out(book, lines, part.positions)
   }
 
-  movements = read_movements(saved.movements)
-  spans = checked_spans(lines, movements)
+  numbered = NumberedLines.new(lines, read_movements(saved.movements))
   prove every part: Part {
-    if saved.describes(part) { spans == part.spans }
+    if saved.describes(part) { numbered.spans == part.spans }
   }
 
-  repeats = saved.repeats.map(listed => read_repeat(spans, listed))
-  Part.arranged(book, lines, movements, repeats, wanted)
+  repeats = saved.repeats.map(listed => read_repeat(numbered.spans, listed))
+  Part.arranged(book, numbered, repeats, wanted)
 }
 
 spec fn is_file_of(bytes: [u8], part: Part) -> Bool {

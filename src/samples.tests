@@ -3,7 +3,7 @@ import ./book { Book, Page, PageNumber, Paper }
 import ./movement { FirstMeasure, Movement, Pause }
 import ./moves { Move }
 import ./music { Height, Line, Repeat, Rest, Tempo }
-import ./numbering
+import ./numbering { NumberedLines }
 import ./part { Part }
 import ./wording
 
@@ -17,7 +17,7 @@ pub const small_paper = Paper { height: 120, margin: 10, gap: 5 }
 
 fn pasted(paper: Paper, lines: [Line], numbers: [PageNumber], repeats: [Repeat]) -> Part {
   pages = numbers.map(number => Page { number })
-  Part.arranged(Book { paper }, copy lines, [Movement {}], copy repeats, pages)
+  Part.arranged(Book { paper }, NumberedLines.new(lines, [Movement {}]), copy repeats, pages)
 }
 
 // Puts each line on the page with its number.
