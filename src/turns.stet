@@ -78,22 +78,22 @@ pub fn time_break_after(part: Part, timeline: Timeline, line: Size) -> Timing {
     last_played -= 1
   }
 
-  earlier = part.spread_of(line) - part.spread_of(last_played)
-  time_turn(timeline.rest_at_line(line + 1), part.book.pace, 1, earlier)
+  leaves_in_rest = part.spread_of(line) - part.spread_of(last_played)
+  time_turn(timeline.rest_at_line(line + 1), part.book.pace, 1, leaves_in_rest)
 }
 
 // Times a turn at a break. If the player has no notes on a whole spread, several turns fall in
-// one rest, and each gets what the leaves turned before it have left.
-pub fn time_turn(rest: Seconds, pace: Pace, leaves: Int, earlier: Int) -> Timing {
-  claim result.available.units == max(rest.units - pace.turn.units * earlier, 0)
+// one rest, and each gets what's left by the `leaves_in_rest` that were turned before it.
+pub fn time_turn(rest: Seconds, pace: Pace, leaves: Int, leaves_in_rest: Int) -> Timing {
+  claim result.available.units == max(rest.units - pace.turn.units * leaves_in_rest, 0)
   claim result.needed.units == pace.turn.units * leaves
 
   // A turn is called safe just when the rest has time for its leaves and all the earlier ones.
   claim if leaves > 0 {
-    result.is_tight() == (rest.units < pace.turn.units * (earlier + leaves))
+    result.is_tight() == (rest.units < pace.turn.units * (leaves_in_rest + leaves))
   }
 
-  left = rest - pace.turn * earlier
+  left = rest - pace.turn * leaves_in_rest
   Timing { available: max(left, 0), needed: pace.turn * leaves }
 }
 
@@ -149,45 +149,12 @@ pub fn jump_of(part: Part, timeline: Timeline, index: Size) -> Jump {
   require index < part.repeats.size
   proved require is_timeline_of(part, timeline)
 
-  spec taken = part.repeats[index]
-  claim result.from_line == counting.line_with(part.lines, taken.from)
-  claim result.to_line == counting.line_with(part.lines, taken.to)
-  claim result.rest.units == counting.tenths_at_repeat(part.lines, part.repeats, taken)
-  claim max(result.first_line, result.last_line) < part.lines.size
-  claim leaves_at_repeat(part, taken)
-    == part.spread_of(result.from_line)
-      - part.spread_of(result.first_line)
-      + part.spread_of(result.last_line)
-      - part.spread_of(result.to_line)
+  claim is_jump_of(part, part.repeats[index], result)
 
   repeat = part.repeats[index]
   from_line = music.line_of(part.lines, repeat.from)
   to_line = music.line_of(part.lines, repeat.to)
-  proof counting.finds_line(part.lines, repeat.from, from_line)
-  proof counting.finds_line(part.lines, repeat.to, to_line)
-  proof counting.repeat_at_any_rate(part.lines, part.repeats, timeline.metronome.rate(), repeat)
-
   var (before, after) = timeline.rests_at_repeat(index)
-  spec departure = counting.after_measures(part.lines, repeat.from)
-  spec landing = counting.after_measures(part.lines, repeat.to - 1)
-  proof counting.measure_within_line(part.lines, repeat.from, from_line)
-  proof counting.measure_within_line(part.lines, repeat.to, to_line)
-  proof leaves_within_lines(
-    part,
-    counting.rest_start(part.lines, part.repeats, departure),
-    departure - 1,
-    before.far_line,
-    from_line,
-    part.lines.size - 1,
-  )
-  proof leaves_within_lines(
-    part,
-    landing + 1,
-    counting.rest_end(part.lines, part.repeats, landing),
-    to_line,
-    after.far_line,
-    part.lines.size - 1,
-  )
 
   // A typed rest only gives the length. The turns in the listed rest are still made in it.
   metronome = timeline.metronome
@@ -200,5 +167,8 @@ pub fn jump_of(part: Part, timeline: Timeline, index: Size) -> Jump {
   }
 
   rest = metronome.seconds(before.time.add(after.time))
-  Jump { first_line: before.far_line, from_line, to_line, last_line: after.far_line, rest }
+  jump = Jump { first_line: before.far_line, from_line, to_line, last_line: after.far_line, rest }
+  proof jump_has_lines_of(part, repeat, jump)
+  proof counting.repeat_at_any_rate(part.lines, part.repeats, metronome.rate(), repeat)
+  jump
 }

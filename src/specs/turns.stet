@@ -107,6 +107,25 @@ spec fn is_right_for_repeat(part: Part, turn: Turn, index: Int) -> Bool {
     and turn.timing.needed == part.book.pace.repeat
 }
 
+spec fn is_jump_of(part: Part, repeat: Repeat, jump: Jump) -> Bool {
+  has_lines_of(part, repeat, jump)
+    and jump.rest.units == counting.tenths_at_repeat(part.lines, part.repeats, repeat)
+}
+
+// The jump joins the lines that the repeat's signs are on, and the leaves in the repeat's rest are
+// those between these lines and the jump's far ends.
+spec fn has_lines_of(part: Part, repeat: Repeat, jump: Jump) -> Bool {
+  jump.from_line == counting.line_with(part.lines, repeat.from)
+    and jump.to_line == counting.line_with(part.lines, repeat.to)
+    and max(jump.first_line, jump.last_line) < part.lines.size
+    and max(jump.from_line, jump.to_line) < part.lines.size
+    and leaves_at_repeat(part, repeat)
+      == part.spread_of(jump.from_line)
+        - part.spread_of(jump.first_line)
+        + part.spread_of(jump.last_line)
+        - part.spread_of(jump.to_line)
+}
+
 // How many leaves are turned in the rest that the lines list before a repeat's sign, and after its
 // landing, whatever is typed into the repeat. A break right at the sign or the landing isn't turned
 // then.
