@@ -1,5 +1,7 @@
 // When the player plays and rests, reading the part straight through. A place is counted in beats
 // from the start of the part, so where a rest begins and ends doesn't depend on the tempo.
+part specs/timeline, proofs/timeline
+
 import ./book { Seconds }
 import ./counting { after_measures, is_played, line_start }
 import ./metronome { Metronome, Ticks }
@@ -43,32 +45,6 @@ pub type Timeline {
     @pauses[i].place.units == line_start(@lines, marked.first_line)
       and @pauses[i].length == marked.pause
   }
-
-spec fn Passage.is_of_line(self, lines: [Line], index: Int) -> Bool {
-  0 <= index < lines.size
-    and @start.units == line_start(lines, index) + lines[index].opening_rest.units
-    and @end.units
-      == line_start(lines, index)
-        + counting.steps_in(lines[index])
-        - lines[index].closing_rest.units
-}
-
-// None of the first `count` lines' notes are left out, and nothing else is taken for notes.
-spec fn are_notes_of(lines: [Line], count: Int, passages: [Passage]) -> Bool {
-  count <= lines.size
-    and every i in 0..count {
-      not counting.has_notes(lines[i]) or any notes in passages { notes.is_of_line(lines, i) }
-    }
-    and every notes in passages {
-      any i in 0..count { notes.is_of_line(lines, i) }
-    }
-}
-
-spec fn is_in_order(passages: [Passage]) -> Bool {
-  every i in 0..passages.size {
-    passages[i].start < passages[i].end and every j in 0..i { passages[j].end <= passages[i].start }
-  }
-}
 
 fn passage(line: Line, start: Beats) -> Passage {
   Passage { start: start + line.opening_rest, end: start + line.length() - line.closing_rest }
@@ -122,29 +98,12 @@ fn bar_line(lines: [Line], line_starts: [Beats], measure: Measure, edge: Edge) -
   line_starts[index] + Beats(passed * lines[index].beats_per_measure)
 }
 
-// The player has nothing to play between these two places.
-spec fn Timeline.is_rest(self, from: Beats, to: Beats) -> Bool {
-  from == to or (from < to and every notes in @passages { notes.end <= from or to <= notes.start })
-}
-
-spec fn Timeline.has_notes_up_to(self, place: Beats) -> Bool {
-  any notes in @passages { notes.start < place <= notes.end }
-}
-
-spec fn Timeline.has_notes_from(self, place: Beats) -> Bool {
-  any notes in @passages { notes.start <= place < notes.end }
-}
-
-proof fn Timeline.passages_are_played(self, step: Int) {
-  claim is_played(@lines, step)
-    == any notes in @passages { notes.start.units <= step < notes.end.units }
-}
-
 // Returns where the rest that leads up to this place began.
 fn Timeline.rest_start(self, place: Beats) -> Beats {
   require place >= 0
 
-  claim @is_rest(result, place)
+  claim result <= place
+  claim every step in result.units..place.units { not is_played(@lines, step) }
 
   begun = @passages.partition_point(notes => notes.start < place)
   if begun == 0 { 0 } else { min(@passages[begun - 1].end, place) }
@@ -152,7 +111,8 @@ fn Timeline.rest_start(self, place: Beats) -> Beats {
 
 // Returns where the rest that follows this place ends.
 fn Timeline.rest_end(self, place: Beats) -> Beats {
-  claim @is_rest(place, result)
+  claim place <= result
+  claim every step in place.units..result.units { not is_played(@lines, step) }
 
   over = @passages.partition_point(notes => notes.end <= place)
   if over == @passages.size {
@@ -166,11 +126,6 @@ fn Timeline.rest_end(self, place: Beats) -> Beats {
 // since a player who arrives there hasn't had the rest that's printed before it.
 fn Timeline.rest_before(self, place: Beats) -> Beats {
   claim place.units - result.units == counting.rest_start(@lines, @repeats, place.units)
-  claim @is_rest(place - result, place)
-
-  // None of the rest is left out.
-  spec first = place - result
-  claim first == 0 or @has_notes_up_to(first) or (first < place and @landings.has(first))
 
   var start = @rest_start(place)
   for landing in @landings {
@@ -186,13 +141,6 @@ fn Timeline.rest_after(self, place: Beats) -> Beats {
   proved require place.units <= line_start(@lines, @lines.size)
 
   claim place.units + result.units == counting.rest_end(@lines, @repeats, place.units)
-  claim @is_rest(place, place + result)
-
-  // None of the rest is left out.
-  spec last = place + result
-  claim last >= @line_starts[@line_starts.size - 1]
-    or @has_notes_from(last)
-    or (place < last and @departures.has(last))
 
   var end = @rest_end(place)
   for departure in @departures {
