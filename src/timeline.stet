@@ -147,6 +147,7 @@ fn Timeline.rest_after(self, place: Beats) -> Beats {
     if place < departure < end { end = departure }
   }
 
+  // Where a passage begins, counting finds a note.
   proof @passages_are_played(end.units)
   proof counting.counts_on_to(@lines, @repeats, place.units, end.units)
   end - place
