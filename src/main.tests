@@ -560,6 +560,16 @@ test "Esc alone cancels a form, and a key that comes later is a command" {
   expect main() == 0 and saved_part() == three_lines_on_a4().without_line(0)
 }
 
+test "a key that comes just after Esc does nothing, unless it's a second Esc" {
+  (key, is_canceled) = each(("d", false), (down, false), ("\x1b", true))
+  start_with(three_lines_on_a4())
+  Stdin.after(1s, "mVif\x1b")
+  Stdin.after(1020ms, key)
+  Stdin.after(2s, "\r\x03")
+  _ = main()
+  expect saved_part().movements[0].title == if is_canceled { "" } else { "Vif" }
+}
+
 // The keys that lead to each thing that can be on the screen. A form's cursor is left between two
 // words, where an input's own Alt keys would move it or delete.
 const places: List<Text> = ["", "h", "?", "p", "r"]
