@@ -27,6 +27,7 @@ None.
 - A turn takes 3 seconds for each leaf, so a blank spread takes two turns. A repeat takes 4, since the player also has to find the place, however many leaves it crosses: they're taken together, as with a tab, and the screen names both pages. Either time can be set from 0.1 to 600 seconds.
 - Every line break is checked as if it were read straight through, even one just before a second ending or a coda.
 - Ordinary turns in one rest share it in order, with its pauses, even if a landing lies between them. Nothing comes off them for a repeat.
+- A sign at a movement's end comes before the pause, so an earlier turn doesn't have it. A landing at a movement's start comes after the pause, so a later turn doesn't have it.
 - The turns that come off a repeat's rest are those from the start of its listed rest to its sign, and from its landing to the end of that rest. One at either far end counts, and one exactly at the sign or the landing doesn't. Each side is counted by itself, so where the repeated music is all rest, a turn in it is charged for both times through, and one at the sign is charged once. The same turns come off a typed rest, however short it is, and it may even outlast the music, as a pause can outlast its written beats.
 - A skip's rest runs over its movement's edge into the neighbor's written rests, and is charged for a turn at that break.
 
@@ -35,7 +36,7 @@ None.
 - A proposal leaves a page blank if its spread's lines fit on the other page.
 
 ### Lines and movements
-- A line has one tempo and one meter. It has up to 9,999 measures of up to 99 beats, at a whole tempo of up to 999. Rests are in hundredths of a beat.
+- A line has one tempo and one meter. It has up to 9,999 measures of up to 99 beats, at a whole tempo of up to 999. Rests are in hundredths of a beat, and a pickup is one of its line's measures.
 - A line that's added or inserted joins the selected line's movement, and goes on the page of the line before it if there's room, even as a movement's new first line.
 - If a movement's first line is deleted, the next takes over its title, first measure and pause. Deleting its only line removes the movement, and is refused while it has a repeat.
 - A rest that's typed at a cut has to fit its half as it would in a line's form, beside that half's other rest. `all` is the whole half.
